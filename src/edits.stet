@@ -1,0 +1,74 @@
+// What browsers send and receive. A browser's edits form a chain, in which each names the tick
+// where the one before it ended. An acknowledgement is a link in that chain, so it can't take
+// effect ahead of an edit that the browser made earlier.
+import format
+import json { Json }
+import ./ids { Id, Span, Tick, max_tick }
+
+// Text that's indexed by Unicode scalar value, since each of those has an ID.
+pub data Chars { list: List<Char> } where not list.is_empty()
+
+pub Chars is Shown, FromText {
+  misfit = "must be text that isn't empty"
+
+  fn text(self) -> Text {
+    var text = ""
+    for char in @list { text.push_char(char) }
+    text
+  }
+
+  fn read(text: Str) -> Chars? {
+    list = text.char_list()
+    if list.is_empty() { none } else { Chars { list } }
+  }
+}
+
+// The first character has the edit's ID, and follows `after`, or the start of the text if that's
+// none. Each other character has the next tick, and follows the one before it.
+pub data Insert { after: Id? = none, text: Chars }
+
+pub data Delete { chars: List<Span> }
+
+pub type Change = insert(Insert) | delete(Delete) | ack
+
+pub Change is Json { tag = :member("type") }
+
+// How many ticks the change uses up.
+fn Change.ticks(self) -> Size {
+  match self {
+    :insert(insert) => insert.text.list.size
+    :delete(_) | :ack => 1
+  }
+}
+
+// The characters that have to be there first. A span's last stands for all of it.
+fn Change.named(self) -> List<Id> {
+  match self {
+    :insert(insert) => if insert.after is some(after) { [after] } else { [] }
+    :delete(delete) => delete.chars.map(span => span.last())
+    :ack => []
+  }
+}
+
+// `seen` acknowledges each ID in it, along with all that its browser did before.
+pub data Edit { id: Id, prev: Tick, body: format.Flat<Change>, seen: List<Id> = [] }
+  where prev < id.tick, "prev must be below the edit's tick",
+    body.value.ticks() - 1 <= max_tick - id.tick, "the text runs past the last tick",
+    body.value.named().all(char => char.tick < id.tick),
+    "the edit's tick must be above that of each character that it names",
+    (body.value.named() + seen).all(each => each.browser != id.browser or each.tick <= prev),
+    "the edit names something of its own browser's that's later than prev"
+
+pub Edit is Json { omits_defaults = true }
+
+pub fn Edit.new(id: Id, prev: Tick, take change: Change, take seen: List<Id> = []) -> Edit {
+  Edit { id, prev, body: format.Flat(change), seen }
+}
+
+pub fn Edit.change(self) -> read Change { @body.value }
+
+// The last ID that the edit uses up. Its tick is the `prev` of the browser's next edit.
+pub fn Edit.last(self) -> Id { @id.plus(@change().ticks() - 1) }
+
+// What has to be applied before this edit, besides its own browser's earlier edits.
+pub fn Edit.predecessors(self) -> List<Id> { @change().named() + @seen }
