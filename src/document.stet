@@ -1,0 +1,149 @@
+// The characters in their order, including the deleted ones that haven't been purged.
+//
+// The order is that of a replicated growable array (RGA). Each character comes after the one that
+// it follows. Of those that follow the same one, the higher ID comes first, with all that follows
+// it.
+import sorted { SortedMap }
+import ./edits { Chars }
+import ./ids { Id, Name, Span, Tick }
+import ./runs { Run }
+
+// A position in `Document.pieces`.
+type Slot = Size
+
+// A run whose characters are in `Document.chars`, from `offset` on, so that a split copies no text.
+data Piece { id: Id, size: Size, offset: Size, deleted_by: List<Id> = [], next: Slot? = none }
+
+// The pieces are a linked list, in the text's order. `slots` finds each by its first ID.
+pub type Document {
+  chars: List<Char> = [],
+  pieces: List<Piece> = [],
+  first: Slot? = none,
+  slots: SortedMap<(Name, Tick), Slot> = SortedMap.new(),
+}
+
+pub fn Document.of(in_order: [Run]) -> Document {
+  var document = Document {}, left: Slot? = none
+  for run in in_order {
+    offset = document.chars.size
+    document.chars.extend(run.text.list)
+    piece = Piece { id: run.id, size: run.text.list.size, offset, deleted_by: run.deleted_by }
+    left = document.link_after(left, piece)
+  }
+
+  document
+}
+
+pub fn Document.text(self) -> Text {
+  var text = ""
+  @each_piece((piece, chars) => if piece.deleted_by.is_empty() {
+    for char in chars { text.push_char(char) }
+  })
+
+  text
+}
+
+// Returns the document as the fewest runs that can hold it.
+pub fn Document.to_runs(self) -> List<Run> {
+  var in_order = List<Run>()
+  @each_piece((piece, chars) => {
+    in_order.push(Run { id: piece.id, text: Chars { list: chars }, deleted_by: piece.deleted_by })
+  })
+
+  runs.pack(in_order)
+}
+
+// Returns the edits that have deleted a character, or none if there's no such character.
+pub fn Document.deletions_of(self, char: Id) -> [Id]? { @pieces[try @find(char)].deleted_by[..] }
+
+// Adds characters with new IDs, starting at `id`. `after` has to be here, and below `id`.
+pub fn Document.insert(edit self, id: Id, after: Id?, text: Chars) {
+  var left: Slot? = none
+  if after is some(char) {
+    @split_after(char)
+    left = @find(char) else panic("an insert follows a character that's here")
+  }
+
+  // A character's ID is above that of the one it follows. So this passes the higher ones that
+  // follow `after`, with all that follows them, and nothing else.
+  while @slot_after(left) is some(right) and id < @pieces[right].id { left = right }
+
+  piece = Piece { id, size: text.list.size, offset: @chars.size }
+  @chars.extend(text.list)
+  if left is some(slot) and piece.extends(@pieces[slot]) {
+    @pieces[slot].size += piece.size
+  } else {
+    _ = @link_after(left, piece)
+  }
+}
+
+// Marks the span's characters as deleted. It may include IDs that no character here has.
+pub fn Document.delete(edit self, span: Span, deletion: Id) {
+  @split_after(span.first.plus(-1))
+  @split_after(span.last())
+  for entry in @slots.iter().at_least(key_of(span.first)).at_most(key_of(span.last())) {
+    edit deleted_by = @pieces[entry.value].deleted_by
+    at = deleted_by.partition_point(each => each < deletion)
+    if deleted_by.get(at) != deletion { deleted_by.insert(at, deletion) }
+  }
+}
+
+fn key_of(id: Id) -> (Name, Tick) { (id.browser, id.tick) }
+
+// Returns true if this piece, which has just been typed, can become the end of `left`.
+fn Piece.extends(self, left: Piece) -> Bool {
+  @id.continues(left.id, left.size)
+    and @offset == left.offset + left.size
+    and left.deleted_by.is_empty()
+}
+
+fn Document.each_piece(self, visit: fn(Piece, [Char])) {
+  var next = @first
+  while next is some(slot) {
+    piece = @pieces[slot]
+    visit(piece, @chars[piece.offset..piece.offset + piece.size])
+    next = piece.next
+  }
+}
+
+fn Document.find(self, char: Id) -> Slot? {
+  slot = (try @slots.iter().at_most(key_of(char)).descending().first()).value
+  piece = @pieces[slot]
+  if piece.id.browser == char.browser and char.tick < piece.id.tick + piece.size {
+    slot
+  } else {
+    none
+  }
+}
+
+// A `left` of none is the start of the text, here and below.
+fn Document.slot_after(self, left: Slot?) -> Slot? {
+  if left is some(slot) { @pieces[slot].next } else { @first }
+}
+
+fn Document.link_after(edit self, left: Slot?, take piece: Piece) -> Slot {
+  slot = @pieces.size
+  piece.next = @slot_after(left)
+  if left is some(before) { @pieces[before].next = slot } else { @first = slot }
+  _ = @slots.put(key_of(piece.id), slot)
+  @pieces.push(piece)
+  slot
+}
+
+// Makes `char` the last of its piece, if it's here.
+fn Document.split_after(edit self, char: Id) {
+  slot = @find(char) else return
+  whole = @pieces[slot]
+  kept = char.tick - whole.id.tick + 1
+  if kept == whole.size { return }
+
+  tail = Piece {
+    id: char.plus(1),
+    size: whole.size - kept,
+    offset: whole.offset + kept,
+    deleted_by: whole.deleted_by,
+  }
+
+  @pieces[slot].size = kept
+  _ = @link_after(slot, tail)
+}
