@@ -40,6 +40,9 @@ fn read_tick(digits: Str) -> Tick? {
 
 pub fn Id.plus(self, ticks: Int) -> Id { Id { ..self, tick: @tick + ticks } }
 
+// An ID stands for itself and all that its browser did before.
+pub spec fn Id.covers(self, other: Id) -> Bool { other.browser == @browser and other.tick <= @tick }
+
 // Returns true if this ID comes right after the `size` IDs that begin with `first`.
 pub fn Id.continues(self, first: Id, size: Size) -> Bool {
   @tick == first.tick + size and @browser == first.browser
@@ -77,7 +80,7 @@ pub Version is StandIn {
 // Returns the least version that has all of these.
 pub fn Version.of(ids: [Id]) -> Version {
   var version = Version {}
-  for id in ids { version.include(id) }
+  version.include_all(ids)
   version
 }
 
@@ -88,6 +91,20 @@ pub fn Version.has(self, id: Id) -> Bool { id.tick <= @tick_of(id.browser) }
 // Adds `id`, and all that its browser did before.
 pub fn Version.include(edit self, id: Id) {
   if not @has(id) { @ticks[id.browser] = id.tick }
+}
+
+pub fn Version.include_all(edit self, ids: [Id]) {
+  claim every other: Id {
+    @has(other) == ((old self).has(other) or any id in ids { id.covers(other) })
+  }
+
+  for at, id in ids {
+    invariant every other: Id {
+      @has(other) == ((old self).has(other) or any done in ids[..at] { done.covers(other) })
+    }
+
+    @include(id)
+  }
 }
 
 // Returns each browser's last ID, in the order of their names.

@@ -1,0 +1,89 @@
+// Who takes part, how much of each one's editing has been applied, and what each has acknowledged.
+// That decides when an edit may be applied, and when a deleted character may be purged.
+import json { Json }
+import ./edits { Edit }
+import ./ids { Id, Name, Version }
+
+// - `acked` is what its applied edits have acknowledged, along with those edits themselves.
+// - `joined_at` is what had been applied when it enrolled.
+pub data Browser { acked: Version, joined_at: Version }
+
+pub type Roster {
+  pub readonly enrolled: Map<Name, Browser> = Map(),
+  pub readonly applied: Version = Version.of([]),
+}
+
+pub Roster is Json
+
+pub fn Roster.new() -> Roster { Roster {} }
+
+// Enrolling a browser again changes nothing.
+pub fn Roster.enroll(edit self, name: Name) {
+  claim @enrolled.has(name)
+  claim if (old @enrolled).has(name) { identical(self, old self) }
+
+  // A newcomer has acknowledged nothing, but can't refer to what was deleted before it came.
+  claim if not (old @enrolled).has(name) {
+    every id: Id {
+      (id.tick == 0 or not @has_acked(name, id)) and @knows(name, id) == @applied.has(id)
+    }
+  }
+
+  if not @enrolled.has(name) {
+    @enrolled[name] = Browser { acked: Version.of([]), joined_at: @applied }
+  }
+}
+
+pub fn Roster.has_acked(self, name: Name, id: Id) -> Bool {
+  @enrolled.get(name) is some(browser) and browser.acked.has(id)
+}
+
+// Returns true if all of the browser's edits from here on were made knowing of this one.
+pub fn Roster.knows(self, name: Name, id: Id) -> Bool {
+  @has_acked(name, id) or (@enrolled.get(name) is some(browser) and browser.joined_at.has(id))
+}
+
+// Returns true if the edit is its browser's next, and none of its predecessors is missing.
+pub fn Roster.is_ready(self, op: Edit) -> Bool {
+  @enrolled.has(op.id.browser)
+    and op.prev == @applied.tick_of(op.id.browser)
+    and op.predecessors().all(id => @applied.has(id))
+}
+
+// Counts an edit as applied. Nothing else adds to what a browser has acknowledged.
+pub fn Roster.record(edit self, op: Edit) {
+  // So an acknowledgement only counts once all of its browser's earlier edits have been applied.
+  proved require op.prev == @applied.tick_of(op.id.browser)
+  proved require every id in op.predecessors() { @applied.has(id) }
+
+  claim every name: Name {
+    @applied.tick_of(name)
+      == if name == op.id.browser { op.last().tick } else { (old @applied).tick_of(name) }
+  }
+
+  // Nobody is taken to have acknowledged more than they said.
+  claim every name: Name {
+    every id: Id {
+      if @has_acked(name, id) and not (old self).has_acked(name, id) {
+        name == op.id.browser and (op.last().covers(id) or any seen in op.seen { seen.covers(id) })
+      }
+    }
+  }
+
+  @applied.include(op.last())
+  edit author = @enrolled.get(op.id.browser) else panic("an applied edit's browser is enrolled")
+  author.acked.include(op.last())
+  author.acked.include_all(op.seen)
+}
+
+// Returns true if the edit has been applied, and every enrolled browser has acknowledged it.
+pub fn Roster.is_settled(self, id: Id) -> Bool {
+  claim result == (@applied.has(id) and every name, _ in @enrolled { @has_acked(name, id) })
+
+  // No edit that was made in ignorance of this one is still to come.
+  claim if result {
+    every name, _ in @enrolled { @knows(name, id) }
+  }
+
+  @applied.has(id) and @enrolled.all((_, browser) => browser.acked.has(id))
+}
