@@ -1,0 +1,92 @@
+// One shared file's state, and what each event does to it. It uses no ports.
+import json { Json }
+import ./document { Document }
+import ./edits { Edit }
+import ./held { Held }
+import ./ids { Id, Name }
+import ./roster { Roster }
+
+pub type Engine {
+  pub readonly roster: Roster = Roster(),
+  pub readonly document: Document = Document.of([]),
+  pub readonly held: Held = Held(),
+}
+
+pub type Refusal = not_enrolled(Name) | conflict(Id)
+
+pub Refusal is Shown {
+  fn text(self) -> Text {
+    match self {
+      :not_enrolled(name) => "{name} isn't enrolled"
+      :conflict(id) => "{id} conflicts with another edit from that browser"
+    }
+  }
+}
+
+// What became of some edits. `applied` includes the held ones that they released, and the void
+// ones.
+pub data Receipt { applied: Int = 0, duplicates: Int = 0, void: List<Id> = [] }
+
+pub Receipt is Json
+
+pub fn Engine.new() -> Engine { Engine {} }
+
+pub fn Engine.enroll(edit self, name: Name) { @roster.enroll(name) }
+
+// Applies an edit and all that were waiting for it, or holds it back, or finds that it's a
+// duplicate.
+pub fn Engine.receive(edit self, op: Edit, edit receipt: Receipt) {
+  claim if fails { identical(self, old self) }
+
+  @check_names(op)
+  if @is_duplicate(op) {
+    receipt.duplicates += 1
+  } else if @roster.is_ready(op) {
+    @apply(op, edit receipt)
+    while @held.take_ready(@roster) is some(released) { @apply(released, edit receipt) }
+  } else {
+    @held.add(op)
+  }
+}
+
+// An edit that waited for a stranger would hold up the rest of its browser's edits for good.
+fn Engine.check_names(self, op: Edit) {
+  for id in [op.id] + op.predecessors() {
+    if not @roster.enrolled.has(id.browser) { fail Refusal.not_enrolled(id.browser) }
+  }
+}
+
+// Fails if a different edit has already taken this one's place.
+fn Engine.is_duplicate(self, op: Edit) -> Bool {
+  if op.prev < @roster.applied.tick_of(op.id.browser) {
+    if not @roster.applied.has(op.last()) { fail Refusal.conflict(op.id) }
+    return true
+  }
+
+  waiting = @held.overlapping(op) else return false
+  if waiting != op { fail Refusal.conflict(op.id) }
+  true
+}
+
+fn Engine.apply(edit self, op: Edit, edit receipt: Receipt) {
+  proved require @roster.is_ready(op)
+
+  @roster.record(op)  // This comes first, since the edit was made knowing what it acknowledges.
+  receipt.applied += 1
+  is_void = @is_void(op)
+  match op.change() {
+    :insert(_) if is_void => receipt.void.push(op.id)
+    :insert(insert) => @document.insert(op.id, insert.after, insert.text)
+    :delete(delete) => for span in delete.chars { @document.delete(span, op.id) }
+    :ack => {}
+  }
+}
+
+// An insert is void if it follows something that was never a character, or that its browser knew to
+// be deleted. Every browser knows that of a purged character, so purging doesn't change the answer.
+fn Engine.is_void(self, op: Edit) -> Bool {
+  :insert(insert) = op.change() else return false
+  after = insert.after else return false
+  deletions = @document.deletions_of(after) else return true
+  deletions.any(deletion => @roster.knows(op.id.browser, deletion))
+}

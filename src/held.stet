@@ -1,0 +1,38 @@
+// The edits that have arrived ahead of their predecessors.
+import sorted { SortedMap }
+import ./edits { Edit }
+import ./ids { Name, Tick }
+import ./roster { Roster }
+
+// Each browser's edits by their `prev`. No two of them overlap.
+pub type Held { queues: Map<Name, SortedMap<Tick, Edit>> = Map() }
+
+pub fn Held.new() -> Held { Held {} }
+
+pub fn Held.size(self) -> Int { @queues.map((_, queue) => queue.size).sum() }
+
+pub fn Held.add(edit self, op: Edit) {
+  _ = @queues.get_or_insert(op.id.browser, SortedMap.new()).put(op.prev, op)
+}
+
+// Returns an edit that has some of the same place in its browser's chain.
+pub fn Held.overlapping(self, op: Edit) -> read Edit? {
+  queue = try @queues.get(op.id.browser)
+  nearest = try queue.iter().less_than(op.last().tick).descending().first()
+  if nearest.value.last().tick > op.prev { nearest.value } else { none }
+}
+
+// Removes and returns an edit that has nothing left to wait for.
+pub fn Held.take_ready(edit self, roster: Roster) -> Edit? {
+  claim if result is some(op) { roster.is_ready(op) }
+
+  for _, edit queue in @queues {
+    if queue.first() is some(first) and roster.is_ready(first.value) {
+      ready = first.value
+      _ = queue.pop_first()
+      return ready
+    }
+  }
+
+  none
+}
