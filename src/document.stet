@@ -12,7 +12,14 @@ import ./runs { Run }
 type Slot = Size
 
 // A run whose characters are in `Document.chars`, from `offset` on, so that a split copies no text.
-data Piece { id: Id, size: Size, offset: Size, deleted_by: List<Id> = [], next: Slot? = none }
+data Piece {
+  id: Id,
+  size: Size,
+  offset: Size,
+  deleted_by: List<Id> = [],
+  ranks_as: Id? = none,
+  next: Slot? = none,
+}
 
 // The pieces are a linked list, in the text's order. `slots` finds each by its first ID.
 pub type Document {
@@ -27,7 +34,14 @@ pub fn Document.of(in_order: [Run]) -> Document {
   for run in in_order {
     offset = document.chars.size
     document.chars.extend(run.text.list)
-    piece = Piece { id: run.id, size: run.text.list.size, offset, deleted_by: run.deleted_by }
+    piece = Piece {
+      id: run.id,
+      size: run.text.list.size,
+      offset,
+      deleted_by: run.deleted_by,
+      ranks_as: run.ranks_as,
+    }
+
     left = document.link_after(left, piece)
   }
 
@@ -47,7 +61,12 @@ pub fn Document.text(self) -> Text {
 pub fn Document.to_runs(self) -> List<Run> {
   var in_order = List<Run>()
   @each_piece((piece, chars) => {
-    in_order.push(Run { id: piece.id, text: Chars { list: chars }, deleted_by: piece.deleted_by })
+    in_order.push(Run {
+      id: piece.id,
+      text: Chars { list: chars },
+      deleted_by: piece.deleted_by,
+      ranks_as: piece.ranks_as,
+    })
   })
 
   runs.pack(in_order)
@@ -66,7 +85,7 @@ pub fn Document.insert(edit self, id: Id, after: Id?, text: Chars) {
 
   // A character's ID is above that of the one it follows. So this passes the higher ones that
   // follow `after`, with all that follows them, and nothing else.
-  while @slot_after(left) is some(right) and id < @pieces[right].id { left = right }
+  while @slot_after(left) is some(right) and id < @pieces[right].rank() { left = right }
 
   piece = Piece { id, size: text.list.size, offset: @chars.size }
   @chars.extend(text.list)
@@ -89,6 +108,8 @@ pub fn Document.delete(edit self, span: Span, deletion: Id) {
 }
 
 fn key_of(id: Id) -> (Name, Tick) { (id.browser, id.tick) }
+
+fn Piece.rank(self) -> read Id { @ranks_as else @id }
 
 // Returns true if this piece, which has just been typed, can become the end of `left`.
 fn Piece.extends(self, left: Piece) -> Bool {

@@ -5,6 +5,7 @@ import ./edits { Edit }
 import ./held { Held }
 import ./ids { Id, Name }
 import ./roster { Roster }
+import ./runs
 
 pub type Engine {
   pub readonly roster: Roster = Roster(),
@@ -47,6 +48,11 @@ pub fn Engine.receive(edit self, op: Edit, edit receipt: Receipt) {
   } else {
     @held.add(op)
   }
+}
+
+// Forgets what no browser can still refer to.
+pub fn Engine.compact(edit self) {
+  @document = Document.of(runs.purge(@document.to_runs(), @roster))
 }
 
 // An edit that waited for a stranger would hold up the rest of its browser's edits for good.

@@ -1,4 +1,5 @@
-import ./samples { ack, deletion, id, typing }
+import ./runs { Run }
+import ./samples { ack, chars, deletion, id, typing }
 
 fn classroom() -> Engine {
   var engine = Engine()
@@ -69,4 +70,72 @@ test "typing after a deleted character works, unless the browser knew that it wa
   ])
   expect receipt.void == [id("cy:4"), id("cy:5"), id("ann:5")]
   expect engine.document.text() == "aXc!"
+}
+
+fn Engine.keeps_after_compaction(edit self, char: Str) -> Bool {
+  @compact()
+  @document.deletions_of(id(char)) is not none
+}
+
+test "a purge waits for every acknowledgement, and for the edits that were made before it" {
+  var engine = classroom()
+  engine.send([
+    typing("ann:1", 0, "", "abc"),
+    deletion("ann:4", 3, "ann:2"),
+    ack("bob:1", 0, "ann:4"),
+  ])
+  expect engine.keeps_after_compaction("ann:2")
+
+  // Cy's acknowledgement overtakes what she typed after the b while she was offline.
+  engine.send([ack("cy:5", 4, "ann:4")])
+  expect engine.keeps_after_compaction("ann:2")
+
+  engine.send([typing("cy:4", 0, "ann:2", "X")])
+  expect not engine.keeps_after_compaction("ann:2")
+  expect engine.document.text() == "aXc"
+}
+
+test "a purge rejoins the run that the purged characters had split" {
+  var engine = classroom()
+  engine.send([
+    typing("ann:1", 0, "", "abc"),
+    typing("bob:4", 0, "ann:1", "typo"),
+    deletion("bob:8", 7, "bob:4-7"),
+    ack("ann:4", 3, "bob:8"),
+    ack("cy:1", 0, "bob:8"),
+  ])
+  engine.compact()
+  expect engine.document.to_runs() == [Run { id: id("ann:1"), text: chars("abc") }]
+}
+
+// The X ranks above the b, and below the Z that follows the b. If the b left no trace, it'd pass
+// the Z.
+test "a purged character still stops an insert that doesn't name it" {
+  var engine = classroom()
+  engine.send([
+    typing("ann:1", 0, "", "ab"),
+    typing("bob:50", 0, "ann:2", "Z"),
+    deletion("ann:3", 2, "ann:2"),
+    ack("bob:51", 50, "ann:3"),
+    ack("cy:4", 0, "ann:3"),
+  ])
+  if each(false, true) { expect not engine.keeps_after_compaction("ann:2") }
+  engine.send([typing("cy:5", 4, "ann:1", "X")])
+  expect engine.document.text() == "aXZ"
+}
+
+test "an edit that names a character after acknowledging its deletion does the same, purged or not" {
+  var engine = classroom()
+  engine.send([typing("ann:1", 0, "", "abc"), deletion("ann:4", 3, "ann:2")])
+  engine.send([ack("bob:1", 0, "ann:4"), ack("cy:1", 0, "ann:4")])
+  if each(false, true) { expect not engine.keeps_after_compaction("ann:2") }
+
+  engine.enroll("dee")
+  late = [
+    typing("bob:5", 1, "ann:2", "X"),
+    typing("dee:5", 0, "ann:2", "Y"),
+    deletion("cy:5", 1, "ann:1-2"),
+  ]
+  expect engine.receipt_for(late) == Receipt { applied: 3, void: [id("bob:5"), id("dee:5")] }
+  expect engine.document.text() == "c"
 }

@@ -1,16 +1,24 @@
-// The text as a list of runs, which is how a snapshot holds it.
+// The text as a list of runs, which is how a snapshot holds it, and the purging of deleted ones.
 import json { Json }
 import ./edits { Chars }
 import ./ids { Id }
+import ./roster { Roster }
 
 // Adjacent characters with consecutive IDs, starting at `id`.
 // - `deleted_by` has the edits that deleted them, in order. It's empty while they're visible.
-pub data Run { id: Id, text: Chars, deleted_by: List<Id> = [] }
+// - `ranks_as` is the lowest ID that was purged from just before them, if that's below their own.
+pub data Run { id: Id, text: Chars, deleted_by: List<Id> = [], ranks_as: Id? = none }
 
 pub Run is Json { omits_defaults = true }
 
+// An insert moves right from the character that it follows, and stops at the first lower rank. A
+// deleted character can be what stops it, so one that's purged leaves its rank to the next run.
+pub fn Run.rank(self) -> Id { @ranks_as else @id }
+
 fn Run.continues(self, earlier: Run) -> Bool {
-  @id.continues(earlier.id, earlier.text.list.size) and @deleted_by == earlier.deleted_by
+  @id.continues(earlier.id, earlier.text.list.size)
+    and @deleted_by == earlier.deleted_by
+    and @ranks_as is none
 }
 
 // Joins each run to the one before it, where one run can stand for both.
@@ -25,4 +33,91 @@ pub fn pack(take runs: List<Run>) -> List<Run> {
   }
 
   packed
+}
+
+fn Run.can_purge(self, roster: Roster) -> Bool {
+  claim result == any deletion in @deleted_by {
+    roster.applied.has(deletion)
+      and every name, _ in roster.enrolled { roster.has_acked(name, deletion) }
+  }
+
+  // It isn't visible, and nobody can still type after it.
+  claim if result { not @deleted_by.is_empty() }
+  claim if result {
+    every name, _ in roster.enrolled {
+      any deletion in @deleted_by { roster.knows(name, deletion) }
+    }
+  }
+
+  @deleted_by.any(deletion => roster.is_settled(deletion))
+}
+
+// Leaves out the runs that no browser can still refer to.
+pub fn purge(runs: [Run], roster: Roster) -> List<Run> {
+  // The others stay, in their order.
+  claim result.map(unranked) == runs.filter(run => not run.can_purge(roster)).map(unranked)
+
+  // An insert lands at the same place in the text as it would have, unless it follows a purged run.
+  claim every after: Id? {
+    every id: Id {
+      if is_kept(runs, after, roster) {
+        walk(result, after, id).offset == walk(runs, after, id).offset
+      }
+    }
+  }
+
+  var kept = List<Run>(), lowest_purged: Id? = none
+  for at, run in runs {
+    invariant kept.map(unranked)
+      == runs[..at].filter(each => not each.can_purge(roster)).map(unranked)
+    invariant every after: Id? {
+      every id: Id {
+        if is_kept(runs, after, roster) {
+          walk(runs[..at], after, id) == walk(kept, after, id).meeting(lowest_purged, id)
+        }
+      }
+    }
+
+    rank = if lowest_purged is some(lowest) and lowest < run.rank() { lowest } else { run.rank() }
+    if run.can_purge(roster) {
+      lowest_purged = rank
+    } else {
+      kept.push(Run { ..run, ranks_as: if rank == run.id { none } else { rank } })
+      lowest_purged = none
+    }
+  }
+
+  kept
+}
+
+spec fn unranked(run: Run) -> Run { Run { ..run, ranks_as: none } }
+
+spec fn is_kept(runs: [Run], id: Id?, roster: Roster) -> Bool {
+  every run in runs { run.id != id or not run.can_purge(roster) }
+}
+
+// An insert's search for its place. `offset` counts the visible characters to its left.
+type Stage = finding | passing | landed
+spec data Walk { stage: Stage, offset: Int }
+
+spec fn Walk.meeting(self, rank: Id?, id: Id) -> Walk {
+  if @stage is :passing and rank is some(met) and met < id {
+    Walk { ..self, stage: :landed }
+  } else {
+    self
+  }
+}
+
+// How far the insert `id` gets among these runs, from the run whose ID is `after`, or from the
+// start.
+spec fn walk(runs: [Run], after: Id?, id: Id) -> Walk {
+  run = runs.last()
+    else return Walk { stage: if after is none { :passing } else { :finding }, offset: 0 }
+  so_far = walk(runs[..runs.size - 1], after, id).meeting(run.rank(), id)
+  if so_far.stage is :landed { return so_far }
+
+  Walk {
+    stage: if run.id == after { :passing } else { so_far.stage },
+    offset: so_far.offset + if run.deleted_by.is_empty() { run.text.list.size } else { 0 },
+  }
 }
