@@ -72,3 +72,35 @@ pub fn Edit.last(self) -> Id { @id.plus(@change().ticks() - 1) }
 
 // What has to be applied before this edit, besides its own browser's earlier edits.
 pub fn Edit.predecessors(self) -> List<Id> { @change().named() + @seen }
+
+// Returns the edit that has just this one's ticks after `prev` and through `last`, as if it had
+// been sent by itself with no `seen`. Returns none if no part of this edit lies there.
+pub fn Edit.part(self, prev: Tick, last: Tick) -> Edit? {
+  if not (@prev <= prev < last <= @last().tick) { return none }
+  if @change() is :ack { return Edit(Id { ..@id, tick: last }, prev, :ack) }
+  if last < @id.tick { return none }
+  :insert(insert) = @change() else return Edit(@id, prev, @change())
+
+  skipped = max(prev + 1 - @id.tick, 0)
+  after = if skipped == 0 { insert.after } else { @id.plus(skipped - 1) }
+  text = Chars { list: insert.text.list[skipped..last - @id.tick + 1] }
+  Edit(@id.plus(skipped), prev, :insert(Insert { after, text }))
+}
+
+// Makes this edit stand for the next in its chain too, apart from that one's `seen`, if it can.
+pub fn Edit.absorb(edit self, next: Edit) -> Bool {
+  last = @last()
+  if @change() is :ack and next.change() is :ack {
+    @id = next.id  // allow(slow-guard): an acknowledgement names few IDs
+    return true
+  }
+
+  :insert(more) = next.change() else return false
+  if more.after != last or not next.id.continues(last, 1) { return false }
+  if edit @body.value is :insert(insert) {
+    insert.text.list.extend(more.text.list)  // allow(slow-guard): it doesn't loop over the text
+    return true
+  }
+
+  false
+}

@@ -3,6 +3,7 @@ import json { Json }
 import ./document { Document }
 import ./edits { Edit }
 import ./held { Held }
+import ./history { History }
 import ./ids { Id, Name }
 import ./roster { Roster }
 import ./runs
@@ -11,6 +12,7 @@ pub type Engine {
   pub readonly roster: Roster = Roster(),
   pub readonly document: Document = Document.of([]),
   pub readonly held: Held = Held(),
+  history: History = History(),
 }
 
 pub type Refusal = not_enrolled(Name) | conflict(Id)
@@ -53,6 +55,16 @@ pub fn Engine.receive(edit self, op: Edit, edit receipt: Receipt) {
 // Forgets what no browser can still refer to.
 pub fn Engine.compact(edit self) {
   @document = Document.of(runs.purge(@document.to_runs(), @roster))
+  @history.forget_settled(@roster)
+}
+
+// Returns the edits that a browser lacks, if it has what it has acknowledged and all up to `have`.
+// Returns none if some were forgotten before it enrolled.
+pub fn Engine.lacking(self, name: Name, have: [Id]) -> List<Edit>? {
+  browser = @roster.enrolled.get(name) else fail Refusal.not_enrolled(name)
+  var known = copy browser.acked
+  known.include_all(have)
+  @history.between(known, @roster.applied)
 }
 
 // An edit that waited for a stranger would hold up the rest of its browser's edits for good.
@@ -65,7 +77,10 @@ fn Engine.check_names(self, op: Edit) {
 // Fails if a different edit has already taken this one's place.
 fn Engine.is_duplicate(self, op: Edit) -> Bool {
   if op.prev < @roster.applied.tick_of(op.id.browser) {
-    if not @roster.applied.has(op.last()) { fail Refusal.conflict(op.id) }
+    if not @roster.applied.has(op.last()) or @history.contradicts(op) {
+      fail Refusal.conflict(op.id)
+    }
+
     return true
   }
 
@@ -80,6 +95,7 @@ fn Engine.apply(edit self, op: Edit, edit receipt: Receipt) {
   @roster.record(op)  // This comes first, since the edit was made knowing what it acknowledges.
   receipt.applied += 1
   is_void = @is_void(op)
+  @history.add(op, is_void)
   match op.change() {
     :insert(_) if is_void => receipt.void.push(op.id)
     :insert(insert) => @document.insert(op.id, insert.after, insert.text)

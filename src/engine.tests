@@ -42,6 +42,7 @@ test "an edit can't take the place of another" {
   engine.send([typing("ann:1", 0, "", "ab"), typing("ann:5", 4, "", "ef")])
   op = each(
     typing("ann:1", 0, "", "abc"),
+    typing("ann:1", 0, "", "AB"),
     typing("ann:3", 0, "", "c"),
     typing("ann:3", 2, "", "cde"),
     typing("ann:5", 4, "", "EF"),
@@ -138,4 +139,18 @@ test "an edit that names a character after acknowledging its deletion does the s
   ]
   expect engine.receipt_for(late) == Receipt { applied: 3, void: [id("bob:5"), id("dee:5")] }
   expect engine.document.text() == "c"
+}
+
+test "a returning browser gets what it lacks in causal order, without its own or held edits" {
+  var engine = classroom()
+  ops = [
+    typing("bob:1", 0, "", "a"),
+    typing("ann:2", 0, "bob:1", "b"),
+    deletion("bob:3", 1, "ann:2"),
+  ]
+  engine.send(ops.reversed() + [typing("cy:1", 0, "", "mine"), typing("ann:9", 8, "", "held")])
+  engine.compact()
+  expect engine.lacking("cy", []) is some(all) and all == ops
+  expect engine.lacking("cy", [id("bob:1")]) is some(rest) and rest == ops[1..]
+  expect engine.lacking("eve", []) fails Refusal.not_enrolled("eve")
 }

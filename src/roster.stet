@@ -2,7 +2,7 @@
 // That decides when an edit may be applied, and when a deleted character may be purged.
 import json { Json }
 import ./edits { Edit }
-import ./ids { Id, Name, Version }
+import ./ids { Id, Name, Tick, Version }
 
 // - `acked` is what its applied edits have acknowledged, along with those edits themselves.
 // - `joined_at` is what had been applied when it enrolled.
@@ -86,4 +86,14 @@ pub fn Roster.is_settled(self, id: Id) -> Bool {
   }
 
   @applied.has(id) and @enrolled.all((_, browser) => browser.acked.has(id))
+}
+
+// Returns the tick through which a browser's edits are settled.
+pub fn Roster.settled_tick(self, author: Name) -> Tick {
+  claim every tick: Tick {
+    (tick <= result) == @is_settled(Id { tick, browser: author })
+  }
+
+  applied = @applied.tick_of(author)
+  min(applied, @enrolled.map((_, browser) => browser.acked.tick_of(author)).min() else applied)
 }
