@@ -29,6 +29,11 @@ pub type Document {
   slots: SortedMap<(Name, Tick), Slot> = SortedMap.new(),
 }
 
+pub Document is StandIn {
+  fn stand_in(self) -> List<Run> { @to_runs() }
+  fn from_stand_in(take in_order: List<Run>) -> Document? { Document.of(in_order) }
+}
+
 pub fn Document.of(in_order: [Run]) -> Document {
   var document = Document {}, left: Slot? = none
   for run in in_order {

@@ -91,14 +91,16 @@ pub fn Edit.part(self, prev: Tick, last: Tick) -> Edit? {
 pub fn Edit.absorb(edit self, next: Edit) -> Bool {
   last = @last()
   if @change() is :ack and next.change() is :ack {
-    @id = next.id  // allow(slow-guard): an acknowledgement names few IDs
+    // allow(slow-guard): it loops over the IDs that the edit names, and an acknowledgement has few.
+    @id = next.id
     return true
   }
 
   :insert(more) = next.change() else return false
   if more.after != last or not next.id.continues(last, 1) { return false }
   if edit @body.value is :insert(insert) {
-    insert.text.list.extend(more.text.list)  // allow(slow-guard): it doesn't loop over the text
+    // allow(slow-guard): it loops over the IDs that the edit names, and not over the text.
+    insert.text.list.extend(more.text.list)
     return true
   }
 

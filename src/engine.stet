@@ -15,6 +15,9 @@ pub type Engine {
   history: History = History(),
 }
 
+// This is the form of a sealed snapshot.
+pub Engine is Json { is_saved = true }
+
 pub type Refusal = not_enrolled(Name) | conflict(Id)
 
 pub Refusal is Shown {

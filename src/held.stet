@@ -7,6 +7,20 @@ import ./roster { Roster }
 // Each browser's edits by their `prev`. No two of them overlap.
 pub type Held { queues: Map<Name, SortedMap<Tick, Edit>> = Map() }
 
+pub Held is StandIn {
+  fn stand_in(self) -> List<Edit> {
+    var ops = List<Edit>()
+    for _, queue in @queues { ops.append(queue.values()) }
+    ops
+  }
+
+  fn from_stand_in(take ops: List<Edit>) -> Held? {
+    var held = Held()
+    for op in ops { held.add(op) }
+    held
+  }
+}
+
 pub fn Held.new() -> Held { Held {} }
 
 pub fn Held.size(self) -> Int { @queues.map((_, queue) => queue.size).sum() }

@@ -1,5 +1,6 @@
 // Whole random sessions, in which browsers edit offline and the network reorders and repeats their
 // edits. The engine is compared with a model that's written from the rules in NOTES.md.
+import json
 import random
 import ./edits { Chars, Delete, Edit, Insert }
 import ./engine { Engine, Receipt }
@@ -135,7 +136,7 @@ test "order, repeats and compaction change nothing, and exactly the right charac
   var browsers = names.map(name => Browser { name }), made = List<Edit>(), in_flight = List<Edit>()
   for _ in 0..200 {
     edit browser = browsers[rng.below(names.size)]
-    match rng.below(12) {
+    match rng.below(13) {
       0..=3 => {
         op = if rng.chance(0.2) {
           browser.acknowledge()
@@ -151,6 +152,7 @@ test "order, repeats and compaction change nothing, and exactly the right charac
       }
       9 => if rng.choice(made) is some(again) { deliver(again, edit engine, edit expected) }
       10 => browser.catch_up(engine)
+      11 => engine = json.decode_saved<Engine>(json.encode(engine))
       else => {
         engine.compact()
         expect kept_ids(engine) == expected.unpurged()
