@@ -88,10 +88,10 @@ pub fn Edit.part(self, prev: Tick, last: Tick) -> Edit? {
 }
 
 // Makes this edit stand for the next in its chain too, apart from that one's `seen`, if it can.
+// allow(slow-guard): the checks loop over the few IDs that the edit names, and not over its text.
 pub fn Edit.absorb(edit self, next: Edit) -> Bool {
   last = @last()
   if @change() is :ack and next.change() is :ack {
-    // allow(slow-guard): it loops over the IDs that the edit names, and an acknowledgement has few.
     @id = next.id
     return true
   }
@@ -99,7 +99,6 @@ pub fn Edit.absorb(edit self, next: Edit) -> Bool {
   :insert(more) = next.change() else return false
   if more.after != last or not next.id.continues(last, 1) { return false }
   if edit @body.value is :insert(insert) {
-    // allow(slow-guard): it loops over the IDs that the edit names, and not over the text.
     insert.text.list.extend(more.text.list)
     return true
   }
