@@ -3,13 +3,13 @@
 // Drives the store in DIR. Input is read before the store is locked, and output is written after
 // it's unlocked, so a slow pipe holds nobody else up.
 import cli
-import format
 import io
 import json { Json }
 import system
 import ./edits { Edit }
 import ./engine { Receipt, Refusal }
-import ./ids { Name }
+import ./ids { Id, Name }
+import ./reports
 import ./store
 
 // Stores the edits that several browsers make to one text.
@@ -19,23 +19,29 @@ data Options {
 }
 
 type Command =
-  | init                     // make an empty store
-  | enroll(browsers: Names)  // let these browsers edit
-  | apply                    // store the edits on standard input, one JSON object to a line
-  | text                     // print the current text
-  | compact                  // purge what nobody can refer to, and seal a snapshot
+  | init                             // make an empty store
+  | enroll(browsers: Names)          // let these browsers edit
+  | apply                            // store the edits on standard input, one JSON object to a line
+  | text                             // print the current text
+  | missing(browser: Name, Missing)  // print the edits that a browser lacks
+  | snapshot                         // print the runs that a browser can start from
+  | status                           // print what's stored, and how far each browser has got
+  | compact                          // purge what nobody can refer to, and seal a snapshot
+
+data Missing {
+  have: List<Id>,  // the last ID that it has of some browser's, if it hasn't acknowledged that
+}
 
 type Names = List<Name> where it.size > 0
 
 Options is cli.Cli { folder as "DIR", command as "COMMAND" }
+Missing is cli.Cli { have as "--have ID" }
 
 data BadLine { number: Int, why: Text }
 
 BadLine is Shown {
   fn text(self) -> Text { "line {@number}: {@why}" }
 }
-
-data Stored is Json { receipt: format.Flat<Receipt>, held: Int }
 
 fn read_edits() -> List<Edit> {
   var ops = List<Edit>(), number = 0
@@ -49,8 +55,6 @@ fn read_edits() -> List<Edit> {
   ops
 }
 
-fn json_line<T: Json>(value: T) -> Text { "{json.encode(value)}\n" }
-
 // Returns what to print.
 fn run(folder: Path, command: Command) -> Text {
   match command {
@@ -60,9 +64,12 @@ fn run(folder: Path, command: Command) -> Text {
     :compact => store.reseal(folder, _ => {})
     :apply => {
       (receipt, held) = store.receive(folder, read_edits())
-      return json_line(Stored { receipt: format.Flat(receipt), held })
+      return reports.stored(receipt, held)
     }
-    :text => return store.read(folder).engine.document.text()
+    :text => return store.read(folder).document.text()
+    :missing(name, options) => return reports.missing(store.read(folder), name, options.have)
+    :snapshot => return reports.snapshot(store.read(folder))
+    :status => return reports.status(store.read(folder))
   }
 
   ""

@@ -1,5 +1,7 @@
 // These tests run the real main on a simulated machine.
-import server/scenarios { CommandResult, read_file, run_command, write_file }
+import server/scenarios {
+  CommandResult, check_all_or_nothing, check_concurrent, read_file, run_command, write_file,
+}
 
 const hello = `{"type":"insert","id":"ann:1","prev":0,"text":"hello world"}`
 const trim = `{"type":"delete","id":"bob:12","prev":0,"chars":["ann:6-11"]}`
@@ -101,4 +103,38 @@ test "a wrong command line exits with 2" with scenarios {
       expect run_command(arguments).exit_code == 2
     }
   )
+}
+
+test "missing prints what a browser hasn't acknowledged, less what it says it has" with scenarios {
+  with_store(() => {
+    _ = output_of("doc apply", "{exclaim}\n{trim}")
+    expect output_of("doc missing ann") == "{trim}\n"
+    expect output_of("doc missing bob") == "{hello.replace("world", "world!")}\n"
+    expect output_of("doc missing bob --have ann:11") == "{exclaim}\n"
+    expect output_of("doc missing bob --have ann:12") == ""
+    expect run_command("doc missing eve") == failure(1, "eve isn't enrolled")
+  })
+}
+
+test "a newcomer gets a snapshot once the first edits have been forgotten" with scenarios {
+  with_store(() => {
+    _ = output_of("doc apply", trim.replace(`"chars"`, `"seen":["ann:11"],"chars"`))
+    expect output_of("doc compact") == "" and output_of("doc enroll cy") == ""
+    expect output_of("doc missing cy")
+      == `{"type":"snapshot","applied":["ann:11","bob:12"],"runs":[{"id":"ann:1","text":"hello"},`
+        + `{"id":"ann:6","text":" world","deleted_by":["bob:12"]}]}`
+        + "\n"
+    expect output_of("doc snapshot") == output_of("doc missing cy")
+    expect output_of("doc missing cy --have ann:11") == "{trim}\n"
+  })
+}
+
+test "status shows who is holding up a purge" with scenarios {
+  with_store(() => {
+    _ = output_of("doc apply", "{trim}\n{ann_acks}")
+    expect output_of("doc status")
+      == `{"visible":5,"deleted":6,"runs":2,"held":1,"applied":["ann:11","bob:12"],`
+        + `"acked":{"ann":["ann:11"],"bob":["bob:12"]}}`
+        + "\n"
+  })
 }

@@ -20,7 +20,7 @@ pub Unusable is Shown {
   }
 }
 
-pub data Loaded { engine: Engine, layout: Layout }
+data Loaded { engine: Engine, layout: Layout }
 
 fn journal_in(folder: Path) -> Path { "{folder}/journal" }
 
@@ -31,9 +31,9 @@ pub fn create(folder: Path) {
   if io.exists(journal_in(folder)) { io.sync(folder) } else { seal(folder, Engine()) }
 }
 
-pub fn read(folder: Path) -> Loaded {
+pub fn read(folder: Path) -> Engine {
   _lock = lock(folder, shared: true)
-  load(folder)
+  load(folder).engine
 }
 
 // Stores all of the edits, or none if one is refused. Returns how many edits are now held back,
