@@ -3,6 +3,10 @@
 // The snapshot and each record are a frame: the byte 0x1e, a CRC-32C of the payload in hex, the
 // payload and a newline. Payloads are JSON, which has neither of those bytes. Sealing a new
 // snapshot replaces the whole file at once, so a snapshot is never paired with the wrong log.
+//
+// The empty file `writing` is beside the journal from before each write until its sync has
+// succeeded. So if it isn't there, all of the journal is on the disk, and a bad frame is damage and
+// not a crash. Callers lock the folder.
 import crc
 import io
 
@@ -15,9 +19,8 @@ pub Damaged is Shown {
   fn text(self) -> Text { "the journal is damaged at byte {@at}" }
 }
 
-// Where a journal's frames are. It's torn if there are bytes after `end`, the end of the last whole
-// one.
-pub data Layout { log_start: Size, last_start: Size, end: Size, is_torn: Bool }
+// `end` is where the last whole frame ends.
+pub data Layout { log_start: Size, end: Size }
 
 pub data Contents { snapshot: [u8], records: List<[u8]>, layout: Layout }
 
@@ -34,55 +37,65 @@ fn first_payload(bytes: [u8]) -> [u8]? {
   if line.starts_with(checksum(payload)) { payload } else { none }
 }
 
-// A crash can only tear the last frame, so a bad one that's followed by a good one is damage.
-pub fn parse(bytes: [u8]) -> Contents {
+fn parse(bytes: [u8], may_be_torn: Bool) -> Contents {
   snapshot = first_payload(bytes) else fail Damaged { at: 0 }
-  var records = List<[u8]>(), last_start = 0, end = frame_size(snapshot)
+  var records = List<[u8]>(), end = frame_size(snapshot)
   while first_payload(bytes[end..]) is some(record) {
     records.push(record)
-    last_start = end
     end += frame_size(record)
   }
 
+  // A crash can only tear the last frame.
   for at in end..bytes.size {
-    if first_payload(bytes[at..]) is not none { fail Damaged { at: end } }
+    if not may_be_torn or first_payload(bytes[at..]) is not none { fail Damaged { at: end } }
   }
 
-  layout = Layout { log_start: frame_size(snapshot), last_start, end, is_torn: end < bytes.size }
-  Contents { snapshot, records, layout }
+  Contents { snapshot, records, layout: Layout { log_start: frame_size(snapshot), end } }
+}
+
+fn journal_in(folder: Path) -> Path { "{folder}/journal" }
+fn marker_in(folder: Path) -> Path { "{folder}/writing" }
+
+pub fn exists(folder: Path) -> Bool { io.exists(journal_in(folder)) }
+
+pub fn read<T: Owned, E>(folder: Path, replay: fn(Contents) -> T fails E) -> T {
+  bytes = io.read(journal_in(folder))
+  replay(parse(bytes, may_be_torn: io.exists(marker_in(folder))))
+}
+
+// Puts right an interrupted write, so call it before any other. It copies the whole frames to a new
+// file, since bytes whose sync failed can still be read, but may never reach the disk.
+pub fn recover(folder: Path) {
+  if not io.exists(marker_in(folder)) { return }
+  bytes = io.read(journal_in(folder))
+  end = parse(bytes, may_be_torn: true).layout.end
+  while_marked(folder, () => io.save(journal_in(folder), bytes[..end]))
 }
 
 // Replaces the journal with one that has this snapshot and an empty log.
-pub fn seal(path: Path, snapshot: [u8]) {
+pub fn seal(folder: Path, snapshot: [u8]) {
   claim if succeeds { io.save(_, _, true) returned _ }
 
-  io.save(path, frame(snapshot))
+  while_marked(folder, () => io.save(journal_in(folder), frame(snapshot)))
 }
 
-// Makes sure that what was read from the journal is on the disk. The last writer may have been
-// killed before its sync, or that may have failed, and then the bytes only get there if they're
-// written again.
-pub fn make_durable(path: Path, layout: Layout) {
-  file = io.open_to_write(path, create: false)
-  if layout.end > layout.log_start {
-    last = file.read_exact(layout.last_start, layout.end - layout.last_start)
-    file.write_at(layout.last_start, last else fail file.error(:changed))
-    file.sync()
-  }
-
-  io.sync_parent(path)
-}
-
-pub fn append(path: Path, layout: Layout, record: [u8]) {
-  require not layout.is_torn
+pub fn append(folder: Path, layout: Layout, record: [u8]) {
   claim if succeeds { io.File.write_at returned _ }
   claim if succeeds {
     after io.File.write_at(_, _, _) returned _ { io.File.sync returned _ }
   }
 
-  // Otherwise a power cut could keep this frame and tear the one before it.
-  make_durable(path, layout)
-  file = io.open_to_write(path, create: false)
-  file.write_at(layout.end, frame(record))
-  file.sync()
+  file = io.open_to_write(journal_in(folder), create: false)
+  while_marked(folder, () => {
+    file.write_at(layout.end, frame(record))
+    file.sync()
+  })
+}
+
+fn while_marked(folder: Path, write: fn() fails io.Error) {
+  _ = io.open_to_write(marker_in(folder))
+  write()
+
+  // If a power cut brings it back, that only costs a copy.
+  io.remove(marker_in(folder), durable: false)
 }

@@ -3,35 +3,42 @@ import system { FakeDisk }
 // The frames begin at bytes 0, 14 and 27, and end at 40.
 fn sample() -> List<u8> { frame("snap") + frame("one") + frame("two") }
 
-fn records_in(bytes: [u8]) -> List<Text> { parse(bytes).records.map(record => record.utf8_lossy()) }
+fn records_in(bytes: [u8], may_be_torn: Bool) -> List<Text> {
+  parse(bytes, may_be_torn).records.map(record => record.utf8_lossy())
+}
 
 test "records are added after the snapshot, and a new snapshot empties the log"
     with Fs, Disk, FileInfo, FileControl = FakeDisk.new() {
-  seal("journal", "snap")
-  for record in ["one", "two"] { append("journal", parse(io.read("journal")).layout, record) }
-  expect io.read("journal") == sample()
-  expect records_in(sample()) == ["one", "two"]
+  io.make_folders("doc")
+  seal("doc", "snap")
+  for record in ["one", "two"] {
+    append("doc", read("doc", contents => contents.layout), record)
+  }
 
-  seal("journal", "123456789")
-  expect io.read_text("journal") == "\u{1e}e3069283123456789\n"
+  expect io.read("doc/journal") == sample()
+  expect records_in(sample(), may_be_torn: false) == ["one", "two"]
+
+  seal("doc", "123456789")
+  expect io.read_text("doc/journal") == "\u{1e}e3069283123456789\n"
 }
 
-test "a log that's cut anywhere keeps its whole records" {
+test "a log that a crash has cut anywhere keeps its whole records" {
   size = each(14..40)
   bytes = sample()
-  expect records_in(bytes[..size]).size == if size < 27 { 0 } else { 1 }
-  expect parse(bytes[..size]).layout.is_torn == (size != 14 and size != 27)
+  expect records_in(bytes[..size], may_be_torn: true).size == if size < 27 { 0 } else { 1 }
 }
 
-test "a changed bit is damage, unless it's in the last record, which then looks torn" {
+test "any changed bit is damage, except in the last record after a crash" {
   var bytes = sample()
-  at = each(0..40)
+  (at, may_be_torn) = (each(0..40), each(false, true))
   bytes[at] ^= u8(1) << each(0..8)
   if at < 14 {
-    expect records_in(bytes) fails Damaged { at: 0 }
+    expect records_in(bytes, may_be_torn) fails Damaged { at: 0 }
   } else if at < 27 {
-    expect records_in(bytes) fails Damaged { at: 14 }
+    expect records_in(bytes, may_be_torn) fails Damaged { at: 14 }
+  } else if may_be_torn {
+    expect records_in(bytes, may_be_torn) == ["one"]
   } else {
-    expect records_in(bytes) == ["one"] and parse(bytes).layout.is_torn
+    expect records_in(bytes, may_be_torn) fails Damaged { at: 27 }
   }
 }

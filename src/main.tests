@@ -73,13 +73,16 @@ test "a long log is sealed without being asked" with scenarios {
   })
 }
 
-test "a torn batch is ignored with a warning, and can be sent again" with scenarios {
+test "a torn batch is dropped only if a write was interrupted, and can be sent again"
+    with scenarios {
   with_store(() => {
     write_file("doc/journal", journal_text().trim_suffix("\n"))
-    torn = run_command("doc text")
-    expect torn.exit_code == 0 and torn.stdout == "" and torn.stderr.contains("unfinished batch")
-    expect run_command("doc apply", input: hello).exit_code == 0
-    expect output_of("doc text") == "hello world"
+    expect run_command("doc text").exit_code == 3
+
+    write_file("doc/writing", "")
+    expect output_of("doc text") == ""
+    _ = output_of("doc apply", hello)
+    expect output_of("doc text") == "hello world" and read_file("doc/writing") is none
   })
 }
 
@@ -89,8 +92,7 @@ test "a missing or damaged store is reported, and left as it is" with scenarios 
     write_file("doc/journal", damaged)
     for command in ["text", "compact", "apply", "enroll cy"] {
       expect run_command("other {command}") == failure(3, "there's no store in that folder")
-      expect run_command("doc {command}")
-        == failure(3, "the store can't be read: the journal is damaged at byte 0")
+      expect run_command("doc {command}") == failure(3, "the journal is damaged at byte 0")
     }
 
     expect output_of("doc init") == "" and journal_text() == damaged
@@ -137,4 +139,51 @@ test "status shows who is holding up a purge" with scenarios {
         + `"acked":{"ann":["ann:11"],"bob":["bob:12"]}}`
         + "\n"
   })
+}
+
+const reads: List<Text> = ["doc text", "doc status", "doc missing bob"]
+
+test "whatever fails, a command happens completely or not at all" with scenarios {
+  (arguments, input) =
+    each(("doc apply", "{exclaim}\n{ann_acks}"), ("doc compact", ""), ("doc enroll cy", ""))
+  with_store(() => {
+    _ = output_of("doc apply", trim)
+    check_all_or_nothing(arguments, input: input, reads: reads)
+  })
+}
+
+test "whatever fails, a batch that causes a seal and a purge is stored whole or not at all"
+    with scenarios {
+  with_store(() => {
+    paste = `{"type":"insert","id":"bob:13","prev":12,"text":"#"}`.replace("#", "#".repeat(70_000))
+    check_all_or_nothing("doc apply", input: "{trim}\n{exclaim}\n{ann_acks}\n{paste}", reads: reads)
+  })
+}
+
+test "whatever fails, init makes a whole store or none" with scenarios {
+  scenarios.run(main, autostart: false, () => check_all_or_nothing("doc init", reads: [
+    "doc status",
+  ]))
+}
+
+table Concurrent | arguments: Str  | input: Str {
+  ann            | "doc apply"     | exclaim
+  bob            | "doc apply"     | trim
+  enroll         | "doc enroll cy" | ""
+  compact        | "doc compact"   | ""
+  text           | "doc text"      | ""
+}
+
+test "two commands at once act as if one ran after the other" with scenarios {
+  set_time_limit(120s)
+  (first, second) = (each(Concurrent.all), each(Concurrent.all))
+  with_store(
+    () => check_concurrent(
+      first.arguments,
+      second.arguments,
+      reads: reads,
+      first_input: first.input,
+      second_input: second.input,
+    )
+  )
 }

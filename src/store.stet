@@ -2,8 +2,8 @@
 import io
 import json { Json }
 import ./edits { Edit }
-import ./engine { Engine, Receipt, Refusal }
-import ./journal { Layout }
+import ./engine { Engine, Receipt }
+import ./journal { Contents, Layout }
 
 data Batch { edits: List<Edit> }
 
@@ -22,13 +22,11 @@ pub Unusable is Shown {
 
 data Loaded { engine: Engine, layout: Layout }
 
-fn journal_in(folder: Path) -> Path { "{folder}/journal" }
-
 // Does nothing to a store that's already there.
 pub fn create(folder: Path) {
   io.make_folders(folder)
-  _lock = lock(folder, shared: false)
-  if io.exists(journal_in(folder)) { io.sync(folder) } else { seal(folder, Engine()) }
+  _lock = io.lock("{folder}/")
+  if journal.exists(folder) { journal.recover(folder) } else { seal(folder, Engine()) }
 }
 
 pub fn read(folder: Path) -> Engine {
@@ -39,24 +37,24 @@ pub fn read(folder: Path) -> Engine {
 // Stores all of the edits, or none if one is refused. Returns how many edits are now held back,
 // too.
 pub fn receive(folder: Path, take edits: List<Edit>) -> (Receipt, Int) {
-  claim if succeeds {
-    journal.append returned _ or journal.seal returned _ or journal.make_durable returned _
+  // Nothing is reported as stored until it's on the disk, even if it was already in the journal.
+  claim if succeeds { journal.recover returned _ }
+  claim if succeeds and result.0.duplicates != old edits.size {
+    journal.append returned _ or journal.seal returned _
   }
 
   _lock = lock(folder, shared: false)
+  journal.recover(folder)
   var loaded = load(folder), receipt = Receipt {}
   for op in edits { loaded.engine.receive(op, edit receipt) }
   held = loaded.engine.held.size()
-  if receipt.duplicates == edits.size {
-    journal.make_durable(journal_in(folder), loaded.layout)
-    return (receipt, held)
-  }
+  if receipt.duplicates == edits.size { return (receipt, held) }
 
   record = json.encode(Batch { edits })
   if is_seal_due(loaded.layout, record.size) {
     seal(folder, take loaded.engine)
   } else {
-    journal.append(journal_in(folder), loaded.layout, record)
+    journal.append(folder, loaded.layout, record)
   }
 
   (receipt, held)
@@ -65,6 +63,7 @@ pub fn receive(folder: Path, take edits: List<Edit>) -> (Receipt, Int) {
 // Makes a change that the log has no record for, by sealing a snapshot that has it.
 pub fn reseal<E>(folder: Path, change: fn(edit Engine) fails E) {
   _lock = lock(folder, shared: false)
+  journal.recover(folder)
   var loaded = load(folder)
   change(edit loaded.engine)
   seal(folder, take loaded.engine)
@@ -73,40 +72,26 @@ pub fn reseal<E>(folder: Path, change: fn(edit Engine) fails E) {
 // A shorter log is quicker to replay than to seal.
 const min_log_to_seal = 64 * 1024
 
-// Waiting until the log outgrows the snapshot keeps sealing's cost in proportion to the edits'. A
-// torn log is replaced, since a second crash could mix its torn bytes with what was written over
-// them.
+// Waiting until the log outgrows the snapshot keeps the cost of sealing in proportion to the edits.
 fn is_seal_due(layout: Layout, record_size: Size) -> Bool {
-  layout.is_torn
-    or layout.end - layout.log_start + record_size > max(layout.log_start, min_log_to_seal)
+  layout.end - layout.log_start + record_size > max(layout.log_start, min_log_to_seal)
 }
 
 fn seal(folder: Path, take engine: Engine) {
   engine.compact()
-  journal.seal(journal_in(folder), json.encode(engine))
+  journal.seal(folder, json.encode(engine))
 }
 
 fn lock(folder: Path, shared: Bool) -> io.Lock {
-  io.lock("{folder}/", shared: shared) catch io.Error { reason: :missing, .. } {
-    fail Unusable.missing
-  }
+  if not journal.exists(folder) { fail Unusable.missing }
+  io.lock("{folder}/", shared: shared)
 }
 
 fn load(folder: Path) -> Loaded {
-  bytes = io.read(journal_in(folder)) catch io.Error { reason: :missing, .. } {
-    fail Unusable.missing
-  }
-
-  loaded = replay(bytes) catch e { fail Unusable.unreadable("{e}") }
-  if loaded.layout.is_torn {
-    Log.line("editlog: ignoring an unfinished batch at byte {loaded.layout.end} of the journal")
-  }
-
-  loaded
+  journal.read(folder, contents => replay(contents) catch e { fail Unusable.unreadable("{e}") })
 }
 
-fn replay(bytes: [u8]) -> Loaded {
-  contents = journal.parse(bytes)
+fn replay(contents: Contents) -> Loaded {
   var engine = json.decode_saved<Engine>(contents.snapshot), receipt = Receipt {}
   for record in contents.records {
     for op in json.decode_saved<Batch>(record).edits { engine.receive(op, edit receipt) }
