@@ -18,12 +18,14 @@ pub type Engine {
 // This is the form of a sealed snapshot.
 pub Engine is Json { is_saved = true }
 
-pub type Refusal = not_enrolled(Name) | conflict(Id)
+pub type Refusal = not_enrolled(Name) | retired(Name) | has_held_edits(Name) | conflict(Id)
 
 pub Refusal is Shown {
   fn text(self) -> Text {
     match self {
       :not_enrolled(name) => "{name} isn't enrolled"
+      :retired(name) => "{name} has been retired"
+      :has_held_edits(name) => "{name} has held edits, which --drop-held would discard"
       :conflict(id) => "{id} conflicts with another edit from that browser"
     }
   }
@@ -37,7 +39,20 @@ pub Receipt is Json
 
 pub fn Engine.new() -> Engine { Engine {} }
 
-pub fn Engine.enroll(edit self, name: Name) { @roster.enroll(name) }
+// A retired name isn't given out again, since edits that were made under it may still be on their
+// way.
+pub fn Engine.enroll(edit self, name: Name) {
+  if @roster.retired.has(name) { fail Refusal.retired(name) }
+  @roster.enroll(name)
+}
+
+// Stops waiting for a browser. Its applied edits stay, and no more of its edits will be applied.
+pub fn Engine.retire(edit self, name: Name, drop_held: Bool) {
+  if not @roster.has_ever_enrolled(name) { fail Refusal.not_enrolled(name) }
+  if @held.count_from(name) > 0 and not drop_held { fail Refusal.has_held_edits(name) }
+  @held.drop_from(name)
+  @roster.retire(name)
+}
 
 // Applies an edit and all that were waiting for it, or holds it back, or finds that it's a
 // duplicate.
@@ -64,16 +79,21 @@ pub fn Engine.compact(edit self) {
 // Returns the edits that a browser lacks, if it has what it has acknowledged and all up to `have`.
 // Returns none if some were forgotten before it enrolled.
 pub fn Engine.lacking(self, name: Name, have: [Id]) -> List<Edit>? {
-  browser = @roster.enrolled.get(name) else fail Refusal.not_enrolled(name)
+  browser = @roster.enrolled.get(name) else fail @why_not_enrolled(name)
   var known = copy browser.acked
   known.include_all(have)
   @history.between(known, @roster.applied)
 }
 
+fn Engine.why_not_enrolled(self, name: Name) -> Refusal {
+  if @roster.retired.has(name) { :retired(name) } else { :not_enrolled(name) }
+}
+
 // An edit that waited for a stranger would hold up the rest of its browser's edits for good.
 fn Engine.check_names(self, op: Edit) {
-  for id in [op.id] + op.predecessors() {
-    if not @roster.enrolled.has(id.browser) { fail Refusal.not_enrolled(id.browser) }
+  if not @roster.enrolled.has(op.id.browser) { fail @why_not_enrolled(op.id.browser) }
+  for id in op.predecessors() {
+    if not @roster.has_ever_enrolled(id.browser) { fail Refusal.not_enrolled(id.browser) }
   }
 }
 

@@ -25,6 +25,10 @@ pub fn Held.new() -> Held { Held {} }
 
 pub fn Held.size(self) -> Int { @queues.map((_, queue) => queue.size).sum() }
 
+pub fn Held.count_from(self, name: Name) -> Size { @queues.get(name)?.size else 0 }
+
+pub fn Held.drop_from(edit self, name: Name) { _ = @queues.swap_remove(name) }
+
 pub fn Held.add(edit self, op: Edit) {
   _ = @queues.get_or_insert(op.id.browser, SortedMap.new()).put(op.prev, op)
 }

@@ -21,12 +21,17 @@ data Options {
 type Command =
   | init                             // make an empty store
   | enroll(browsers: Names)          // let these browsers edit
+  | retire(browser: Name, Retire)    // stop waiting for a browser that won't come back
   | apply                            // store the edits on standard input, one JSON object to a line
   | text                             // print the current text
   | missing(browser: Name, Missing)  // print the edits that a browser lacks
   | snapshot                         // print the runs that a browser can start from
   | status                           // print what's stored, and how far each browser has got
   | compact                          // purge what nobody can refer to, and seal a snapshot
+
+data Retire {
+  drop_held: Bool,  // discard its edits that are still held back
+}
 
 data Missing {
   have: List<Id>,  // the last ID that it has of some browser's, if it hasn't acknowledged that
@@ -61,6 +66,8 @@ fn run(folder: Path, command: Command) -> Text {
     :init => store.create(folder)
     :enroll(names) =>
       store.reseal(folder, (edit engine) => for name in names { engine.enroll(name) })
+    :retire(name, options) =>
+      store.reseal(folder, (edit engine) => engine.retire(name, options.drop_held))
     :compact => store.reseal(folder, _ => {})
     :apply => {
       (receipt, held) = store.receive(folder, read_edits())

@@ -166,12 +166,13 @@ test "whatever fails, init makes a whole store or none" with scenarios {
   ]))
 }
 
-table Concurrent | arguments: Str  | input: Str {
-  ann            | "doc apply"     | exclaim
-  bob            | "doc apply"     | trim
-  enroll         | "doc enroll cy" | ""
-  compact        | "doc compact"   | ""
-  text           | "doc text"      | ""
+table Concurrent | arguments: Str   | input: Str {
+  ann            | "doc apply"      | exclaim
+  bob            | "doc apply"      | trim
+  enroll         | "doc enroll cy"  | ""
+  retire         | "doc retire bob" | ""
+  compact        | "doc compact"    | ""
+  text           | "doc text"       | ""
 }
 
 test "two commands at once act as if one ran after the other" with scenarios {
@@ -186,4 +187,33 @@ test "two commands at once act as if one ran after the other" with scenarios {
       second_input: second.input,
     )
   )
+}
+
+test "retiring an absent browser lets a purge go ahead, and shuts that browser out" with scenarios {
+  with_store(() => {
+    _ = output_of("doc apply", "{trim}\n{ann_acks}")
+    expect run_command("doc retire ann")
+      == failure(1, "ann has held edits, which --drop-held would discard")
+    expect output_of("doc status").contains(`"deleted":6,"runs":2,"held":1`)
+
+    expect output_of("doc retire ann --drop-held") == "" and output_of("doc retire ann") == ""
+    expect output_of("doc status").contains(`"deleted":0,"runs":1,"held":0`)
+    for command in ["apply", "enroll ann", "missing ann"] {
+      expect run_command("doc {command}", input: exclaim) == failure(1, "ann has been retired")
+    }
+
+    expect run_command("doc retire eve") == failure(1, "eve isn't enrolled")
+  })
+}
+
+test "what a retired browser typed is still sent to the others, who can type after it"
+    with scenarios {
+  with_store(() => {
+    expect output_of("doc retire ann") == "" and output_of("doc missing bob") == "{hello}\n"
+    _ = output_of(
+      "doc apply",
+      `{"type":"insert","id":"bob:12","prev":0,"after":"ann:5","text":","}`,
+    )
+    expect output_of("doc text") == "hello, world"
+  })
 }

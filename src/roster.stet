@@ -10,6 +10,7 @@ pub data Browser { acked: Version, joined_at: Version }
 
 pub type Roster {
   pub readonly enrolled: Map<Name, Browser> = Map(),
+  pub readonly retired: Set<Name> = Set(),
   pub readonly applied: Version = Version.of([]),
 }
 
@@ -32,6 +33,20 @@ pub fn Roster.enroll(edit self, name: Name) {
   if not @enrolled.has(name) {
     @enrolled[name] = Browser { acked: Version.of([]), joined_at: @applied }
   }
+}
+
+pub fn Roster.retire(edit self, name: Name) {
+  claim not @enrolled.has(name) and identical(@applied, old @applied)
+  claim every other: Name {
+    other == name or identical(@enrolled.get(other), (old @enrolled).get(other))
+  }
+
+  _ = @enrolled.swap_remove(name)
+  @retired.add(name)
+}
+
+pub fn Roster.has_ever_enrolled(self, name: Name) -> Bool {
+  @enrolled.has(name) or @retired.has(name)
 }
 
 pub fn Roster.has_acked(self, name: Name, id: Id) -> Bool {
