@@ -12,3 +12,14 @@
 4. An edit waits until its predecessors have been applied, and no longer.
 5. When I come back online, I get all that I lack, in an order that I can apply, and end up with everyone else's text.
 6. Once I'm told that my edits are stored, no crash or power cut loses them. A batch is stored whole or not at all.
+
+## Other rules
+- Deleting a character counts as its deleter's acknowledgement. If several browsers delete one, it's purged once everyone has acknowledged any one of those deletions.
+- An insert is also void if it follows an ID that was never a character, or a character that was deleted before its browser enrolled. Other browsers are sent an `ack` in its place.
+- An edit is refused if it comes from or names a browser that was never enrolled.
+- A different edit in the place of a stored one is refused. Once everyone has acknowledged the first and compaction has forgotten it, the second counts as a duplicate. Either way the first one stands, so a browser that has lost its ticks should enroll under a new name.
+- A retired browser's applied edits stay, its later ones are refused, and its name can't be enrolled again. An edit that waits for one of those later ones stays held.
+- In `apply`'s answer, `applied` includes void edits and held ones that the batch released, and `held` counts all that are held in the store.
+- `missing` leaves out held edits, the browser's own, and each edit's `seen`. It joins consecutive keystrokes into one insert, but doesn't join deletes.
+- Compaction also happens at each `enroll` and `retire`, and when the log would outgrow both the snapshot and 64 KiB.
+- A damaged journal is never repaired or overwritten. One that has lost whole lines from its end can't be told from an older one.
