@@ -61,11 +61,11 @@ Proved, for calls that return:
 - An edit counts as applied only after its browser's earlier edits and its predecessors. It then acknowledges no more than itself and its `seen`, and only for its own browser.
 - By the rule for inserts above, an insert at the start or after a surviving run lands at the same place in the text, with or without a purge.
 - A refused edit leaves the engine as it was.
-- An append to the journal succeeds only after a sync, and a batch with anything new in it succeeds only after an append or a seal.
+- An append to the journal succeeds only after a sync, and a batch succeeds only after an append or a seal, unless all of it is reported as duplicates.
 
 Only tested:
 - That the same edits give the same text in any order, that the document in memory follows the rule for inserts, and that packing and saving runs loses nothing. Random sessions are compared with a plain tree that never purges.
-- Finding an edit's predecessors, releasing held edits, and what a returning or late browser is sent. test/classroom.py has a browser that follows the rules above.
+- Finding an edit's predecessors, spotting duplicates, releasing held edits, and what a returning or late browser is sent. test/classroom.py has a browser that follows the rules above.
 - That a batch survives kills, power cuts and disk failures whole or not at all, that concurrent commands take turns, and that damage is reported.
 
 The form of each edit is checked as it's read. Browsers are trusted to use their own names.

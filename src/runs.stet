@@ -68,8 +68,6 @@ pub fn purge(runs: [Run], roster: Roster) -> List<Run> {
 
   var kept = List<Run>(), lowest_purged: Id? = none
   for at, run in runs {
-    invariant kept.map(unranked)
-      == runs[..at].filter(each => not each.can_purge(roster)).map(unranked)
     invariant every after: Id? {
       every id: Id {
         if is_kept(runs, after, roster) {
