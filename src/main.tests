@@ -144,6 +144,7 @@ test "status shows who is holding up a purge" with scenarios {
 const reads: List<Text> = ["doc text", "doc status", "doc missing bob"]
 
 test "whatever fails, a command happens completely or not at all" with scenarios {
+  set_time_limit(120s)
   (arguments, input) =
     each(("doc apply", "{exclaim}\n{ann_acks}"), ("doc compact", ""), ("doc enroll cy", ""))
   with_store(() => {
