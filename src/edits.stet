@@ -68,10 +68,33 @@ pub fn Edit.new(id: Id, prev: Tick, take change: Change, take seen: List<Id> = [
 pub fn Edit.change(self) -> read Change { @body.value }
 
 // The last ID that the edit uses up. Its tick is the `prev` of the browser's next edit.
-pub fn Edit.last(self) -> Id { @id.plus(@change().ticks() - 1) }
+pub fn Edit.last(self) -> Id {
+  claim result.browser == @id.browser
+  claim result.tick
+    == @id.tick + if @body.value is :insert(insert) { insert.text.list.size - 1 } else { 0 }
+
+  @id.plus(@change().ticks() - 1)
+}
 
 // What has to be applied before this edit, besides its own browser's earlier edits.
-pub fn Edit.predecessors(self) -> List<Id> { @change().named() + @seen }
+pub fn Edit.predecessors(self) -> List<Id> {
+  claim every id: Id {
+    result.has(id)
+      == (@seen.has(id) or match @body.value {
+        :insert(insert) => insert.after == id
+        :delete(delete) => any span in delete.chars {
+          id.browser == span.first.browser and id.tick == span.through
+        }
+        :ack => false
+      })
+  }
+
+  @change().named() + @seen
+}
+
+pub spec fn Edit.acknowledges(self, id: Id) -> Bool {
+  @last().covers(id) or any seen in @seen { seen.covers(id) }
+}
 
 // Returns the edit that has just this one's ticks after `prev` and through `last`, as if it had
 // been sent by itself with no `seen`. Returns none if no part of this edit lies there.

@@ -22,6 +22,10 @@ pub fn Roster.new() -> Roster { Roster {} }
 pub fn Roster.enroll(edit self, name: Name) {
   claim @enrolled.has(name)
   claim if (old @enrolled).has(name) { identical(self, old self) }
+  claim identical(@applied, old @applied)
+  claim every other: Name {
+    other == name or identical(@enrolled.get(other), (old @enrolled).get(other))
+  }
 
   // A newcomer has acknowledged nothing, but can't refer to what was deleted before it came.
   claim if not (old @enrolled).has(name) {
@@ -76,14 +80,17 @@ pub fn Roster.record(edit self, op: Edit) {
       == if name == op.id.browser { op.last().tick } else { (old @applied).tick_of(name) }
   }
 
-  // Nobody is taken to have acknowledged more than they said.
+  // Its browser acknowledges the edit itself and its `seen`. Nobody is taken to have acknowledged
+  // more than they said, and no acknowledgement is forgotten.
   claim every name: Name {
     every id: Id {
-      if @has_acked(name, id) and not (old self).has_acked(name, id) {
-        name == op.id.browser and (op.last().covers(id) or any seen in op.seen { seen.covers(id) })
-      }
+      @has_acked(name, id)
+        == ((old self).has_acked(name, id) or (name == op.id.browser and op.acknowledges(id)))
     }
   }
+
+  // A purge still waits for the same browsers.
+  claim every name: Name { @enrolled.has(name) == (old @enrolled).has(name) }
 
   @applied.include(op.last())
   edit author = @enrolled.get(op.id.browser) else panic("an applied edit's browser is enrolled")
