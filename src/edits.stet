@@ -3,7 +3,7 @@
 // effect ahead of an edit that the browser made earlier.
 import format
 import json { Json }
-import ./ids { Id, Span, Tick, max_tick }
+import ./ids { Id, Span, Tick, Version, max_tick }
 
 // Text that's indexed by Unicode scalar value, since each of those has an ID.
 pub data Chars { list: List<Char> } where not list.is_empty()
@@ -90,6 +90,11 @@ pub fn Edit.predecessors(self) -> List<Id> {
   }
 
   @change().named() + @seen
+}
+
+// Returns true if this is its browser's next edit after `applied`, which has all its predecessors.
+pub fn Edit.can_follow(self, applied: Version) -> Bool {
+  @prev == applied.tick_of(@id.browser) and @predecessors().all(id => applied.has(id))
 }
 
 pub spec fn Edit.acknowledges(self, id: Id) -> Bool {

@@ -64,7 +64,9 @@ pub fn Engine.receive(edit self, op: Edit, edit receipt: Receipt) {
     receipt.duplicates += 1
   } else if @roster.is_ready(op) {
     @apply(op, edit receipt)
-    while @held.take_ready(@roster) is some(released) { @apply(released, edit receipt) }
+    while @held.take_ready(each => @roster.is_ready(each)) is some(released) {
+      @apply(released, edit receipt)
+    }
   } else {
     @held.add(op)
   }

@@ -154,3 +154,19 @@ test "a returning browser gets what it lacks in causal order, without its own or
   expect engine.lacking("cy", [id("bob:1")]) is some(rest) and rest == ops[1..]
   expect engine.lacking("eve", []) fails Refusal.not_enrolled("eve")
 }
+
+test "a delete is sent after the ID that its range ends on, even if that isn't a character's" {
+  var engine = classroom()
+  (typed, erased) = (typing("ann:1", 0, "", "abc"), deletion("bob:5", 0, "ann:3-4"))
+  retyped = typing("bob:6", 5, "ann:2", "C")
+
+  // ann:4 is an ack that's joined to the next, a void insert, or a tick that Ann skipped.
+  (later, sent_as) = each(
+    ([ack("ann:4", 3), ack("ann:9", 4)], ack("ann:9", 3)),
+    ([typing("ann:4", 3, "cy:1", "voi"), typing("ann:7", 6, "ann:6", "ded")], ack("ann:9", 3)),
+    ([typing("ann:8", 3, "", "x"), typing("ann:9", 8, "ann:8", "y")], typing("ann:8", 3, "", "xy")),
+  )
+  engine.send([ack("cy:1", 0), typed, later[0], erased, retyped, later[1]])
+  if each(false, true) { engine.compact() }
+  expect engine.lacking("cy", []) is some(ops) and ops == [typed, sent_as, erased, retyped]
+}

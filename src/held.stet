@@ -2,7 +2,6 @@
 import sorted { SortedMap }
 import ./edits { Edit }
 import ./ids { Name, Tick }
-import ./roster { Roster }
 
 // Each browser's edits by their `prev`. No two of them overlap.
 pub type Held { queues: Map<Name, SortedMap<Tick, Edit>> = Map() }
@@ -41,11 +40,11 @@ pub fn Held.overlapping(self, op: Edit) -> read Edit? {
 }
 
 // Removes and returns an edit that has nothing left to wait for.
-pub fn Held.take_ready(edit self, roster: Roster) -> Edit? {
-  claim if result is some(op) { roster.is_ready(op) }
+pub fn Held.take_ready(edit self, is_ready: fn(Edit) -> Bool) -> Edit? {
+  claim if result is some(op) { is_ready(op) }
 
   for _, edit queue in @queues {
-    if queue.first() is some(first) and roster.is_ready(first.value) {
+    if queue.first() is some(first) and is_ready(first.value) {
       ready = first.value
       _ = queue.pop_first()
       return ready

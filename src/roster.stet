@@ -64,9 +64,7 @@ pub fn Roster.knows(self, name: Name, id: Id) -> Bool {
 
 // Returns true if the edit is its browser's next, and none of its predecessors is missing.
 pub fn Roster.is_ready(self, op: Edit) -> Bool {
-  @enrolled.has(op.id.browser)
-    and op.prev == @applied.tick_of(op.id.browser)
-    and op.predecessors().all(id => @applied.has(id))
+  @enrolled.has(op.id.browser) and op.can_follow(@applied)
 }
 
 // Counts an edit as applied. Nothing else adds to what a browser has acknowledged.

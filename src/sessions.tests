@@ -84,20 +84,23 @@ fn Browser.acknowledge(edit self) -> Edit {
   op
 }
 
-// A careless browser also names characters that it knows to be deleted.
+// A delete's range may end on any tick, such as an ack's or one that was skipped. A careless
+// browser types after those too, and names characters that it knows to be deleted.
 fn Browser.make_edit(edit self, edit rng: random.Rng, is_careless: Bool) -> Edit {
   prev = @view.reached(@name)
   letters = @view.replica.letters.filter(letter => is_careless or letter.deleted_by.is_empty())
+  is_delete = rng.chance(0.4)
   target = match rng.below(8) {
     0 => none
     1..=3 => letters.last_where(letter => letter.id.browser == @name)?.id
+    4 if is_delete or is_careless => rng.choice(@have()).map(id => id.plus(-rng.below(id.tick)))
     else => rng.choice(letters)?.id
   }
 
   tick = max(prev, target?.tick else 0) + 1 + if rng.chance(0.3) { rng.below(20) } else { 0 }
   id = Id { browser: @name, tick }
   seen = @have().filter(_ => rng.chance(0.5))
-  op = if target is some(last) and rng.chance(0.4) {
+  op = if target is some(last) and is_delete {
     span = Span { first: Id { ..last, tick: max(last.tick - rng.below(3), 1) }, through: last.tick }
     Edit(id, prev, :delete(Delete { chars: [span] }), seen)
   } else {
