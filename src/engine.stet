@@ -4,21 +4,28 @@ import ./document { Document }
 import ./edits { Edit }
 import ./held { Held }
 import ./history { History }
-import ./ids { Id, Name }
+import ./ids { Id, Name, Version }
 import ./roster { Roster }
 import ./runs
 
+// `compacted` is what had been settled at some compaction, so it has each purged deletion.
 pub type Engine {
   pub readonly roster: Roster = Roster(),
   pub readonly document: Document = Document.of([]),
   pub readonly held: Held = Held(),
   history: History = History(),
+  compacted: Version = Version.of([]),
 }
 
 // This is the form of a sealed snapshot.
 pub Engine is Json { is_saved = true }
 
-pub type Refusal = not_enrolled(Name) | retired(Name) | has_held_edits(Name) | conflict(Id)
+pub type Refusal =
+  | not_enrolled(Name)
+  | retired(Name)
+  | has_held_edits(Name)
+  | conflict(Id)
+  | gone(Id)
 
 pub Refusal is Shown {
   fn text(self) -> Text {
@@ -27,6 +34,7 @@ pub Refusal is Shown {
       :retired(name) => "{name} has been retired"
       :has_held_edits(name) => "{name} has held edits, which --drop-held would discard"
       :conflict(id) => "{id} conflicts with another edit from that browser"
+      :gone(char) => "an insert follows {char}, which isn't in the snapshot"
     }
   }
 }
@@ -62,7 +70,11 @@ pub fn Engine.receive(edit self, op: Edit, edit receipt: Receipt) {
   @check_names(op)
   if @is_duplicate(op) {
     receipt.duplicates += 1
-  } else if @roster.is_ready(op) {
+    return
+  }
+
+  @check_place(op)
+  if @roster.is_ready(op) {
     @apply(op, edit receipt)
     while @held.take_ready(each => @roster.is_ready(each)) is some(released) {
       @apply(released, edit receipt)
@@ -76,6 +88,7 @@ pub fn Engine.receive(edit self, op: Edit, edit receipt: Receipt) {
 pub fn Engine.compact(edit self) {
   @document = Document.of(runs.purge(@document.to_runs(), @roster))
   @history.forget_settled(@roster)
+  @compacted.include_all(@roster.settled())
 }
 
 // Returns the edits that a browser lacks, if it has what it has acknowledged and all up to `have`.
@@ -96,6 +109,19 @@ fn Engine.check_names(self, op: Edit) {
   if not @roster.enrolled.has(op.id.browser) { fail @why_not_enrolled(op.id.browser) }
   for id in op.predecessors() {
     if not @roster.has_ever_enrolled(id.browser) { fail Refusal.not_enrolled(id.browser) }
+  }
+}
+
+// A character may have been purged before a browser enrolled, and so without its acknowledgement.
+// An insert after it can't be placed, and making it void would let compaction change the text.
+fn Engine.check_place(self, op: Edit) {
+  :insert(insert) = op.change() else return
+  after = insert.after else return
+  if not @roster.applied.has(after) or @document.deletions_of(after) is not none { return }
+
+  seen = Version.of(op.seen)
+  if not @compacted.latest().all(id => @roster.knows(op.id.browser, id) or seen.has(id)) {
+    fail Refusal.gone(after)
   }
 }
 
@@ -130,7 +156,7 @@ fn Engine.apply(edit self, op: Edit, edit receipt: Receipt) {
 }
 
 // An insert is void if it follows something that was never a character, or that its browser knew to
-// be deleted. Every browser knows that of a purged character, so purging doesn't change the answer.
+// be deleted. Given `check_place`, it knows that of a purged one, so purging changes no answer.
 fn Engine.is_void(self, op: Edit) -> Bool {
   :insert(insert) = op.change() else return false
   after = insert.after else return false

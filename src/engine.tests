@@ -134,11 +134,37 @@ test "an edit that names a character after acknowledging its deletion does the s
   engine.enroll("dee")
   late = [
     typing("bob:5", 1, "ann:2", "X"),
-    typing("dee:5", 0, "ann:2", "Y"),
+    typing("dee:5", 0, "ann:2", "Y", seen: "ann:4"),
     deletion("cy:5", 1, "ann:1-2"),
   ]
   expect engine.receipt_for(late) == Receipt { applied: 3, void: [id("bob:5"), id("dee:5")] }
   expect engine.document.text() == "c"
+}
+
+test "a newcomer's insert stands, whether a deletion arrived before it enrolled or after" {
+  var engine = Engine()
+  engine.enroll("ann")
+  ops = [typing("ann:1", 0, "", "abc"), deletion("ann:4", 3, "ann:3")]
+  early = each(0..=2)
+  engine.send(ops[..early])
+  engine.enroll("cy")
+  engine.compact()
+  engine.send(ops[early..] + [typing("cy:4", 0, "ann:3", "my work", seen: each("", "ann:3"))])
+  expect engine.document.text() == "abmy work"
+}
+
+test "an insert after what was purged before its browser enrolled is refused, and can be redone" {
+  var engine = Engine()
+  engine.enroll("ann")
+  engine.send([typing("ann:1", 0, "", "abc"), deletion("ann:4", 3, "ann:3")])
+  engine.compact()
+  engine.enroll("cy")
+  engine.compact()
+  late = typing("cy:4", each(0, 1), "ann:3", "my work")  // With a prev of 1, it would be held.
+  expect engine.send([late]) fails Refusal.gone(id("ann:3"))
+
+  engine.send([typing("cy:4", 0, "ann:2", "my work")])
+  expect engine.document.text() == "abmy work"
 }
 
 test "a returning browser gets what it lacks in causal order, without its own or held edits" {

@@ -218,3 +218,35 @@ test "what a retired browser typed is still sent to the others, who can type aft
     expect output_of("doc text") == "hello, world"
   })
 }
+
+test "a newcomer can type after a deleted character, unless it was purged before they came"
+    with scenarios {
+  is_purged = each(false, true)
+  with_store(() => {
+    _ = output_of("doc apply", "{trim}\n{exclaim}\n{ann_acks}")
+    if is_purged { expect output_of("doc compact") == "" }
+    expect output_of("doc enroll cy") == ""
+
+    late = `{"type":"insert","id":"cy:12","prev":0,"after":"ann:6","text":"?"}`
+    if is_purged {
+      expect run_command("doc apply", input: late)
+        == failure(1, "an insert follows ann:6, which isn't in the snapshot")
+    } else {
+      _ = output_of("doc apply", late)
+      expect output_of("doc text") == "hello?!"
+    }
+  })
+}
+
+// Cy enrolled after Ann had deleted the c of "abc". The log has Cy's insert after it, which that
+// build reported as void.
+const first_build_journal: [u8] = embed "samples/first_build.journal"
+
+test "a journal from the first build still has the text that its browsers were given"
+    with scenarios {
+  with_store(() => {
+    write_file("doc/journal", first_build_journal)
+    expect output_of("doc text") == "ab"
+    expect output_of("doc compact") == "" and output_of("doc text") == "ab"
+  })
+}

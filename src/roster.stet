@@ -5,7 +5,8 @@ import ./edits { Edit }
 import ./ids { Id, Name, Tick, Version }
 
 // - `acked` is what its applied edits have acknowledged, along with those edits themselves.
-// - `joined_at` is what had been applied when it enrolled.
+// - `joined_at` is empty, unless an earlier build enrolled it. That took it to know of all that had
+//   been applied by then, and a log has to replay to the text that it gave at the time.
 pub data Browser { acked: Version, joined_at: Version }
 
 pub type Roster {
@@ -27,15 +28,13 @@ pub fn Roster.enroll(edit self, name: Name) {
     other == name or identical(@enrolled.get(other), (old @enrolled).get(other))
   }
 
-  // A newcomer has acknowledged nothing, but can't refer to what was deleted before it came.
+  // A newcomer is taken to know nothing, whatever happened to arrive before it came.
   claim if not (old @enrolled).has(name) {
-    every id: Id {
-      (id.tick == 0 or not @has_acked(name, id)) and @knows(name, id) == @applied.has(id)
-    }
+    every id: Id { id.tick == 0 or not @knows(name, id) }
   }
 
   if not @enrolled.has(name) {
-    @enrolled[name] = Browser { acked: Version.of([]), joined_at: @applied }
+    @enrolled[name] = Browser { acked: Version.of([]), joined_at: Version.of([]) }
   }
 }
 
@@ -116,4 +115,9 @@ pub fn Roster.settled_tick(self, author: Name) -> Tick {
 
   applied = @applied.tick_of(author)
   min(applied, @enrolled.map((_, browser) => browser.acked.tick_of(author)).min() else applied)
+}
+
+// Returns the last settled ID of each browser's.
+pub fn Roster.settled(self) -> List<Id> {
+  @applied.latest().map(id => Id { ..id, tick: @settled_tick(id.browser) })
 }

@@ -31,9 +31,9 @@ test "a deletion is settled once everyone else has acknowledged it" {
   expect roster.is_settled(id("ann:3"))
 }
 
-test "a newcomer knows of earlier deletions, but has to acknowledge them too" {
+test "a newcomer has to acknowledge earlier deletions too" {
   var roster = after_deletion()
   roster.record(ack("bob:1", 0, "ann:3"))
   roster.enroll("cy")
-  expect roster.knows("cy", id("ann:3")) and not roster.is_settled(id("ann:3"))
+  expect not roster.knows("cy", id("ann:3")) and not roster.is_settled(id("ann:3"))
 }
