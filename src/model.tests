@@ -29,7 +29,7 @@ pub fn Replica.apply(edit self, op: Edit) {
 }
 
 // All that follows a character, directly or not, in the text's order.
-fn Replica.following(self, after: Id?) -> List<Letter> {
+pub fn Replica.following(self, after: Id?) -> List<Letter> {
   @letters
     .filter(letter => letter.after == after)
     .sorted_by(letter => (letter.id.tick, letter.id.browser[..]))

@@ -1,19 +1,21 @@
-// Whole random sessions, in which browsers edit offline and the network reorders and repeats their
-// edits. The engine is compared with a model that's written from the rules in NOTES.md.
+// Whole random sessions, in which browsers enroll late, edit offline and are retired, and the
+// network reorders and repeats their edits. The engine is compared with a model that's written from
+// the rules in NOTES.md.
 import json
 import random
 import ./edits { Chars, Delete, Edit, Insert }
-import ./engine { Engine, Receipt }
+import ./engine { Engine, Receipt, Refusal }
 import ./ids { Id, Name, Span }
 import ./model { Replica }
 
-const names: List<Name> = ["ann", "bob", "cy"]
+const names: List<Name> = ["ann", "bob", "cy", "dee"]
 
 fn last_tick(op: Edit) -> Int {
   op.id.tick + if op.body.value is :insert(insert) { insert.text.list.size - 1 } else { 0 }
 }
 
-// What the engine should make of the edits that have arrived.
+// What the engine should make of the edits that have arrived. It isn't told who is enrolled, or of
+// compaction, so its text can't depend on those.
 data Model { applied: List<Edit> = [], held: List<Edit> = [], replica: Replica = Replica {} }
 
 fn Model.reached(self, name: Str) -> Int {
@@ -56,24 +58,22 @@ fn Model.receive(edit self, op: Edit) {
   }
 }
 
-fn Model.unpurged(self) -> Set<Id> {
-  Set.of(
-    @replica.letters
-      .filter(letter => not letter.deleted_by.any(id => names.all(name => @has_acked(name, id))))
-      .map(letter => letter.id)
-  )
-}
-
 data Browser { name: Name, view: Model = Model {} }
 
 fn Browser.have(self) -> List<Id> {
   names.map(browser => Id { browser, tick: @view.reached(browser) }).filter(id => id.tick > 0)
 }
 
-fn Browser.catch_up(edit self, engine: Engine) {
-  for op in engine.lacking(@name, @have()) else panic("it was enrolled from the start") {
+// The connection drops after `limit` edits.
+fn Browser.catch_up(edit self, engine: Engine, limit: Size? = none) {
+  ops = engine.lacking(@name, @have()) else panic("only a newcomer needs a snapshot")
+  for op in ops.first_items(limit else ops.size) {
     expect @view.can_apply(op)
     @view.receive(op)
+  }
+
+  if limit is none {
+    expect engine.roster.applied.latest().all(id => id.tick <= @view.reached(id.browser))
   }
 }
 
@@ -112,73 +112,187 @@ fn Browser.make_edit(edit self, edit rng: random.Rng, is_careless: Bool) -> Edit
   op
 }
 
-fn kept_ids(engine: Engine) -> Set<Id> {
-  Set.of(
-    engine.document.to_runs()
-      .flat_map(run => List.filled_by(run.text.list.size, at => run.id.plus(at)))
-  )
+// An engine that's compared with the model at each event. `late` has the browsers that enrolled
+// after a compaction.
+data Checked {
+  engine: Engine = Engine(),
+  expected: Model = Model {},
+  enrolled: List<Name> = [],
+  retired: List<Name> = [],
+  late: List<Name> = [],
+  purged: Set<Id> = Set(),
+  was_compacted: Bool = false,
 }
 
-fn classroom() -> Engine {
-  var engine = Engine()
-  for name in names { engine.enroll(name) }
-  engine
+fn Checked.enroll(edit self, name: Name) {
+  if @enrolled.has(name) or @retired.has(name) { return }
+  @engine.enroll(name)
+  @enrolled.push(name)
+  if @was_compacted { @late.push(name) }
 }
 
-fn deliver(op: Edit, edit engine: Engine, edit expected: Model) {
+fn Checked.retire(edit self, name: Name) {
+  @engine.retire(name, drop_held: true)
+  @expected.held.retain(op => op.id.browser != name)
+  @enrolled.retain(other => other != name)
+  @retired.push(name)
+}
+
+// Returns false if the edit was refused, which it may be for just two reasons.
+fn Checked.deliver(edit self, op: Edit) -> Bool {
   var receipt = Receipt {}
-  engine.receive(op, edit receipt)
-  expected.receive(op)
-  expect engine.held.size() == expected.held.size
+  if @retired.has(op.id.browser) {
+    expect @engine.receive(op, edit receipt) fails Refusal.retired(op.id.browser)
+    return false
+  }
+
+  @engine.receive(op, edit receipt) catch :gone(char) {
+    expect @late.has(op.id.browser) and op.body.value is :insert(insert) and insert.after == char
+    expect @purged.has(char) or not @expected.replica.letters.any(letter => letter.id == char)
+    return false
+  }
+
+  @expected.receive(op)
+  expect @engine.held.size() == @expected.held.size
+  true
 }
 
-test "order, repeats and compaction change nothing, and exactly the right characters are purged" {
-  set_time_limit(120s)
-  seed = each(0..200)
-  var rng = random.new(seed), engine = classroom(), expected = Model {}
-  var browsers = names.map(name => Browser { name }), made = List<Edit>(), in_flight = List<Edit>()
+// An enrolled browser that follows the protocol is never refused.
+fn Checked.send(edit self, op: Edit, is_careless: Bool) {
+  expect @deliver(op) or is_careless or @retired.has(op.id.browser)
+}
+
+fn Checked.compact(edit self) {
+  @engine.compact()
+  @was_compacted = true
+  for letter in @expected.replica.letters {
+    if letter.deleted_by.any(id => @enrolled.all(name => @expected.has_acked(name, id))) {
+      @purged.add(letter.id)
+    }
+  }
+
+  kept = @engine.document.to_runs()
+    .flat_map(run => List.filled_by(run.text.list.size, at => run.id.plus(at)))
+  expect kept
+    == @expected.replica.following(none).map(letter => letter.id).filter(id => not @purged.has(id))
+  expect @engine.document.text() == @expected.replica.text()
+}
+
+fn Checked.reload(edit self) { @engine = json.decode_saved<Engine>(json.encode(@engine)) }
+
+// The model stands in for a snapshot here. test/classroom.py loads real ones.
+fn Checked.join(edit self, name: Name) -> Browser {
+  @enroll(name)
+  if @engine.lacking(name, []) is not none { return Browser { name } }
+  expect @was_compacted
+  Browser { name, view: Model { ..@expected, held: [] } }
+}
+
+// Returns the store, once all that was sent has arrived and each browser has its text.
+fn session(edit rng: random.Rng, is_careless: Bool) -> Checked {
+  var store = Checked {}, made = List<Edit>(), in_flight = List<Edit>()
+  var absent = copy names[1 + rng.below(names.size)..]
+  var browsers = names[..names.size - absent.size].map(name => store.join(name))
   for _ in 0..200 {
-    edit browser = browsers[rng.below(names.size)]
-    match rng.below(13) {
+    if rng.chance(0.02) and absent.pop() is some(name) { browsers.push(store.join(name)) }
+    if rng.chance(0.005) and browsers.size > 1 {
+      gone = browsers.remove(rng.below(browsers.size))
+      store.retire(gone.name)
+    }
+
+    edit browser = browsers[rng.below(browsers.size)]
+    match rng.below(14) {
       0..=3 => {
         op = if rng.chance(0.2) {
           browser.acknowledge()
         } else {
-          browser.make_edit(edit rng, seed % 4 == 0)
+          browser.make_edit(edit rng, is_careless)
         }
 
         made.push(op)
         in_flight.push(op)
       }
       4..=8 => if not in_flight.is_empty() {
-        deliver(in_flight.remove(rng.below(in_flight.size)), edit engine, edit expected)
+        store.send(in_flight.remove(rng.below(in_flight.size)), is_careless)
       }
-      9 => if rng.choice(made) is some(again) { deliver(again, edit engine, edit expected) }
-      10 => browser.catch_up(engine)
-      11 => engine = json.decode_saved<Engine>(json.encode(engine))
-      else => {
-        engine.compact()
-        expect kept_ids(engine) == expected.unpurged()
-        expect engine.document.text() == expected.replica.text()
-      }
+      9 => if rng.choice(made) is some(again) { store.send(again, is_careless) }
+      10 => browser.catch_up(store.engine)
+      11 => browser.catch_up(store.engine, limit: rng.below(4))
+      12 => store.reload()
+      else => store.compact()
     }
   }
 
-  for op in in_flight { deliver(op, edit engine, edit expected) }
-  text = expected.replica.text()
-  expect engine.document.text() == text and engine.held.size() == 0
-  for edit browser in browsers {
-    browser.catch_up(engine)
-    expect browser.view.replica.text() == text
+  for op in made {
+    if not store.deliver(op) { store.retire(op.id.browser) }
   }
 
-  // Another engine gets the same edits in any order at all, and is only compacted at the end.
-  var other = classroom(), receipt = Receipt {}
-  rng.shuffle(edit made)
-  for op in made { other.receive(op, edit receipt) }
-  expect other.document.text() == text
+  text = store.expected.replica.text()
+  expect store.engine.document.text() == text and store.engine.held.size() == 0
+  for edit browser in browsers {
+    if store.retired.has(browser.name) {
+      expect is_careless
+    } else {
+      browser.catch_up(store.engine)
+      expect browser.view.replica.text() == text
+    }
+  }
 
-  engine.compact()
+  store
+}
+
+test "order, repeats and compaction change nothing, and exactly the right characters are purged" {
+  set_time_limit(120s)
+  seed = each(0..300)
+  var rng = random.new(seed)
+  var store = session(edit rng, is_careless: seed % 4 == 0)
+
+  // Another engine has everyone from the start, gets the same edits in any order at all, and is
+  // only compacted at the end.
+  var other = Checked {}, ops = copy store.expected.applied
+  rng.shuffle(edit ops)
+  for name in store.enrolled + store.retired { other.enroll(name) }
+  for op in ops { expect other.deliver(op) }
+  for name in store.retired { other.retire(name) }
+  expect other.engine.document.text() == store.engine.document.text()
+
+  // It has to wait for a late browser to acknowledge what the first had purged before that came.
+  store.compact()
   other.compact()
-  expect other.document.to_runs() == engine.document.to_runs()
+  if store.late.is_empty() or other.purged == store.purged {
+    expect other.engine.document.to_runs() == store.engine.document.to_runs()
+  }
+}
+
+test "the same edits give the same text, however late browsers enroll and however soon they retire" {
+  set_time_limit(120s)
+  seed = each(300..500)
+  var rng = random.new(seed)
+  first = session(edit rng, is_careless: seed % 4 == 0)
+
+  // One browser's edits tend to come first, so that much has happened when the next enrolls.
+  var store = Checked {}, left = copy first.expected.applied, is_whole = true
+  compacts_early = rng.chance(0.5)
+  while not left.is_empty() {
+    next = left.find_where(op => store.enrolled.has(op.id.browser) and store.expected.can_apply(op))
+    op = left.remove(if next is some(at) and rng.chance(0.9) { at } else { rng.below(left.size) })
+    for id in [op.id] + op.predecessors() { store.enroll(id.browser) }
+    if not store.deliver(op) { is_whole = false }
+
+    name = op.id.browser
+    if not (left + store.expected.held).any(other => other.id.browser == name) {
+      store.retire(name)
+    }
+
+    if rng.chance(0.3)
+        and (compacts_early or left.all(other => store.enrolled.has(other.id.browser))) {
+      store.compact()
+    }
+  }
+
+  expect store.engine.document.text() == store.expected.replica.text()
+  expect is_whole or compacts_early
+  if is_whole {
+    expect store.engine.document.text() == first.engine.document.text()
+  }
 }
