@@ -114,7 +114,9 @@ pub fn Document.delete(edit self, span: Span, deletion: Id) {
 
 fn key_of(id: Id) -> (Name, Tick) { (id.browser, id.tick) }
 
-fn Piece.rank(self) -> read Id { @ranks_as else @id }
+fn Piece.rank(self) -> read Id {
+  if @ranks_as is some(lower) and lower < @id { lower } else { @id }
+}
 
 // Returns true if this piece, which has just been typed, can become the end of `left`.
 fn Piece.extends(self, left: Piece) -> Bool {

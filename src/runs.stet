@@ -1,7 +1,10 @@
 // The text as a list of runs, which is how a snapshot holds it, and the purging of deleted ones.
+part proofs/runs
+
 import json { Json }
 import ./edits { Chars }
 import ./ids { Id }
+import ./letters { Letter, Mark, mark, purged, spelled }
 import ./roster { Roster }
 
 // Adjacent characters with consecutive IDs, starting at `id`.
@@ -13,7 +16,13 @@ pub Run is Json { omits_defaults = true }
 
 // An insert moves right from the character that it follows, and stops at the first lower rank. A
 // deleted character can be what stops it, so one that's purged leaves its rank to the next run.
-pub fn Run.rank(self) -> Id { @ranks_as else @id }
+pub fn Run.rank(self) -> Id {
+  if @ranks_as is some(lower) and lower < @id { lower } else { @id }
+}
+
+pub spec fn Run.letters(self) -> List<Letter> { spelled(@id, @text.list, @deleted_by, @rank()) }
+
+pub spec fn letters_of(runs: [Run]) -> List<Letter> { runs.flat_map(run => run.letters()) }
 
 fn Run.continues(self, earlier: Run) -> Bool {
   @id.continues(earlier.id, earlier.text.list.size)
@@ -23,9 +32,21 @@ fn Run.continues(self, earlier: Run) -> Bool {
 
 // Joins each run to the one before it, where one run can stand for both.
 pub fn pack(take runs: List<Run>) -> List<Run> {
+  claim letters_of(result) == letters_of(old runs)
+
   var packed = List<Run>()
-  for run in take runs {
+  for at, run in take runs {
+    invariant letters_of(packed) == letters_of((old runs)[..at])
+
     if edit packed.last() is some(last) and run.continues(last) {
+      proof letters.spelled_in_two(
+        last.id,
+        last.text.list,
+        run.id,
+        run.text.list,
+        run.deleted_by,
+        last.rank(),
+      )
       last.text.list.extend(run.text.list)
     } else {
       packed.push(run)
@@ -54,6 +75,8 @@ fn Run.can_purge(self, roster: Roster) -> Bool {
 
 // Leaves out the runs that no browser can still refer to.
 pub fn purge(runs: [Run], roster: Roster) -> List<Run> {
+  claim letters_of(result) == purged(letters_of(runs), roster, none)
+
   // The others stay, in their order.
   claim result.map(unranked) == runs.filter(run => not run.can_purge(roster)).map(unranked)
 
@@ -68,6 +91,8 @@ pub fn purge(runs: [Run], roster: Roster) -> List<Run> {
 
   var kept = List<Run>(), lowest_purged: Id? = none
   for at, run in runs {
+    invariant letters_of(kept) + purged(letters_of(runs[at..]), roster, mark_of(lowest_purged))
+      == purged(letters_of(runs), roster, none)
     invariant every after: Id? {
       every id: Id {
         if is_kept(runs, after, roster) {
@@ -77,6 +102,7 @@ pub fn purge(runs: [Run], roster: Roster) -> List<Run> {
     }
 
     rank = if lowest_purged is some(lowest) and lowest < run.rank() { lowest } else { run.rank() }
+    proof purge_first(runs[at..], roster, mark_of(lowest_purged), rank)
     if run.can_purge(roster) {
       lowest_purged = rank
     } else {
@@ -87,6 +113,8 @@ pub fn purge(runs: [Run], roster: Roster) -> List<Run> {
 
   kept
 }
+
+spec fn mark_of(id: Id?) -> Mark? { mark(try id) }
 
 spec fn unranked(run: Run) -> Run { Run { ..run, ranks_as: none } }
 

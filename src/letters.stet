@@ -1,0 +1,50 @@
+// The text as a plain list of characters, with no runs or links. None of this is built. It's what
+// the claims on runs, the document and the engine say that they do.
+part proofs/letters
+
+import ./ids { Id, Name }
+import ./roster { Roster }
+
+// An ID whose tick has no limit, so that a proof can count on from it.
+pub spec data Mark { tick: Int, browser: Name }
+
+pub spec fn mark(id: Id) -> Mark { Mark { tick: id.tick, browser: id.browser } }
+
+pub spec fn Mark.plus(self, ticks: Int) -> Mark { Mark { ..self, tick: @tick + ticks } }
+
+pub spec fn Mark.is_below(self, other: Mark) -> Bool {
+  @tick < other.tick or (@tick == other.tick and @browser < other.browser)
+}
+
+pub spec data Letter { id: Mark, char: Char, deleted_by: List<Id>, rank: Mark }
+
+// Characters with consecutive IDs from `id` on. Each but the first ranks as its own ID.
+pub spec fn spelled(id: Id, chars: [Char], deleted_by: List<Id>, rank: Id) -> List<Letter> {
+  range_list(0, chars.size).map(at => Letter {
+    id: mark(id).plus(at),
+    char: chars[at],
+    deleted_by,
+    rank: if at == 0 { mark(rank) } else { mark(id).plus(at) },
+  })
+}
+
+// One of its deletions has been applied, and acknowledged by every enrolled browser.
+pub spec fn Letter.can_purge(self, roster: Roster) -> Bool {
+  any deletion in @deleted_by {
+    roster.applied.has(deletion)
+      and every name, _ in roster.enrolled { roster.has_acked(name, deletion) }
+  }
+}
+
+// Leaves out what can be purged. A character that stays takes the lowest rank of itself and those
+// that were purged from just before it, which is `lowest` at the start.
+pub spec fn purged(text: [Letter], roster: Roster, lowest: Mark?) -> List<Letter> {
+  letter = text.first() else return []
+  rank = lower(lowest, letter.rank)
+  if letter.can_purge(roster) { return purged(text[1..], roster, rank) }
+  [Letter { ..letter, rank }] + purged(text[1..], roster, none)
+}
+
+pub spec fn lower(lowest: Mark?, rank: Mark) -> Mark {
+  if lowest is some(other) and other.is_below(rank) { other } else { rank }
+}

@@ -1,0 +1,38 @@
+part of letters
+
+pub proof fn spelled_in_two(
+  id: Id,
+  head: [Char],
+  tail_id: Id,
+  tail: [Char],
+  deleted_by: List<Id>,
+  rank: Id,
+) {
+  require head.size > 0, mark(tail_id) == mark(id).plus(head.size)
+  claim spelled(id, head + tail, deleted_by, rank)
+    == spelled(id, head, deleted_by, rank) + spelled(tail_id, tail, deleted_by, tail_id)
+}
+
+pub proof fn purge_keeps(run: [Letter], rest: [Letter], roster: Roster, lowest: Mark?) {
+  require run.size > 0, every letter in run { not letter.can_purge(roster) }
+  claim purged(run + rest, roster, lowest)
+    == [Letter { ..run[0], rank: lower(lowest, run[0].rank) }]
+      + run[1..]
+      + purged(rest, roster, none)
+
+  prove (run + rest)[1..] == run[1..] + rest
+
+  if run.size > 1 { purge_keeps(run[1..], rest, roster, none) }
+}
+
+pub proof fn purge_drops(run: [Letter], rest: [Letter], roster: Roster, lowest: Mark?) {
+  require run.size > 0, every letter in run { letter.can_purge(roster) }
+  require every letter in run { not letter.rank.is_below(lower(lowest, run[0].rank)) }
+  claim purged(run + rest, roster, lowest) == purged(rest, roster, lower(lowest, run[0].rank))
+
+  prove (run + rest)[1..] == run[1..] + rest
+
+  if run.size > 1 {
+    purge_drops(run[1..], rest, roster, lower(lowest, run[0].rank))
+  }
+}
