@@ -3,10 +3,13 @@
 // The order is that of a replicated growable array (RGA). Each character comes after the one that
 // it follows. Of those that follow the same one, the higher ID comes first, with all that follows
 // it.
+part proofs/document
+
 import sorted { SortedMap }
 import ./edits { Chars }
 import ./ids { Id, Name, Span, Tick }
-import ./runs { Run }
+import ./letters { Letter, Mark, mark, spelled, visible }
+import ./runs { Run, letters_of }
 
 // A position in `Document.pieces`.
 type Slot = Size
@@ -22,12 +25,33 @@ data Piece {
 }
 
 // The pieces are a linked list, in the text's order. `slots` finds each by its first ID.
+// `order` has their slots in that order, for proofs.
 pub type Document {
   chars: List<Char> = [],
   pieces: List<Piece> = [],
   first: Slot? = none,
   slots: SortedMap<(Name, Tick), Slot> = SortedMap.new(),
+  order: ProofOnly<List<Slot>> = proof_only([]),
 }
+  claim every piece in @pieces { piece.size > 0 and piece.offset + piece.size <= @chars.size }
+  // The links lead through each piece just once.
+  claim every slot in @order { slot < @pieces.size }
+  claim every slot in 0..@pieces.size { @order.has(slot) }
+  claim every j in 0..@order.size {
+    every i in 0..j { @order[i] != @order[j] }
+  }
+  claim @first == @order.get(0)
+  claim every at, slot in @order {
+    @pieces.get(slot) is some(piece) and piece.next == @order.get(at + 1)
+  }
+  // The index agrees with the pieces.
+  claim @slots.is_valid()
+  claim every entry in @slots.entries() {
+    @pieces.get(entry.value) is some(piece) and entry.key == key_of(piece.id)
+  }
+  claim every piece in @pieces { @slots.has(key_of(piece.id)) }
+
+pub spec fn Document.letters(self) -> List<Letter> { joined(@parts()) }
 
 pub Document is StandIn {
   fn stand_in(self) -> List<Run> { @to_runs() }
@@ -35,10 +59,14 @@ pub Document is StandIn {
 }
 
 pub fn Document.of(in_order: [Run]) -> Document {
+  claim result.letters() == letters_of(in_order)
+
   var document = Document {}, left: Slot? = none
-  for run in in_order {
-    offset = document.chars.size
-    document.chars.extend(run.text.list)
+  for at, run in in_order {
+    invariant left == document.order.last()
+    invariant document.letters() == letters_of(in_order[..at])
+
+    offset = document.store(run.text)
     piece = Piece {
       id: run.id,
       size: run.text.list.size,
@@ -47,32 +75,66 @@ pub fn Document.of(in_order: [Run]) -> Document {
       ranks_as: run.ranks_as,
     }
 
+    spec before = document.parts()
+    prove document.place_after(left) == before.size
+    prove piece.letters(document.chars) == run.letters()
     left = document.link_after(left, piece)
+    prove document.parts() == before + [run.letters()]
   }
 
   document
 }
 
 pub fn Document.text(self) -> Text {
+  claim result.bytes == visible(@letters())
+
   var text = ""
-  @each_piece((piece, chars) => if piece.deleted_by.is_empty() {
-    for char in chars { text.push_char(char) }
-  })
+  spec var done = 0
+  var next = @first
+  while next is some(slot) {
+    invariant 0 <= done <= @order.size and next == @order.get(done)
+    invariant text.bytes == visible(joined(@parts()[..done]))
+
+    piece = @pieces[slot]
+    spec before = text.bytes
+    if piece.deleted_by.is_empty() {
+      for at, char in @chars_of(piece) {
+        invariant text.bytes == before + letters.utf8(@chars_of(piece)[..at])
+
+        text.push_char(char)
+      }
+    }
+
+    proof letters.visible_spelled(piece.id, @chars_of(piece), piece.deleted_by, piece.rank())
+    prove joined(@parts()[..done + 1]) == joined(@parts()[..done]) + piece.letters(@chars)
+    next = piece.next
+    spec done += 1
+  }
 
   text
 }
 
 // Returns the document as the fewest runs that can hold it.
 pub fn Document.to_runs(self) -> List<Run> {
-  var in_order = List<Run>()
-  @each_piece((piece, chars) => {
+  claim letters_of(result) == @letters()
+
+  var in_order = List<Run>(), next = @first
+  while next is some(slot) {
+    invariant in_order.size <= @order.size and next == @order.get(in_order.size)
+    invariant letters_of(in_order) == joined(@parts()[..in_order.size])
+
+    piece = @pieces[slot]
+    prove joined(@parts()[..in_order.size + 1])
+      == joined(@parts()[..in_order.size]) + piece.letters(@chars)
     in_order.push(Run {
       id: piece.id,
-      text: Chars { list: chars },
+      text: Chars { list: @chars_of(piece) },
       deleted_by: piece.deleted_by,
       ranks_as: piece.ranks_as,
     })
-  })
+
+    next = piece.next
+  }
 
   runs.pack(in_order)
 }
@@ -92,8 +154,7 @@ pub fn Document.insert(edit self, id: Id, after: Id?, text: Chars) {
   // follow `after`, with all that follows them, and nothing else.
   while @slot_after(left) is some(right) and id < @pieces[right].rank() { left = right }
 
-  piece = Piece { id, size: text.list.size, offset: @chars.size }
-  @chars.extend(text.list)
+  piece = Piece { id, size: text.list.size, offset: @store(text) }
   if left is some(slot) and piece.extends(@pieces[slot]) {
     @pieces[slot].size += piece.size
   } else {
@@ -125,16 +186,28 @@ fn Piece.extends(self, left: Piece) -> Bool {
     and left.deleted_by.is_empty()
 }
 
-fn Document.each_piece(self, visit: fn(Piece, [Char])) {
-  var next = @first
-  while next is some(slot) {
-    piece = @pieces[slot]
-    visit(piece, @chars[piece.offset..piece.offset + piece.size])
-    next = piece.next
+fn Document.chars_of(self, piece: Piece) -> [Char] {
+  @chars[piece.offset..piece.offset + piece.size]
+}
+
+// Returns the offset for a piece with this text.
+fn Document.store(edit self, text: Chars) -> Size {
+  claim result == old @chars.size and @chars == old @chars + text.list
+  claim @parts() == (old self).parts()
+
+  offset = @chars.size
+  @chars.extend(text.list)
+  prove every piece in @pieces { piece.letters(@chars) == piece.letters(old @chars) } by {
+    prove @chars[piece.offset..piece.offset + piece.size]
+      == (old @chars)[piece.offset..piece.offset + piece.size]
   }
+
+  offset
 }
 
 fn Document.find(self, char: Id) -> Slot? {
+  claim if result is some(found) { found < @pieces.size and @pieces[found].holds(mark(char)) }
+
   slot = (try @slots.iter().at_most(key_of(char)).descending().first()).value
   piece = @pieces[slot]
   if piece.id.browser == char.browser and char.tick < piece.id.tick + piece.size {
@@ -150,11 +223,18 @@ fn Document.slot_after(self, left: Slot?) -> Slot? {
 }
 
 fn Document.link_after(edit self, left: Slot?, take piece: Piece) -> Slot {
+  proved require piece.size > 0 and piece.offset + piece.size <= @chars.size
+  spec at = (old self).place_after(left)
+  claim @order == (old @order)[..at] + [result] + (old @order)[at..]
+  claim @parts()
+    == (old self).parts()[..at] + [(old piece).letters(@chars)] + (old self).parts()[at..]
+
   slot = @pieces.size
   piece.next = @slot_after(left)
   if left is some(before) { @pieces[before].next = slot } else { @first = slot }
   _ = @slots.put(key_of(piece.id), slot)
   @pieces.push(piece)
+  @order = proof_only(@order[..at] + [slot] + @order[at..])
   slot
 }
 

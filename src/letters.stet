@@ -28,6 +28,13 @@ pub spec fn spelled(id: Id, chars: [Char], deleted_by: List<Id>, rank: Id) -> Li
   })
 }
 
+pub spec fn utf8(chars: [Char]) -> [u8] { chars.flat_map(char => "{char}".bytes) }
+
+// The text that a reader sees.
+pub spec fn visible(text: [Letter]) -> [u8] {
+  text.flat_map(letter => if letter.deleted_by.is_empty() { "{letter.char}".bytes } else { [] })
+}
+
 // One of its deletions has been applied, and acknowledged by every enrolled browser.
 pub spec fn Letter.can_purge(self, roster: Roster) -> Bool {
   any deletion in @deleted_by {

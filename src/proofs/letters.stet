@@ -36,3 +36,14 @@ pub proof fn purge_drops(run: [Letter], rest: [Letter], roster: Roster, lowest: 
     purge_drops(run[1..], rest, roster, lower(lowest, run[0].rank))
   }
 }
+
+pub proof fn visible_spelled(id: Id, chars: [Char], deleted_by: List<Id>, rank: Id) {
+  claim visible(spelled(id, chars, deleted_by, rank))
+    == if deleted_by.is_empty() { utf8(chars) } else { [] }
+
+  if chars.size > 0 {
+    visible_spelled(id, chars[..chars.size - 1], deleted_by, rank)
+    prove spelled(id, chars, deleted_by, rank)[..chars.size - 1]
+      == spelled(id, chars[..chars.size - 1], deleted_by, rank)
+  }
+}
