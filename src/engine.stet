@@ -5,6 +5,7 @@ import ./edits { Edit }
 import ./held { Held }
 import ./history { History }
 import ./ids { Id, Name, Version }
+import ./letters { purged, unranked, visible }
 import ./roster { Roster }
 import ./runs
 
@@ -86,6 +87,18 @@ pub fn Engine.receive(edit self, op: Edit, edit receipt: Receipt) {
 
 // Forgets what no browser can still refer to.
 pub fn Engine.compact(edit self) {
+  spec had = (old @document).letters()
+  claim @document.letters() == purged(had, @roster, none)
+
+  // Just the characters whose deletion everyone has acknowledged go. The rest keep their order.
+  claim @document.letters().map(unranked)
+    == had.filter(letter => not letter.can_purge(@roster)).map(unranked)
+
+  // No reader sees a change, and no acknowledgement or held edit is lost.
+  claim visible(@document.letters()) == visible(had)
+  claim identical(@roster, old @roster) and identical(@held, old @held)
+
+  proof letters.purge_keeps_the_rest(had, @roster, none)
   @document = Document.of(runs.purge(@document.to_runs(), @roster))
   @history.forget_settled(@roster)
   @compacted.include_all(@roster.settled())

@@ -55,3 +55,5 @@ pub spec fn purged(text: [Letter], roster: Roster, lowest: Mark?) -> List<Letter
 pub spec fn lower(lowest: Mark?, rank: Mark) -> Mark {
   if lowest is some(other) and other.is_below(rank) { other } else { rank }
 }
+
+pub spec fn unranked(letter: Letter) -> Letter { Letter { ..letter, rank: letter.id } }

@@ -47,3 +47,15 @@ pub proof fn visible_spelled(id: Id, chars: [Char], deleted_by: List<Id>, rank: 
       == spelled(id, chars[..chars.size - 1], deleted_by, rank)
   }
 }
+
+pub proof fn purge_keeps_the_rest(text: [Letter], roster: Roster, lowest: Mark?) {
+  claim purged(text, roster, lowest).map(unranked)
+    == text.filter(letter => not letter.can_purge(roster)).map(unranked)
+  claim visible(purged(text, roster, lowest)) == visible(text)
+
+  if text.first() is some(letter) {
+    prove text == [letter] + text[1..]
+    purge_keeps_the_rest(text[1..], roster, none)
+    purge_keeps_the_rest(text[1..], roster, lower(lowest, letter.rank))
+  }
+}
