@@ -8,7 +8,7 @@ part proofs/document
 import sorted { SortedMap }
 import ./edits { Chars }
 import ./ids { Id, Name, Span, Tick }
-import ./letters { Letter, Mark, mark, spelled, visible }
+import ./letters { Letter, Mark, has_unique_ids, inserted, mark, spelled, visible }
 import ./runs { Run, letters_of }
 
 // A position in `Document.pieces`.
@@ -144,28 +144,23 @@ pub fn Document.deletions_of(self, char: Id) -> [Id]? { @pieces[try @find(char)]
 
 // Adds characters with new IDs, starting at `id`. `after` has to be here, and below `id`.
 pub fn Document.insert(edit self, id: Id, after: Id?, text: Chars) {
-  var left: Slot? = none
+  spec had = (old self).letters()
+  claim if has_unique_ids(had) { @letters() == inserted(had, id, after, text.list) }
+
+  var start: Slot? = none
   if after is some(char) {
-    @split_after(char)
-    left = @find(char) else panic("an insert follows a character that's here")
+    start = @split_after(char) else panic("an insert follows a character that's here")
   }
 
-  // A character's ID is above that of the one it follows. So this passes the higher ones that
-  // follow `after`, with all that follows them, and nothing else.
-  while @slot_after(left) is some(right) and id < @pieces[right].rank() { left = right }
-
-  piece = Piece { id, size: text.list.size, offset: @store(text) }
-  if left is some(slot) and piece.extends(@pieces[slot]) {
-    @pieces[slot].size += piece.size
-  } else {
-    _ = @link_after(left, piece)
-  }
+  left = @pass_higher(start, id)
+  proof insert_lands(self, @place_after(start), @place_after(left), id, after, text.list)
+  @type_after(left, id, text)
 }
 
 // Marks the span's characters as deleted. It may include IDs that no character here has.
 pub fn Document.delete(edit self, span: Span, deletion: Id) {
-  @split_after(span.first.plus(-1))
-  @split_after(span.last())
+  _ = @split_after(span.first.plus(-1))
+  _ = @split_after(span.last())
   for entry in @slots.iter().at_least(key_of(span.first)).at_most(key_of(span.last())) {
     edit deleted_by = @pieces[entry.value].deleted_by
     at = deleted_by.partition_point(each => each < deletion)
@@ -219,6 +214,8 @@ fn Document.find(self, char: Id) -> Slot? {
 
 // A `left` of none is the start of the text, here and below.
 fn Document.slot_after(self, left: Slot?) -> Slot? {
+  claim result == @order.get(@place_after(left))
+
   if left is some(slot) { @pieces[slot].next } else { @first }
 }
 
@@ -238,12 +235,15 @@ fn Document.link_after(edit self, left: Slot?, take piece: Piece) -> Slot {
   slot
 }
 
-// Makes `char` the last of its piece, if it's here.
-fn Document.split_after(edit self, char: Id) {
-  slot = @find(char) else return
+// Makes `char` the last of its piece and returns that, if it's here.
+fn Document.split_after(edit self, char: Id) -> Slot? {
+  claim @letters() == (old self).letters()
+  claim if result is some(head) { head < @pieces.size and @pieces[head].ends_with(char) }
+
+  slot = try @find(char)
   whole = @pieces[slot]
   kept = char.tick - whole.id.tick + 1
-  if kept == whole.size { return }
+  if kept == whole.size { return slot }
 
   tail = Piece {
     id: char.plus(1),
@@ -252,6 +252,48 @@ fn Document.split_after(edit self, char: Id) {
     deleted_by: whole.deleted_by,
   }
 
+  spec at = @place_after(slot) - 1
+  spec before = @parts()
   @pieces[slot].size = kept
+  spec first_half = @pieces[slot].letters(@chars)
+  proof piece_in_two((old @pieces)[slot], @pieces[slot], tail, @chars)
+  proof joined_split(before, at, first_half, tail.letters(@chars))
+  prove @parts()[..at + 1] == before[..at] + [first_half] and @parts()[at + 1..] == before[at + 1..]
   _ = @link_after(slot, tail)
+  slot
+}
+
+// Returns the last of the pieces after `start` that all rank above `id`. A character's ID is above
+// that of the one it follows, so these are its higher followers, with all that follows them.
+fn Document.pass_higher(self, start: Slot?, id: Id) -> Slot? {
+  claim @passes(@place_after(start), @place_after(result), id)
+
+  var left = start
+  while @slot_after(left) is some(right) and id < @pieces[right].rank() {
+    invariant @place_after(start) <= @place_after(left)
+    invariant every at in @place_after(start)..@place_after(left) { @ranks_above(at, id) }
+
+    prove @place_after(right) == @place_after(left) + 1
+    left = right
+  }
+
+  left
+}
+
+fn Document.type_after(edit self, left: Slot?, id: Id, text: Chars) {
+  spec at = (old self).place_after(left)
+  spec before = (old self).parts()
+  claim @letters() == joined(before[..at]) + spelled(id, text.list, [], id) + joined(before[at..])
+
+  piece = Piece { id, size: text.list.size, offset: @store(text) }
+  prove piece.letters(@chars) == spelled(id, text.list, [], id)
+  if left is some(slot) and piece.extends(@pieces[slot]) {
+    spec head = @pieces[slot]
+    @pieces[slot].size += piece.size
+    proof piece_in_two(@pieces[slot], head, piece, @chars)
+    prove @parts() == before[..at - 1] + [before[at - 1] + piece.letters(@chars)] + before[at..]
+    prove joined(before[..at]) == joined(before[..at - 1]) + before[at - 1]
+  } else {
+    _ = @link_after(left, piece)
+  }
 }

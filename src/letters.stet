@@ -35,6 +35,23 @@ pub spec fn visible(text: [Letter]) -> [u8] {
   text.flat_map(letter => if letter.deleted_by.is_empty() { "{letter.char}".bytes } else { [] })
 }
 
+pub spec fn has_unique_ids(text: [Letter]) -> Bool {
+  every j in 0..text.size {
+    every i in 0..j { text[i].id != text[j].id }
+  }
+}
+
+// The rule for inserts: start after `after`, pass all that ranks above `id`, and put `chars` there.
+pub spec fn inserted(text: [Letter], id: Id, after: Id?, chars: [Char]) -> List<Letter> {
+  letter = text.first() else return spelled(id, chars, [], id)
+  if after is none and not mark(id).is_below(letter.rank) {
+    return spelled(id, chars, [], id) + text
+  }
+
+  sought = if after is some(char) and letter.id != mark(char) { after } else { none }
+  [letter] + inserted(text[1..], id, sought, chars)
+}
+
 // One of its deletions has been applied, and acknowledged by every enrolled browser.
 pub spec fn Letter.can_purge(self, roster: Roster) -> Bool {
   any deletion in @deleted_by {

@@ -23,3 +23,85 @@ spec fn Document.place_after(self, left: Slot?) -> Int {
 
   if left is some(slot) and @order.find(slot) is some(at) { at + 1 } else { 0 }
 }
+
+spec fn Piece.ends_with(self, char: Id) -> Bool { mark(char) == mark(@id).plus(@size - 1) }
+
+spec fn Document.ranks_above(self, at: Int, id: Id) -> Bool {
+  @order.get(at) is some(slot) and @pieces.get(slot) is some(piece) and id < piece.rank()
+}
+
+// An insert that starts at the first of these places stops at the second.
+spec fn Document.passes(self, from: Int, to: Int, id: Id) -> Bool {
+  from <= to and not @ranks_above(to, id) and every at in from..to { @ranks_above(at, id) }
+}
+
+proof fn piece_in_two(whole: Piece, head: Piece, tail: Piece, chars: [Char]) {
+  require head.size > 0,
+    whole.size == head.size + tail.size,
+    whole.offset + whole.size <= chars.size
+  require head == Piece { ..whole, size: head.size }
+  require mark(tail.id) == mark(head.id).plus(head.size), tail.offset == head.offset + head.size
+  require tail.deleted_by == head.deleted_by, tail.ranks_as is none
+  claim whole.letters(chars) == head.letters(chars) + tail.letters(chars)
+
+  front = chars[head.offset..head.offset + head.size]
+  back = chars[tail.offset..tail.offset + tail.size]
+  prove chars[whole.offset..whole.offset + whole.size] == front + back
+  letters.spelled_in_two(head.id, front, tail.id, back, head.deleted_by, head.rank())
+}
+
+proof fn joined_split(parts: [List<Letter>], at: Int, head: List<Letter>, tail: List<Letter>) {
+  require 0 <= at < parts.size, parts[at] == head + tail
+  claim joined(parts[..at] + [head] + [tail] + parts[at + 1..]) == joined(parts)
+
+  prove parts == parts[..at] + [head + tail] + parts[at + 1..]
+}
+
+proof fn insert_passes_pieces(document: Document, from: Int, to: Int, id: Id, chars: [Char]) {
+  require 0 <= from, to <= document.order.size, document.passes(from, to, id)
+  decreases to - from
+
+  spec parts = document.parts()
+  claim inserted(joined(parts[from..]), id, none, chars)
+    == joined(parts[from..to]) + spelled(id, chars, [], id) + joined(parts[to..])
+
+  if from < parts.size {
+    piece = document.pieces[document.order[from]]
+    prove parts[from] == piece.letters(document.chars)
+    prove parts[from].size > 0 and parts[from][0].rank == mark(piece.rank())
+    prove joined(parts[from..]) == parts[from] + joined(parts[from + 1..])
+  }
+
+  if from < to {
+    prove document.ranks_above(from, id)
+    letters.insert_passes(parts[from], joined(parts[from + 1..]), id, chars)
+    insert_passes_pieces(document, from + 1, to, id, chars)
+    prove joined(parts[from..to]) == parts[from] + joined(parts[from + 1..to])
+  }
+}
+
+proof fn insert_lands(document: Document, from: Int, to: Int, id: Id, after: Id?, chars: [Char]) {
+  require 0 <= from, to <= document.order.size, document.passes(from, to, id)
+  require if after is some(char) {
+    from > 0 and document.pieces[document.order[from - 1]].ends_with(char)
+  } else {
+    from == 0
+  }
+
+  spec parts = document.parts()
+  claim if has_unique_ids(document.letters()) {
+    inserted(document.letters(), id, after, chars)
+      == joined(parts[..to]) + spelled(id, chars, [], id) + joined(parts[to..])
+  }
+
+  insert_passes_pieces(document, from, to, id, chars)
+  head = joined(parts[..from])
+  prove document.letters() == head + joined(parts[from..])
+  prove joined(parts[..to]) == head + joined(parts[from..to])
+  if after is some(char) and has_unique_ids(document.letters()) {
+    prove head == joined(parts[..from - 1]) + parts[from - 1]
+    prove parts[from - 1].last() is some(last) and last.id == mark(char)
+    prove every at in 0..head.size { head[at] == document.letters()[at] }
+    letters.insert_finds(head, joined(parts[from..]), id, char, chars)
+  }
+}

@@ -59,3 +59,23 @@ pub proof fn purge_keeps_the_rest(text: [Letter], roster: Roster, lowest: Mark?)
     purge_keeps_the_rest(text[1..], roster, lower(lowest, letter.rank))
   }
 }
+
+pub proof fn insert_finds(head: [Letter], rest: [Letter], id: Id, after: Id, chars: [Char]) {
+  require head.size > 0, head[head.size - 1].id == mark(after)
+  require every at in 0..head.size - 1 { head[at].id != mark(after) }
+  claim inserted(head + rest, id, after, chars) == head + inserted(rest, id, none, chars)
+
+  prove (head + rest)[1..] == head[1..] + rest
+
+  if head.size > 1 { insert_finds(head[1..], rest, id, after, chars) }
+}
+
+pub proof fn insert_passes(run: [Letter], rest: [Letter], id: Id, chars: [Char]) {
+  require every letter in run { mark(id).is_below(letter.rank) }
+  claim inserted(run + rest, id, none, chars) == run + inserted(rest, id, none, chars)
+
+  if run.size > 0 {
+    prove (run + rest)[1..] == run[1..] + rest
+    insert_passes(run[1..], rest, id, chars)
+  }
+}
