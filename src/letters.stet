@@ -74,3 +74,23 @@ pub spec fn lower(lowest: Mark?, rank: Mark) -> Mark {
 }
 
 pub spec fn unranked(letter: Letter) -> Letter { Letter { ..letter, rank: letter.id } }
+
+// Purging before an insert leaves the same characters and ranks as purging after it, if what it
+// follows is kept. So every later insert lands at the same place too.
+pub proof fn purge_moves_no_insert(
+  text: [Letter],
+  roster: Roster,
+  id: Id,
+  after: Id?,
+  chars: [Char],
+) {
+  require chars.size > 0, if after is some(char) { keeps(text, roster, char) }
+  claim inserted(purged(text, roster, none), id, after, chars)
+    == purged(inserted(text, id, after, chars), roster, none)
+
+  insert_commutes(text, roster, none, id, after, chars)
+}
+
+pub spec fn keeps(text: [Letter], roster: Roster, char: Id) -> Bool {
+  text.first_where(letter => letter.id == mark(char)) is some(found) and not found.can_purge(roster)
+}

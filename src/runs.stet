@@ -80,26 +80,10 @@ pub fn purge(runs: [Run], roster: Roster) -> List<Run> {
   // The others stay, in their order.
   claim result.map(unranked) == runs.filter(run => not run.can_purge(roster)).map(unranked)
 
-  // An insert lands at the same place in the text as it would have, unless it follows a purged run.
-  claim every after: Id? {
-    every id: Id {
-      if is_kept(runs, after, roster) {
-        walk(result, after, id).offset == walk(runs, after, id).offset
-      }
-    }
-  }
-
   var kept = List<Run>(), lowest_purged: Id? = none
   for at, run in runs {
     invariant letters_of(kept) + purged(letters_of(runs[at..]), roster, mark_of(lowest_purged))
       == purged(letters_of(runs), roster, none)
-    invariant every after: Id? {
-      every id: Id {
-        if is_kept(runs, after, roster) {
-          walk(runs[..at], after, id) == walk(kept, after, id).meeting(lowest_purged, id)
-        }
-      }
-    }
 
     rank = if lowest_purged is some(lowest) and lowest < run.rank() { lowest } else { run.rank() }
     proof purge_first(runs[at..], roster, mark_of(lowest_purged), rank)
@@ -117,33 +101,3 @@ pub fn purge(runs: [Run], roster: Roster) -> List<Run> {
 spec fn mark_of(id: Id?) -> Mark? { mark(try id) }
 
 spec fn unranked(run: Run) -> Run { Run { ..run, ranks_as: none } }
-
-spec fn is_kept(runs: [Run], id: Id?, roster: Roster) -> Bool {
-  every run in runs { run.id != id or not run.can_purge(roster) }
-}
-
-// An insert's search for its place. `offset` counts the visible characters to its left.
-type Stage = finding | passing | landed
-spec data Walk { stage: Stage, offset: Int }
-
-spec fn Walk.meeting(self, rank: Id?, id: Id) -> Walk {
-  if @stage is :passing and rank is some(met) and met < id {
-    Walk { ..self, stage: :landed }
-  } else {
-    self
-  }
-}
-
-// How far the insert `id` gets among these runs, from the run whose ID is `after`, or from the
-// start.
-spec fn walk(runs: [Run], after: Id?, id: Id) -> Walk {
-  run = runs.last()
-    else return Walk { stage: if after is none { :passing } else { :finding }, offset: 0 }
-  so_far = walk(runs[..runs.size - 1], after, id).meeting(run.rank(), id)
-  if so_far.stage is :landed { return so_far }
-
-  Walk {
-    stage: if run.id == after { :passing } else { so_far.stage },
-    offset: so_far.offset + if run.deleted_by.is_empty() { run.text.list.size } else { 0 },
-  }
-}

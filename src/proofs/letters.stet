@@ -79,3 +79,46 @@ pub proof fn insert_passes(run: [Letter], rest: [Letter], id: Id, chars: [Char])
     insert_passes(run[1..], rest, id, chars)
   }
 }
+
+// The next character that stays takes on a purged one's rank.
+proof fn purge_hands_on(text: [Letter], roster: Roster, lowest: Mark) {
+  claim if purged(text, roster, lowest).first() is some(next) { not lowest.is_below(next.rank) }
+
+  if text.first() is some(letter) {
+    purge_hands_on(text[1..], roster, lower(lowest, letter.rank))
+  }
+}
+
+proof fn insert_commutes(
+  text: [Letter],
+  roster: Roster,
+  lowest: Mark?,
+  id: Id,
+  after: Id?,
+  chars: [Char],
+) {
+  require chars.size > 0, if after is some(char) { keeps(text, roster, char) }
+  require if after is none and lowest is some(passed) { mark(id).is_below(passed) }
+  claim inserted(purged(text, roster, lowest), id, after, chars)
+    == purged(inserted(text, id, after, chars), roster, lowest)
+
+  typed = spelled(id, chars, [], id)
+  if text.first() is some(letter) and (after is not none or mark(id).is_below(letter.rank)) {
+    sought = if after is some(char) and letter.id != mark(char) { after } else { none }
+    rank = lower(lowest, letter.rank)
+    rest = inserted(text[1..], id, sought, chars)
+    prove inserted(text, id, after, chars) == [letter] + rest
+    prove ([letter] + rest)[1..] == rest
+    if letter.can_purge(roster) {
+      insert_commutes(text[1..], roster, rank, id, sought, chars)
+    } else {
+      insert_commutes(text[1..], roster, none, id, sought, chars)
+      prove purged(text, roster, lowest)[1..] == purged(text[1..], roster, none)
+    }
+  } else {
+    purge_keeps(typed, text, roster, lowest)
+    prove purged(typed + text, roster, lowest) == typed + purged(text, roster, none)
+    prove purged(text, roster, lowest) == purged(text, roster, none)
+    if text.first() is some(stop) { purge_hands_on(text[1..], roster, stop.rank) }
+  }
+}
