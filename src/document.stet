@@ -8,7 +8,7 @@ part proofs/document
 import sorted { SortedMap }
 import ./edits { Chars }
 import ./ids { Id, Name, Span, Tick }
-import ./letters { Letter, Mark, has_unique_ids, inserted, mark, spelled, visible }
+import ./letters { Letter, Mark, deleted, has_unique_ids, inserted, mark, spelled, visible }
 import ./runs { Run, letters_of }
 
 // A position in `Document.pieces`.
@@ -159,13 +159,72 @@ pub fn Document.insert(edit self, id: Id, after: Id?, text: Chars) {
 
 // Marks the span's characters as deleted. It may include IDs that no character here has.
 pub fn Document.delete(edit self, span: Span, deletion: Id) {
+  spec had = (old self).letters()
+  claim if has_unique_ids(had) { @letters() == deleted(had, span, deletion) }
+
+  proof pieces_are_disjoint(self)
   _ = @split_after(span.first.plus(-1))
   _ = @split_after(span.last())
-  for entry in @slots.iter().at_least(key_of(span.first)).at_most(key_of(span.last())) {
-    edit deleted_by = @pieces[entry.value].deleted_by
-    at = deleted_by.partition_point(each => each < deletion)
-    if deleted_by.get(at) != deletion { deleted_by.insert(at, deletion) }
+  spec split = self
+  @delete_pieces(span, deletion)
+  proof if has_unique_ids(had) { deleting_pieces_deletes_letters(split, self, span, deletion) }
+}
+
+// Marks the pieces that begin in the span.
+fn Document.delete_pieces(edit self, span: Span, deletion: Id) {
+  claim @order == old @order and @chars == old @chars
+  claim @pieces.size == old @pieces.size
+  claim if (old self).is_disjoint() {
+    every slot, was in old @pieces {
+      @pieces[slot].is_after_delete(was, mark(was.id).is_in(span), deletion)
+    }
   }
+
+  from_first = @slots.iter().at_least(key_of(span.first))
+  named = from_first.at_most(key_of(span.last()))
+  prove every piece in @pieces {
+    mark(piece.id).is_in(span) == any each in named.entries() { each.key == key_of(piece.id) }
+  } by {
+    prove any each in @slots.entries() { each.key == key_of(piece.id) }
+    prove if mark(piece.id).is_in(span) {
+      any each in from_first.entries() { each.key == key_of(piece.id) }
+    }
+  }
+
+  proof named.is_ascending_when_valid()
+  for entry in named {
+    invariant @pieces.size == old @pieces.size
+    invariant every left in _rest.entries() {
+      (old @pieces).get(left.value) is some(was)
+        and left.key == key_of(was.id)
+        and mark(was.id).is_in(span)
+    }
+
+    invariant sorted.is_ascending(_rest.entries())
+    invariant every slot, was in old @pieces {
+      @pieces[slot] == Piece { ..was, deleted_by: @pieces[slot].deleted_by }
+    }
+
+    invariant if (old self).is_disjoint() {
+      every slot, was in old @pieces {
+        @pieces[slot].is_after_delete(
+          was,
+          mark(was.id).is_in(span)
+            and not any left in _rest.entries() { left.key == key_of(was.id) },
+          deletion,
+        )
+      }
+    }
+
+    add_deletion(edit @pieces[entry.value].deleted_by, deletion)
+  }
+}
+
+fn add_deletion(edit deleted_by: List<Id>, deletion: Id) {
+  claim deleted_by == letters.with_deletion(old deleted_by, deletion)
+
+  at = (deleted_by.find_last_where(each => each < deletion) else -1) + 1
+  if deleted_by.get(at) != deletion { deleted_by.insert(at, deletion) }
 }
 
 fn key_of(id: Id) -> (Name, Tick) { (id.browser, id.tick) }
@@ -202,6 +261,9 @@ fn Document.store(edit self, text: Chars) -> Size {
 
 fn Document.find(self, char: Id) -> Slot? {
   claim if result is some(found) { found < @pieces.size and @pieces[found].holds(mark(char)) }
+  claim if @is_disjoint() {
+    every at, each in @pieces { result == at or not each.holds(mark(char)) }
+  }
 
   slot = (try @slots.iter().at_most(key_of(char)).descending().first()).value
   piece = @pieces[slot]
@@ -239,6 +301,8 @@ fn Document.link_after(edit self, left: Slot?, take piece: Piece) -> Slot {
 fn Document.split_after(edit self, char: Id) -> Slot? {
   claim @letters() == (old self).letters()
   claim if result is some(head) { head < @pieces.size and @pieces[head].ends_with(char) }
+  claim if (old self).is_disjoint() { @is_disjoint() and @is_cut_after(mark(char)) }
+  claim every other: Mark { @is_cut_after(other) or not (old self).is_cut_after(other) }
 
   slot = try @find(char)
   whole = @pieces[slot]

@@ -2,7 +2,7 @@
 // the claims on runs, the document and the engine say that they do.
 part proofs/letters
 
-import ./ids { Id, Name }
+import ./ids { Id, Name, Span }
 import ./roster { Roster }
 
 // An ID whose tick has no limit, so that a proof can count on from it.
@@ -52,6 +52,29 @@ pub spec fn inserted(text: [Letter], id: Id, after: Id?, chars: [Char]) -> List<
   [letter] + inserted(text[1..], id, sought, chars)
 }
 
+pub spec fn Mark.is_in(self, span: Span) -> Bool {
+  @browser == span.first.browser and span.first.tick <= @tick <= span.through
+}
+
+// The span's characters gain this deletion, and nothing else changes.
+pub spec fn deleted(text: [Letter], span: Span, deletion: Id) -> List<Letter> {
+  text.map(letter => if letter.id.is_in(span) { letter.deleted(deletion) } else { letter })
+}
+
+pub spec fn Letter.deleted(self, deletion: Id) -> Letter {
+  Letter { ..self, deleted_by: with_deletion(@deleted_by, deletion) }
+}
+
+pub spec fn with_deletion(deleted_by: [Id], deletion: Id) -> List<Id> {
+  opaque
+
+  claim every id: Id { result.has(id) == (id == deletion or deleted_by.has(id)) }
+
+  at = (deleted_by.find_last_where(each => each < deletion) else -1) + 1
+  if deleted_by.get(at) == deletion { return deleted_by }
+  deleted_by[..at] + [deletion] + deleted_by[at..]
+}
+
 // One of its deletions has been applied, and acknowledged by every enrolled browser.
 pub spec fn Letter.can_purge(self, roster: Roster) -> Bool {
   any deletion in @deleted_by {
@@ -89,6 +112,15 @@ pub proof fn purge_moves_no_insert(
     == purged(inserted(text, id, after, chars), roster, none)
 
   insert_commutes(text, roster, none, id, after, chars)
+}
+
+// The same goes for a delete that hadn't been applied at the time of the purge.
+pub proof fn purge_changes_no_delete(text: [Letter], roster: Roster, span: Span, deletion: Id) {
+  require not roster.applied.has(deletion)
+  claim deleted(purged(text, roster, none), span, deletion)
+    == purged(deleted(text, span, deletion), roster, none)
+
+  delete_commutes(text, roster, none, span, deletion)
 }
 
 pub spec fn keeps(text: [Letter], roster: Roster, char: Id) -> Bool {

@@ -105,3 +105,117 @@ proof fn insert_lands(document: Document, from: Int, to: Int, id: Id, after: Id?
     letters.insert_finds(head, joined(parts[from..]), id, char, chars)
   }
 }
+
+// No two pieces share an ID.
+spec fn Document.is_disjoint(self) -> Bool {
+  every i, one in @pieces {
+    every j, other in @pieces { i == j or not one.holds(mark(other.id)) }
+  }
+}
+
+spec fn Document.is_cut_after(self, char: Mark) -> Bool {
+  every piece in @pieces { not (piece.holds(char) and piece.holds(char.plus(1))) }
+}
+
+spec fn Piece.is_after_delete(self, was: Piece, is_named: Bool, deletion: Id) -> Bool {
+  self == Piece { ..was, deleted_by: @deleted_by }
+    and @deleted_by
+      == if is_named { letters.with_deletion(was.deleted_by, deletion) } else { was.deleted_by }
+}
+
+// Where a piece's character is among all the characters.
+proof fn joined_index(parts: [List<Letter>], at: Int, within: Int) {
+  require 0 <= at < parts.size, 0 <= within < parts[at].size
+  claim joined(parts).get(joined(parts[..at]).size + within) == parts[at][within]
+
+  prove parts == parts[..at] + [parts[at]] + parts[at + 1..]
+  prove joined(parts) == joined(parts[..at]) + parts[at] + joined(parts[at + 1..])
+}
+
+proof fn parts_differ(parts: [List<Letter>], early: Int, late: Int, i: Int, j: Int) {
+  require has_unique_ids(joined(parts)), 0 <= early < late < parts.size
+  require 0 <= i < parts[early].size, 0 <= j < parts[late].size
+  claim parts[early][i].id != parts[late][j].id
+
+  joined_index(parts, early, i)
+  joined_index(parts, late, j)
+  joined_index(parts[..late], early, i)
+  prove parts[..late][..early] == parts[..early]
+}
+
+proof fn piece_has_letter(document: Document, slot: Slot, char: Mark) {
+  require slot < document.pieces.size, document.pieces[slot].holds(char)
+
+  spec piece = document.pieces[slot]
+  spec at = document.place_after(slot) - 1
+  claim document.order.get(at) == slot
+  claim document.parts()[at].get(char.tick - piece.id.tick) is some(letter)
+    and letter.id == char
+    and letter.deleted_by == piece.deleted_by
+}
+
+proof fn pieces_are_disjoint(document: Document) {
+  claim if has_unique_ids(document.letters()) { document.is_disjoint() }
+
+  if not has_unique_ids(document.letters()) { return }
+  prove every i, one in document.pieces {
+    every j, other in document.pieces { i == j or not one.holds(mark(other.id)) }
+  } by {
+    if i != j and one.holds(mark(other.id)) {
+      piece_has_letter(document, i, mark(other.id))
+      piece_has_letter(document, j, mark(other.id))
+      (here, there) = (document.place_after(i) - 1, document.place_after(j) - 1)
+      within = other.id.tick - one.id.tick
+      if here < there {
+        parts_differ(document.parts(), here, there, within, 0)
+      } else {
+        parts_differ(document.parts(), there, here, 0, within)
+      }
+    }
+  }
+}
+
+proof fn joined_deleted(before: [List<Letter>], after: [List<Letter>], span: Span, deletion: Id) {
+  require before.size == after.size
+  require every at in 0..before.size { after[at] == deleted(before[at], span, deletion) }
+  claim joined(after) == deleted(joined(before), span, deletion)
+
+  if before.size > 0 {
+    joined_deleted(before[..before.size - 1], after[..after.size - 1], span, deletion)
+  }
+}
+
+proof fn deleting_pieces_deletes_letters(
+  before: Document,
+  after: Document,
+  span: Span,
+  deletion: Id,
+) {
+  require before.is_cut_after(mark(span.first).plus(-1))
+  require before.is_cut_after(Mark { tick: span.through, browser: span.first.browser })
+  require after.order == before.order,
+    after.chars == before.chars,
+    after.pieces.size == before.pieces.size
+  require every slot, was in before.pieces {
+    after.pieces[slot].is_after_delete(was, mark(was.id).is_in(span), deletion)
+  }
+
+  claim after.letters() == deleted(before.letters(), span, deletion)
+
+  prove every slot, was in before.pieces {
+    after.pieces[slot].letters(after.chars) == deleted(was.letters(before.chars), span, deletion)
+  } by {
+    piece_deleted(was, after.pieces[slot], before.chars, span, deletion)
+  }
+
+  joined_deleted(before.parts(), after.parts(), span, deletion)
+}
+
+proof fn piece_deleted(was: Piece, now: Piece, chars: [Char], span: Span, deletion: Id) {
+  require now.is_after_delete(was, mark(was.id).is_in(span), deletion)
+  require every at in 0..was.size {
+    mark(was.id).plus(at).is_in(span) == mark(was.id).is_in(span)
+  }
+
+  claim now.letters(chars) == deleted(was.letters(chars), span, deletion)
+}

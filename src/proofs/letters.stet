@@ -122,3 +122,16 @@ proof fn insert_commutes(
     if text.first() is some(stop) { purge_hands_on(text[1..], roster, stop.rank) }
   }
 }
+
+proof fn delete_commutes(text: [Letter], roster: Roster, lowest: Mark?, span: Span, deletion: Id) {
+  require not roster.applied.has(deletion)
+  claim deleted(purged(text, roster, lowest), span, deletion)
+    == purged(deleted(text, span, deletion), roster, lowest)
+
+  if text.first() is some(letter) {
+    prove deleted(text, span, deletion)[0].can_purge(roster) == letter.can_purge(roster)
+    prove deleted(text, span, deletion)[1..] == deleted(text[1..], span, deletion)
+    delete_commutes(text[1..], roster, none, span, deletion)
+    delete_commutes(text[1..], roster, lower(lowest, letter.rank), span, deletion)
+  }
+}
