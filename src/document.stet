@@ -140,7 +140,19 @@ pub fn Document.to_runs(self) -> List<Run> {
 }
 
 // Returns the edits that have deleted a character, or none if there's no such character.
-pub fn Document.deletions_of(self, char: Id) -> [Id]? { @pieces[try @find(char)].deleted_by[..] }
+pub fn Document.deletions_of(self, char: Id) -> [Id]? {
+  claim if has_unique_ids(@letters()) {
+    match letters.find(@letters(), char) {
+      some(letter) => result is some(deletions) and deletions == letter.deleted_by
+      none => result is none
+    }
+  }
+
+  slot = @find(char)
+  proof pieces_are_disjoint(self)
+  proof if has_unique_ids(@letters()) { piece_gives_letter(self, char, slot) }
+  @pieces[try slot].deleted_by[..]
+}
 
 // Adds characters with new IDs, starting at `id`. `after` has to be here, and below `id`.
 pub fn Document.insert(edit self, id: Id, after: Id?, text: Chars) {

@@ -5,7 +5,7 @@ import ./edits { Edit }
 import ./held { Held }
 import ./history { History }
 import ./ids { Id, Name, Version }
-import ./letters { purged, unranked, visible }
+import ./letters { edited, has_unique_ids, purged, unranked, visible }
 import ./roster { Roster }
 import ./runs
 
@@ -16,6 +16,14 @@ pub type Engine {
   pub readonly held: Held = Held(),
   history: History = History(),
   compacted: Version = Version.of([]),
+}
+  claim every pub method {
+    if (old self).is_sound() { @is_sound() }
+  }
+
+// No two characters share an ID, and none has one that a later edit could use.
+pub spec fn Engine.is_sound(self) -> Bool {
+  has_unique_ids(@document.letters()) and letters.is_within(@document.letters(), @roster.applied)
 }
 
 // This is the form of a sealed snapshot.
@@ -46,7 +54,11 @@ pub data Receipt { applied: Int = 0, duplicates: Int = 0, void: List<Id> = [] }
 
 pub Receipt is Json
 
-pub fn Engine.new() -> Engine { Engine {} }
+pub fn Engine.new() -> Engine {
+  claim result.is_sound()
+
+  Engine {}
+}
 
 // A retired name isn't given out again, since edits that were made under it may still be on their
 // way.
@@ -78,6 +90,8 @@ pub fn Engine.receive(edit self, op: Edit, edit receipt: Receipt) {
   if @roster.is_ready(op) {
     @apply(op, edit receipt)
     while @held.take_ready(each => @roster.is_ready(each)) is some(released) {
+      invariant if (old self).is_sound() { @is_sound() }
+
       @apply(released, edit receipt)
     }
   } else {
@@ -98,6 +112,7 @@ pub fn Engine.compact(edit self) {
   claim visible(@document.letters()) == visible(had)
   claim identical(@roster, old @roster) and identical(@held, old @held)
 
+  proof if @is_sound() { letters.purge_keeps_ids_unique(had, @roster, none) }
   proof letters.purge_keeps_the_rest(had, @roster, none)
   @document = Document.of(runs.purge(@document.to_runs(), @roster))
   @history.forget_settled(@roster)
@@ -155,6 +170,10 @@ fn Engine.is_duplicate(self, op: Edit) -> Bool {
 
 fn Engine.apply(edit self, op: Edit, edit receipt: Receipt) {
   proved require @roster.is_ready(op)
+  spec had = (old @document).letters()
+  spec was_sound = (old self).is_sound()
+  claim if was_sound { @document.letters() == edited(had, op, @roster) }
+  claim if was_sound { @is_sound() }
 
   @roster.record(op)  // This comes first, since the edit was made knowing what it acknowledges.
   receipt.applied += 1
@@ -162,8 +181,20 @@ fn Engine.apply(edit self, op: Edit, edit receipt: Receipt) {
   @history.add(op, is_void)
   match op.change() {
     :insert(_) if is_void => receipt.void.push(op.id)
-    :insert(insert) => @document.insert(op.id, insert.after, insert.text)
-    :delete(delete) => for span in delete.chars { @document.delete(span, op.id) }
+    :insert(insert) => {
+      proof if was_sound {
+        letters.insert_keeps_ids_unique(had, op.id, insert.after, insert.text.list)
+      }
+
+      @document.insert(op.id, insert.after, insert.text)
+    }
+    :delete(delete) => for at, span in delete.chars {
+      invariant if was_sound {
+        @document.letters() == letters.all_deleted(had, delete.chars[..at], op.id)
+      }
+
+      @document.delete(span, op.id)
+    }
     :ack => {}
   }
 }
@@ -171,6 +202,9 @@ fn Engine.apply(edit self, op: Edit, edit receipt: Receipt) {
 // An insert is void if it follows something that was never a character, or that its browser knew to
 // be deleted. Given `check_place`, it knows that of a purged one, so purging changes no answer.
 fn Engine.is_void(self, op: Edit) -> Bool {
+  spec text = @document.letters()
+  claim if has_unique_ids(text) { result == letters.is_void(text, op, @roster) }
+
   :insert(insert) = op.change() else return false
   after = insert.after else return false
   deletions = @document.deletions_of(after) else return true

@@ -2,7 +2,8 @@
 // the claims on runs, the document and the engine say that they do.
 part proofs/letters
 
-import ./ids { Id, Name, Span }
+import ./edits { Edit }
+import ./ids { Id, Name, Span, Version }
 import ./roster { Roster }
 
 // An ID whose tick has no limit, so that a proof can count on from it.
@@ -41,6 +42,14 @@ pub spec fn has_unique_ids(text: [Letter]) -> Bool {
   }
 }
 
+pub spec fn is_within(text: [Letter], applied: Version) -> Bool {
+  every letter in text { letter.id.tick <= applied.tick_of(letter.id.browser) }
+}
+
+pub spec fn find(text: [Letter], char: Id) -> Letter? {
+  text.first_where(letter => letter.id == mark(char))
+}
+
 // The rule for inserts: start after `after`, pass all that ranks above `id`, and put `chars` there.
 pub spec fn inserted(text: [Letter], id: Id, after: Id?, chars: [Char]) -> List<Letter> {
   letter = text.first() else return spelled(id, chars, [], id)
@@ -73,6 +82,31 @@ pub spec fn with_deletion(deleted_by: [Id], deletion: Id) -> List<Id> {
   at = (deleted_by.find_last_where(each => each < deletion) else -1) + 1
   if deleted_by.get(at) == deletion { return deleted_by }
   deleted_by[..at] + [deletion] + deleted_by[at..]
+}
+
+pub spec fn all_deleted(text: [Letter], spans: [Span], deletion: Id) -> List<Letter> {
+  claim result.size == text.size and every at in 0..text.size { result[at].id == text[at].id }
+
+  span = spans.last() else return text
+  deleted(all_deleted(text, spans[..spans.size - 1], deletion), span, deletion)
+}
+
+// An insert is void if what it follows isn't there, or its browser knew that to be deleted.
+pub spec fn is_void(text: [Letter], op: Edit, roster: Roster) -> Bool {
+  :insert(insert) = op.body.value else return false
+  after = insert.after else return false
+  letter = find(text, after) else return true
+  any deletion in letter.deleted_by { roster.knows(op.id.browser, deletion) }
+}
+
+// What an edit does, once the roster has recorded it.
+pub spec fn edited(text: [Letter], op: Edit, roster: Roster) -> List<Letter> {
+  if is_void(text, op, roster) { return text }
+  match op.body.value {
+    :insert(insert) => inserted(text, op.id, insert.after, insert.text.list)
+    :delete(delete) => all_deleted(text, delete.chars, op.id)
+    :ack => text
+  }
 }
 
 // One of its deletions has been applied, and acknowledged by every enrolled browser.
@@ -124,5 +158,5 @@ pub proof fn purge_changes_no_delete(text: [Letter], roster: Roster, span: Span,
 }
 
 pub spec fn keeps(text: [Letter], roster: Roster, char: Id) -> Bool {
-  text.first_where(letter => letter.id == mark(char)) is some(found) and not found.can_purge(roster)
+  find(text, char) is some(found) and not found.can_purge(roster)
 }

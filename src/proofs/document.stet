@@ -219,3 +219,32 @@ proof fn piece_deleted(was: Piece, now: Piece, chars: [Char], span: Span, deleti
 
   claim now.letters(chars) == deleted(was.letters(chars), span, deletion)
 }
+
+proof fn piece_gives_letter(document: Document, char: Id, found: Slot?) {
+  require has_unique_ids(document.letters())
+  require if found is some(slot) { slot < document.pieces.size }
+  require every slot, piece in document.pieces { piece.holds(mark(char)) == (found == slot) }
+  claim match letters.find(document.letters(), char) {
+    some(letter) => found is some(slot) and document.pieces[slot].deleted_by == letter.deleted_by
+    none => found is none
+  }
+
+  if found is some(slot) {
+    piece_has_letter(document, slot, mark(char))
+    joined_index(
+      document.parts(),
+      document.place_after(slot) - 1,
+      char.tick - document.pieces[slot].id.tick,
+    )
+  } else {
+    prove every piece in document.pieces {
+      every letter in piece.letters(document.chars) { letter.id != mark(char) }
+    }
+
+    prove every each in document.parts() {
+      every letter in each { letter.id != mark(char) }
+    }
+
+    prove every letter in document.letters() { letter.id != mark(char) }
+  }
+}

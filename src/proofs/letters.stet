@@ -135,3 +135,39 @@ proof fn delete_commutes(text: [Letter], roster: Roster, lowest: Mark?, span: Sp
     delete_commutes(text[1..], roster, lower(lowest, letter.rank), span, deletion)
   }
 }
+
+proof fn unique_with_first(first: Letter, rest: [Letter]) {
+  require has_unique_ids(rest), every letter in rest { letter.id != first.id }
+  claim has_unique_ids([first] + rest)
+}
+
+pub proof fn insert_keeps_ids_unique(text: [Letter], id: Id, after: Id?, chars: [Char]) {
+  require has_unique_ids(text)
+  require every letter in text { letter.id.browser != id.browser or letter.id.tick < id.tick }
+  claim has_unique_ids(inserted(text, id, after, chars))
+  claim every letter in inserted(text, id, after, chars) {
+    text.has(letter)
+      or (letter.id.browser == id.browser and id.tick <= letter.id.tick < id.tick + chars.size)
+  }
+
+  if text.first() is some(first) {
+    sought = if after is some(char) and first.id != mark(char) { after } else { none }
+    insert_keeps_ids_unique(text[1..], id, sought, chars)
+    unique_with_first(first, inserted(text[1..], id, sought, chars))
+  }
+}
+
+pub proof fn purge_keeps_ids_unique(text: [Letter], roster: Roster, lowest: Mark?) {
+  require has_unique_ids(text)
+  claim has_unique_ids(purged(text, roster, lowest))
+  claim every letter in purged(text, roster, lowest) {
+    any was in text { was.id == letter.id }
+  }
+
+  if text.first() is some(first) {
+    rank = lower(lowest, first.rank)
+    purge_keeps_ids_unique(text[1..], roster, rank)
+    purge_keeps_ids_unique(text[1..], roster, none)
+    unique_with_first(Letter { ..first, rank }, purged(text[1..], roster, none))
+  }
+}
