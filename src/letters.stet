@@ -132,31 +132,28 @@ pub spec fn lower(lowest: Mark?, rank: Mark) -> Mark {
 
 pub spec fn unranked(letter: Letter) -> Letter { Letter { ..letter, rank: letter.id } }
 
-// Purging before an insert leaves the same characters and ranks as purging after it, if what it
-// follows is kept. So every later insert lands at the same place too.
-pub proof fn purge_moves_no_insert(
-  text: [Letter],
-  roster: Roster,
-  id: Id,
-  after: Id?,
-  chars: [Char],
-) {
-  require chars.size > 0, if after is some(char) { keeps(text, roster, char) }
-  claim inserted(purged(text, roster, none), id, after, chars)
-    == purged(inserted(text, id, after, chars), roster, none)
+// Purging before an edit leaves the same characters and ranks as that purge would after it, so no
+// later edit can tell either. This is for a browser that was enrolled at the time of the purge.
+pub proof fn purge_changes_no_edit(text: [Letter], at_purge: Roster, op: Edit, at_edit: Roster) {
+  require has_unique_ids(text),
+    not at_purge.applied.has(op.id),
+    at_purge.enrolled.has(op.id.browser)
+  require every id: Id {
+    at_edit.has_acked(op.id.browser, id) or not at_purge.has_acked(op.id.browser, id)
+  }
 
-  insert_commutes(text, roster, none, id, after, chars)
-}
+  claim edited(purged(text, at_purge, none), op, at_edit)
+    == purged(edited(text, op, at_edit), at_purge, none)
 
-// The same goes for a delete that hadn't been applied at the time of the purge.
-pub proof fn purge_changes_no_delete(text: [Letter], roster: Roster, span: Span, deletion: Id) {
-  require not roster.applied.has(deletion)
-  claim deleted(purged(text, roster, none), span, deletion)
-    == purged(deleted(text, span, deletion), roster, none)
-
-  delete_commutes(text, roster, none, span, deletion)
-}
-
-pub spec fn keeps(text: [Letter], roster: Roster, char: Id) -> Bool {
-  find(text, char) is some(found) and not found.can_purge(roster)
+  match op.body.value {
+    :insert(insert) => {
+      if insert.after is some(after) { find_after_purge(text, at_purge, none, after) }
+      prove is_void(purged(text, at_purge, none), op, at_edit) == is_void(text, op, at_edit)
+      if not is_void(text, op, at_edit) {
+        insert_commutes(text, at_purge, none, op.id, insert.after, insert.text.list)
+      }
+    }
+    :delete(delete) => all_deletes_commute(text, at_purge, delete.chars, op.id)
+    :ack => {}
+  }
 }

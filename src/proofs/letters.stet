@@ -80,6 +80,10 @@ pub proof fn insert_passes(run: [Letter], rest: [Letter], id: Id, chars: [Char])
   }
 }
 
+spec fn keeps(text: [Letter], roster: Roster, char: Id) -> Bool {
+  find(text, char) is some(found) and not found.can_purge(roster)
+}
+
 // The next character that stays takes on a purged one's rank.
 proof fn purge_hands_on(text: [Letter], roster: Roster, lowest: Mark) {
   claim if purged(text, roster, lowest).first() is some(next) { not lowest.is_below(next.rank) }
@@ -169,5 +173,38 @@ pub proof fn purge_keeps_ids_unique(text: [Letter], roster: Roster, lowest: Mark
     purge_keeps_ids_unique(text[1..], roster, rank)
     purge_keeps_ids_unique(text[1..], roster, none)
     unique_with_first(Letter { ..first, rank }, purged(text[1..], roster, none))
+  }
+}
+
+proof fn all_deletes_commute(text: [Letter], roster: Roster, spans: [Span], deletion: Id) {
+  require not roster.applied.has(deletion)
+  claim all_deleted(purged(text, roster, none), spans, deletion)
+    == purged(all_deleted(text, spans, deletion), roster, none)
+
+  if spans.last() is some(span) {
+    earlier = spans[..spans.size - 1]
+    all_deletes_commute(text, roster, earlier, deletion)
+    delete_commutes(all_deleted(text, earlier, deletion), roster, none, span, deletion)
+  }
+}
+
+proof fn find_after_purge(text: [Letter], roster: Roster, lowest: Mark?, char: Id) {
+  require has_unique_ids(text)
+
+  spec kept = find(purged(text, roster, lowest), char)
+  claim if find(text, char) is some(was) and not was.can_purge(roster) {
+    kept is some(now) and now.deleted_by == was.deleted_by
+  } else {
+    kept is none
+  }
+
+  if text.first() is some(first) {
+    find_after_purge(text[1..], roster, none, char)
+    find_after_purge(text[1..], roster, lower(lowest, first.rank), char)
+    prove if first.id == mark(char) {
+      find(text[1..], char) is none
+    } else {
+      find(text, char) == find(text[1..], char)
+    }
   }
 }
