@@ -1,7 +1,8 @@
 #!/usr/bin/env python3
 """Random lessons against the built program, with browsers that follow only what README.md says.
 
-Browsers join late, go offline and are retired, while the store is compacted at random.
+Browsers join late, go offline even in the middle of catching up, and are retired, while the store
+is compacted at random.
 """
 import json
 import os
@@ -33,11 +34,11 @@ def chars_of(first_id, text, is_deleted=False):
 
 
 class Browser:
-    def __init__(self, store, name):
+    def __init__(self, store, name, limit=None):
         self.store, self.name = store, name
         self.chars, self.ticks, self.own_edits, self.outbox = [], {}, [], []
         run(store, "enroll", name)
-        self.catch_up()
+        self.catch_up(limit)
 
     def visible(self):
         return [char for char in self.chars if not char.is_deleted]
@@ -64,6 +65,7 @@ class Browser:
         for span in edit.get("chars", []):
             author, ticks = span.split(":")
             ends = [int(end) for end in ticks.split("-")]
+            assert ends[-1] <= self.ticks.get(author, 0), edit
             for char in self.chars:
                 char.is_deleted |= char.name == author and ends[0] <= char.tick <= ends[-1]
 
@@ -78,12 +80,12 @@ class Browser:
             if edit["prev"] == self.ticks.get(self.name, 0):
                 self.apply(edit)
 
-    def catch_up(self):
+    def catch_up(self, limit=None):
         have = [f"--have={id}" for id in self.have()]
-        for line in run(self.store, "missing", self.name, *have).splitlines():
+        for line in run(self.store, "missing", self.name, *have).splitlines()[:limit]:
             message = json.loads(line)
             (self.load if message["type"] == "snapshot" else self.apply)(message)
-        assert self.outbox or self.text() == run(self.store, "text")
+        assert limit or self.outbox or self.text() == run(self.store, "text")
 
     def make(self, kind, neighbors, **members):
         prev = self.ticks.get(self.name, 0)
@@ -119,7 +121,7 @@ def lesson(seed):
     for step in range(1, 400):
         browser, choice = rng.choice(browsers), rng.random()
         if step % 90 == 0:
-            browsers.append(Browser(store, f"late{step}"))
+            browsers.append(Browser(store, f"late{step}", rng.choice([None, 1, 5])))
         elif step % 160 == 0:
             run(store, "retire", browser.name, "--drop-held")
             browsers.remove(browser)
@@ -127,6 +129,8 @@ def lesson(seed):
             browser.press_key(rng)
         elif choice < 0.82:
             browser.send(rng, rng.randint(1, 12))
+        elif choice < 0.85:
+            browser.catch_up(rng.randint(1, 3))
         elif choice < 0.95:
             browser.catch_up()
         else:

@@ -73,3 +73,14 @@ run("doc", "retire", "absent")
 assert json.loads(run("doc", "status"))["deleted"] == 0
 assert run("doc", "text") == expected
 assert os.path.getsize("doc/journal") < 3 * len(expected)
+
+# Bob's first edit deletes a range that ends on a tick which Ann skipped, so all of his wait for hers.
+far = {"type": "ack", "id": "ann:1000000", "prev": 0}
+waiting = [
+    {"type": "delete", "id": f"bob:{tick}", "prev": tick - 2, "chars": ["ann:1"]}
+    for tick in range(2, 200_001, 2)
+]
+run("skipped", "init")
+run("skipped", "enroll", "ann", "bob", "cy")
+run("skipped", "apply", edits=waiting + [far])
+assert [json.loads(line) for line in run("skipped", "missing", "cy").splitlines()] == [far] + waiting
