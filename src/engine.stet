@@ -20,6 +20,8 @@ pub type Engine {
   claim every pub method {
     if (old self).is_sound() { @is_sound() }
   }
+  // Enrolling and retiring change no character, and nor may a method that's added later.
+  claim every pub method except [receive, compact] { identical(@document, old @document) }
 
 // No two characters share an ID, and none has one that a later edit could use.
 pub spec fn Engine.is_sound(self) -> Bool {
