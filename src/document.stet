@@ -192,20 +192,15 @@ fn Document.delete_pieces(edit self, span: Span, deletion: Id) {
     }
   }
 
-  from_first = @slots.iter().at_least(key_of(span.first))
-  named = from_first.at_most(key_of(span.last()))
+  named = @slots.iter().at_least(key_of(span.first)).at_most(key_of(span.last()))
   prove every piece in @pieces {
     mark(piece.id).is_in(span) == any each in named.entries() { each.key == key_of(piece.id) }
   } by {
     prove any each in @slots.entries() { each.key == key_of(piece.id) }
-    prove if mark(piece.id).is_in(span) {
-      any each in from_first.entries() { each.key == key_of(piece.id) }
-    }
   }
 
   proof named.is_ascending_when_valid()
   for entry in named {
-    invariant @pieces.size == old @pieces.size
     invariant every left in _rest.entries() {
       (old @pieces).get(left.value) is some(was)
         and left.key == key_of(was.id)
@@ -213,9 +208,6 @@ fn Document.delete_pieces(edit self, span: Span, deletion: Id) {
     }
 
     invariant sorted.is_ascending(_rest.entries())
-    invariant every slot, was in old @pieces {
-      @pieces[slot] == Piece { ..was, deleted_by: @pieces[slot].deleted_by }
-    }
 
     invariant if (old self).is_disjoint() {
       every slot, was in old @pieces {
@@ -263,10 +255,6 @@ fn Document.store(edit self, text: Chars) -> Size {
 
   offset = @chars.size
   @chars.extend(text.list)
-  prove every piece in @pieces { piece.letters(@chars) == piece.letters(old @chars) } by {
-    prove @chars[piece.offset..piece.offset + piece.size]
-      == (old @chars)[piece.offset..piece.offset + piece.size]
-  }
 
   offset
 }
@@ -368,7 +356,6 @@ fn Document.type_after(edit self, left: Slot?, id: Id, text: Chars) {
     @pieces[slot].size += piece.size
     proof piece_in_two(@pieces[slot], head, piece, @chars)
     prove @parts() == before[..at - 1] + [before[at - 1] + piece.letters(@chars)] + before[at..]
-    prove joined(before[..at]) == joined(before[..at - 1]) + before[at - 1]
   } else {
     _ = @link_after(left, piece)
   }

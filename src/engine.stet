@@ -92,8 +92,6 @@ pub fn Engine.receive(edit self, op: Edit, edit receipt: Receipt) {
   if @roster.is_ready(op) {
     @apply(op, edit receipt)
     while @held.take_ready(each => @roster.is_ready(each)) is some(released) {
-      invariant if (old self).is_sound() { @is_sound() }
-
       @apply(released, edit receipt)
     }
   } else {

@@ -48,9 +48,6 @@ fn in_causal_order(have: Version, take ops: List<Edit>) -> List<Edit> {
   ops.sort_by(op => (op.id.tick, op.id.browser[..]))
   var ordered = List<Edit>(), reached = copy have, waiting = Held()
   for op in take ops {
-    invariant is_causal(have, ordered)
-    invariant every name: Name { reached.tick_of(name) == tick_after(have, ordered, name) }
-
     if not op.can_follow(reached) {
       waiting.add(op)
       continue

@@ -148,6 +148,8 @@ pub proof fn purge_changes_no_edit(text: [Letter], at_purge: Roster, op: Edit, a
   match op.body.value {
     :insert(insert) => {
       if insert.after is some(after) { find_after_purge(text, at_purge, none, after) }
+
+      // If what it follows was purged, its browser had acknowledged the deletion.
       prove is_void(purged(text, at_purge, none), op, at_edit) == is_void(text, op, at_edit)
       if not is_void(text, op, at_edit) {
         insert_commutes(text, at_purge, none, op.id, insert.after, insert.text.list)

@@ -43,18 +43,11 @@ proof fn piece_in_two(whole: Piece, head: Piece, tail: Piece, chars: [Char]) {
   require mark(tail.id) == mark(head.id).plus(head.size), tail.offset == head.offset + head.size
   require tail.deleted_by == head.deleted_by, tail.ranks_as is none
   claim whole.letters(chars) == head.letters(chars) + tail.letters(chars)
-
-  front = chars[head.offset..head.offset + head.size]
-  back = chars[tail.offset..tail.offset + tail.size]
-  prove chars[whole.offset..whole.offset + whole.size] == front + back
-  letters.spelled_in_two(head.id, front, tail.id, back, head.deleted_by, head.rank())
 }
 
 proof fn joined_split(parts: [List<Letter>], at: Int, head: List<Letter>, tail: List<Letter>) {
   require 0 <= at < parts.size, parts[at] == head + tail
   claim joined(parts[..at] + [head] + [tail] + parts[at + 1..]) == joined(parts)
-
-  prove parts == parts[..at] + [head + tail] + parts[at + 1..]
 }
 
 proof fn insert_passes_pieces(document: Document, from: Int, to: Int, id: Id, chars: [Char]) {
@@ -97,7 +90,6 @@ proof fn insert_lands(document: Document, from: Int, to: Int, id: Id, after: Id?
   insert_passes_pieces(document, from, to, id, chars)
   head = joined(parts[..from])
   prove document.letters() == head + joined(parts[from..])
-  prove joined(parts[..to]) == head + joined(parts[from..to])
   if after is some(char) and has_unique_ids(document.letters()) {
     prove head == joined(parts[..from - 1]) + parts[from - 1]
     prove parts[from - 1].last() is some(last) and last.id == mark(char)
@@ -127,20 +119,12 @@ spec fn Piece.is_after_delete(self, was: Piece, is_named: Bool, deletion: Id) ->
 proof fn joined_index(parts: [List<Letter>], at: Int, within: Int) {
   require 0 <= at < parts.size, 0 <= within < parts[at].size
   claim joined(parts).get(joined(parts[..at]).size + within) == parts[at][within]
-
-  prove parts == parts[..at] + [parts[at]] + parts[at + 1..]
-  prove joined(parts) == joined(parts[..at]) + parts[at] + joined(parts[at + 1..])
 }
 
 proof fn parts_differ(parts: [List<Letter>], early: Int, late: Int, i: Int, j: Int) {
   require has_unique_ids(joined(parts)), 0 <= early < late < parts.size
   require 0 <= i < parts[early].size, 0 <= j < parts[late].size
   claim parts[early][i].id != parts[late][j].id
-
-  joined_index(parts, early, i)
-  joined_index(parts, late, j)
-  joined_index(parts[..late], early, i)
-  prove parts[..late][..early] == parts[..early]
 }
 
 proof fn piece_has_letter(document: Document, slot: Slot, char: Mark) {
@@ -204,20 +188,9 @@ proof fn deleting_pieces_deletes_letters(
 
   prove every slot, was in before.pieces {
     after.pieces[slot].letters(after.chars) == deleted(was.letters(before.chars), span, deletion)
-  } by {
-    piece_deleted(was, after.pieces[slot], before.chars, span, deletion)
   }
 
   joined_deleted(before.parts(), after.parts(), span, deletion)
-}
-
-proof fn piece_deleted(was: Piece, now: Piece, chars: [Char], span: Span, deletion: Id) {
-  require now.is_after_delete(was, mark(was.id).is_in(span), deletion)
-  require every at in 0..was.size {
-    mark(was.id).plus(at).is_in(span) == mark(was.id).is_in(span)
-  }
-
-  claim now.letters(chars) == deleted(was.letters(chars), span, deletion)
 }
 
 proof fn piece_gives_letter(document: Document, char: Id, found: Slot?) {

@@ -20,8 +20,6 @@ pub proof fn purge_keeps(run: [Letter], rest: [Letter], roster: Roster, lowest: 
       + run[1..]
       + purged(rest, roster, none)
 
-  prove (run + rest)[1..] == run[1..] + rest
-
   if run.size > 1 { purge_keeps(run[1..], rest, roster, none) }
 }
 
@@ -29,8 +27,6 @@ pub proof fn purge_drops(run: [Letter], rest: [Letter], roster: Roster, lowest: 
   require run.size > 0, every letter in run { letter.can_purge(roster) }
   require every letter in run { not letter.rank.is_below(lower(lowest, run[0].rank)) }
   claim purged(run + rest, roster, lowest) == purged(rest, roster, lower(lowest, run[0].rank))
-
-  prove (run + rest)[1..] == run[1..] + rest
 
   if run.size > 1 {
     purge_drops(run[1..], rest, roster, lower(lowest, run[0].rank))
@@ -65,8 +61,6 @@ pub proof fn insert_finds(head: [Letter], rest: [Letter], id: Id, after: Id, cha
   require every at in 0..head.size - 1 { head[at].id != mark(after) }
   claim inserted(head + rest, id, after, chars) == head + inserted(rest, id, none, chars)
 
-  prove (head + rest)[1..] == head[1..] + rest
-
   if head.size > 1 { insert_finds(head[1..], rest, id, after, chars) }
 }
 
@@ -74,10 +68,7 @@ pub proof fn insert_passes(run: [Letter], rest: [Letter], id: Id, chars: [Char])
   require every letter in run { mark(id).is_below(letter.rank) }
   claim inserted(run + rest, id, none, chars) == run + inserted(rest, id, none, chars)
 
-  if run.size > 0 {
-    prove (run + rest)[1..] == run[1..] + rest
-    insert_passes(run[1..], rest, id, chars)
-  }
+  if run.size > 0 { insert_passes(run[1..], rest, id, chars) }
 }
 
 spec fn keeps(text: [Letter], roster: Roster, char: Id) -> Bool {
@@ -140,11 +131,6 @@ proof fn delete_commutes(text: [Letter], roster: Roster, lowest: Mark?, span: Sp
   }
 }
 
-proof fn unique_with_first(first: Letter, rest: [Letter]) {
-  require has_unique_ids(rest), every letter in rest { letter.id != first.id }
-  claim has_unique_ids([first] + rest)
-}
-
 pub proof fn insert_keeps_ids_unique(text: [Letter], id: Id, after: Id?, chars: [Char]) {
   require has_unique_ids(text)
   require every letter in text { letter.id.browser != id.browser or letter.id.tick < id.tick }
@@ -157,7 +143,6 @@ pub proof fn insert_keeps_ids_unique(text: [Letter], id: Id, after: Id?, chars: 
   if text.first() is some(first) {
     sought = if after is some(char) and first.id != mark(char) { after } else { none }
     insert_keeps_ids_unique(text[1..], id, sought, chars)
-    unique_with_first(first, inserted(text[1..], id, sought, chars))
   }
 }
 
@@ -172,7 +157,6 @@ pub proof fn purge_keeps_ids_unique(text: [Letter], roster: Roster, lowest: Mark
     rank = lower(lowest, first.rank)
     purge_keeps_ids_unique(text[1..], roster, rank)
     purge_keeps_ids_unique(text[1..], roster, none)
-    unique_with_first(Letter { ..first, rank }, purged(text[1..], roster, none))
   }
 }
 
@@ -201,10 +185,5 @@ proof fn find_after_purge(text: [Letter], roster: Roster, lowest: Mark?, char: I
   if text.first() is some(first) {
     find_after_purge(text[1..], roster, none, char)
     find_after_purge(text[1..], roster, lower(lowest, first.rank), char)
-    prove if first.id == mark(char) {
-      find(text[1..], char) is none
-    } else {
-      find(text, char) == find(text[1..], char)
-    }
   }
 }

@@ -13,12 +13,9 @@ proof fn purge_first(runs: [Run], roster: Roster, lowest: Mark?, rank: Id) {
     }
 
   prove letters_of(runs) == run.letters() + letters_of(runs[1..])
-  prove every letter in run.letters() { letter.can_purge(roster) == run.can_purge(roster) }
   if run.can_purge(roster) {
     letters.purge_drops(run.letters(), letters_of(runs[1..]), roster, lowest)
   } else {
     letters.purge_keeps(run.letters(), letters_of(runs[1..]), roster, lowest)
-    prove spelled(run.id, run.text.list, run.deleted_by, rank)
-      == [Letter { ..run.letters()[0], rank: mark(rank) }] + run.letters()[1..]
   }
 }
