@@ -45,27 +45,41 @@ An ID such as `ann:7` is a browser's name and a *tick*, from 1 to 2^53 − 1. ID
 | `prev` | The last tick of this browser's previous edit, or 0. |
 | `seen` | Optional. Acknowledges these IDs, and all that their browsers did before. It's what the browser had applied when it *made* the edit, and not when it sent it. |
 | `after`, `text` | For an insert: the character that it follows, left out for the start, and what was typed. |
-| `chars` | For a delete: IDs, or ranges such as `ann:6-11`. |
+| `chars` | For a delete: IDs, or ranges such as `ann:6-11`. A range may cover ticks that aren't characters, and the delete waits for its last. |
 
 - **To type,** name the visible character before the cursor, and pick a tick that's also above that of the character right after it, deleted or not. The lowest such tick packs best.
 - **To apply an insert,** start after `after`, pass every character that ranks above the insert's ID, and put the text there. A character's rank is its ID, unless it begins a snapshot's run that has `ranks_as`. That stands in for purged characters.
 - **To apply a delete,** hide those of its characters that you have, and keep them in place. A run with `deleted_by` is hidden too.
-- **To start,** enroll, and then ask what's `missing`. After loading a snapshot, apply again any of your own edits that it doesn't include.
+- **To start,** enroll, and then ask what's `missing`. After loading a snapshot, apply again any of your own edits that it doesn't include. Text from before you enrolled may have characters that were purged since, and an insert after one is refused.
 
 ## The files
 `DIR/journal` has a snapshot and then a line for each batch, all with checksums. `DIR/writing` marks an unfinished write, which the next one puts right, so don't remove it. Each command reads the whole journal. Applying 300,000 keystrokes from 30 browsers takes about a second, and a later command about a tenth of that. An insert walks past the concurrent runs at its own place, so two browsers that each put 30,000 separate runs at one place take 8 seconds.
 
 ## What's proved, and what's tested
-Proved, for calls that return:
-- Purging drops exactly the runs with a deletion that every enrolled browser has acknowledged, and keeps the rest in order.
-- An edit counts as applied only after its browser's earlier edits and its predecessors. It then acknowledges no more than itself and its `seen`, and only for its own browser.
-- By the rule for inserts above, an insert at the start or after a surviving run lands at the same place in the text, with or without a purge.
-- A refused edit leaves the engine as it was.
-- An append to the journal succeeds only after a sync, and a batch succeeds only after an append or a seal, unless all of it is reported as duplicates.
+src/letters.stet describes the text as a plain list of characters, and most claims are in its terms. `stet prove --list-claims` lists them. They're about calls that return, and the numbers here are those of the rules in NOTES.md.
 
-Only tested:
-- That the same edits give the same text in any order, that the document in memory follows the rule for inserts, and that packing and saving runs loses nothing. Random sessions are compared with a plain tree that never purges.
-- Finding an edit's predecessors, spotting duplicates, releasing held edits, and what a returning or late browser is sent. test/classroom.py has a browser that follows the rules above.
-- That a batch survives kills, power cuts and disk failures whole or not at all, that concurrent commands take turns, and that damage is reported.
+**1. The same text.**
+- Proved: applying an edit does just what the rules above say, at any character, even inside a run, unless it's an insert that NOTES.md calls void, which changes no character. The text is the undeleted characters, in order. Enrolling and retiring change no character, and a newcomer is taken to know of no deletion.
+- Proved: a purge before an edit leaves the same characters and ranks as that purge would after it, if the edit's browser was enrolled at the purge.
+- Those proofs about edits need each character's ID to be unique and already applied. That's proved of a new engine and through each change to it, but isn't checked when a snapshot is read.
+- Only tested: that these rules give the same text in any order, spotting duplicates, and that an edit from a browser that enrolled after a purge either gives that text or is refused. Random sessions, with late and retired browsers, are compared with a plain tree that never purges.
+
+**2 and 3. Purging.**
+- Proved: a whole compaction in memory, including packing the runs and rebuilding the document, drops exactly the characters with a deletion that every enrolled browser has acknowledged. The rest keep their IDs, deletions and order, and the text, acknowledgements and held edits don't change.
+- Proved: an applied edit acknowledges exactly itself and its `seen`, for its own browser alone, and takes back no acknowledgement. Enrolling or retiring a browser leaves the others' as they were.
+- Only tested: that the commands call for this, and that writing a snapshot as JSON and reading it back loses nothing.
+
+**4. Waiting.**
+- Proved: an edit, and so an acknowledgement, counts as applied only after its browser's earlier edits, what it names and its `seen`. A refused edit leaves the engine as it was.
+- Only tested: that a valid edit is accepted, and that a held one is kept and then released as soon as it can be.
+
+**5. Catching up.**
+- Proved: each edit that's chosen for `missing` is its browser's next, and comes after each ID that it names, given what the returning browser has.
+- Checked on every call: that putting them in that order leaves none waiting.
+- Only tested: that they're all that it lacks, what's printed, and starting from a snapshot. test/classroom.py has a browser that follows the rules above.
+
+**6. Crashes.**
+- Proved: an append to the journal succeeds only after a sync, and a batch succeeds only after an append or a seal, unless all of it is reported as duplicates.
+- Only tested: that a batch survives kills, power cuts and disk failures whole or not at all, that concurrent commands take turns, and that damage is reported.
 
 The form of each edit is checked as it's read. Browsers are trusted to use their own names.
