@@ -70,7 +70,7 @@ src/letters.stet describes the text as a plain list of characters, and most clai
 - Only tested: that the commands call for this, and that writing a snapshot as JSON and reading it back loses nothing.
 
 **4. Waiting.**
-- Proved: an edit, and so an acknowledgement, counts as applied only after its browser's earlier edits, what it names and its `seen`. A refused edit leaves the engine as it was.
+- Proved: an edit, and so an acknowledgement, counts as applied only after its browser's earlier edits, what it names and its `seen`. An accepted edit that isn't already held is applied at once if those are there. If they aren't, its arrival changes no character or acknowledgement. A refused edit leaves the engine as it was.
 - Only tested: that a valid edit is accepted, and that a held one is kept and then released as soon as it can be.
 
 **5. Catching up.**

@@ -82,6 +82,17 @@ pub fn Engine.retire(edit self, name: Name, drop_held: Bool) {
 pub fn Engine.receive(edit self, op: Edit, edit receipt: Receipt) {
   claim if fails { identical(self, old self) }
 
+  // An edit that has nothing to wait for is applied at once, and any other has no effect yet. That
+  // such an edit is never among the held ones is only tested.
+  spec is_ready = (old @roster).is_ready(op)
+  claim if is_ready and succeeds and (old @held).overlapping(op) is none {
+    @roster.applied.has(op.last())
+  }
+
+  claim if not is_ready {
+    identical(@document, old @document) and identical(@roster, old @roster)
+  }
+
   @check_names(op)
   if @is_duplicate(op) {
     receipt.duplicates += 1
@@ -92,6 +103,9 @@ pub fn Engine.receive(edit self, op: Edit, edit receipt: Receipt) {
   if @roster.is_ready(op) {
     @apply(op, edit receipt)
     while @held.take_ready(each => @roster.is_ready(each)) is some(released) {
+      invariant @roster.applied.has(op.last())
+      invariant if (old self).is_sound() { @is_sound() }
+
       @apply(released, edit receipt)
     }
   } else {
@@ -174,6 +188,9 @@ fn Engine.apply(edit self, op: Edit, edit receipt: Receipt) {
   spec was_sound = (old self).is_sound()
   claim if was_sound { @document.letters() == edited(had, op, @roster) }
   claim if was_sound { @is_sound() }
+  claim every id: Id {
+    @roster.applied.has(id) == ((old @roster).applied.has(id) or op.last().covers(id))
+  }
 
   @roster.record(op)  // This comes first, since the edit was made knowing what it acknowledges.
   receipt.applied += 1
