@@ -219,6 +219,14 @@ test "what a retired browser typed is still sent to the others, who can type aft
   })
 }
 
+test "a batch can be sent again after one of its browsers has been retired" with scenarios {
+  with_store(() => {
+    expect output_of("doc retire ann") == ""
+    expect output_of("doc apply", "{hello}\n{trim}")
+      == `{"applied":1,"duplicates":1,"void":[],"held":0}` + "\n"
+  })
+}
+
 test "a newcomer can type after a deleted character, unless it was purged before they came"
     with scenarios {
   is_purged = each(false, true)
