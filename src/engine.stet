@@ -93,6 +93,11 @@ pub fn Engine.receive(edit self, op: Edit, edit receipt: Receipt) {
     identical(@document, old @document) and identical(@roster, old @roster)
   }
 
+  // Sending an applied edit again is safe, whatever has happened since.
+  claim if (old @roster).applied.has(op.last()) and not (old @history).contradicts(op) {
+    succeeds and receipt.duplicates == old receipt.duplicates + 1
+  }
+
   @check_names(op)
   if @is_duplicate(op) {
     receipt.duplicates += 1

@@ -141,17 +141,20 @@ fn Checked.retire(edit self, name: Name) {
 // Returns false if the edit was refused, which it may be for just two reasons.
 fn Checked.deliver(edit self, op: Edit) -> Bool {
   var receipt = Receipt {}
-  if @retired.has(op.id.browser) {
+  is_stored = @expected.applied.has(op) or @expected.held.has(op)
+  if @retired.has(op.id.browser) and not is_stored {
     expect @engine.receive(op, edit receipt) fails Refusal.retired(op.id.browser)
     return false
   }
 
   @engine.receive(op, edit receipt) catch :gone(char) {
+    expect not is_stored
     expect @late.has(op.id.browser) and op.body.value is :insert(insert) and insert.after == char
     expect @purged.has(char) or not @expected.replica.letters.any(letter => letter.id == char)
     return false
   }
 
+  expect (receipt == Receipt { duplicates: 1 }) == is_stored
   @expected.receive(op)
   expect @engine.held.size() == @expected.held.size
   true
