@@ -98,12 +98,12 @@ pub fn Engine.receive(edit self, op: Edit, edit receipt: Receipt) {
     succeeds and receipt.duplicates == old receipt.duplicates + 1
   }
 
-  @check_names(op)
   if @is_duplicate(op) {
     receipt.duplicates += 1
     return
   }
 
+  @check_names(op)
   @check_place(op)
   if @roster.is_ready(op) {
     @apply(op, edit receipt)
