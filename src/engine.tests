@@ -167,6 +167,18 @@ test "an insert after what was purged before its browser enrolled is refused, an
   expect engine.document.text() == "abmy work"
 }
 
+test "a newcomer's insert after an ack is void, whichever of the two arrives first" {
+  var engine = Engine()
+  engine.enroll("ann")
+  engine.send([typing("ann:1", 0, "", "abc")])
+  engine.compact()
+  engine.enroll("cy")
+  ops = [typing("cy:5", 0, "ann:4", "X"), ack("ann:4", 3)]
+  engine.send(if each(false, true) { ops.reversed() } else { ops })
+  engine.send([typing("cy:6", 5, "ann:3", "my work")])
+  expect engine.document.text() == "abcmy work"
+}
+
 test "a returning browser gets what it lacks in causal order, without its own or held edits" {
   var engine = classroom()
   ops = [
