@@ -179,6 +179,20 @@ test "a newcomer's insert after an ack is void, whichever of the two arrives fir
   expect engine.document.text() == "abcmy work"
 }
 
+test "a newcomer's void insert is still accepted if there has been a compaction since it came" {
+  var engine = Engine()
+  engine.enroll("ann")
+  engine.send([typing("ann:1", 0, "", "abc"), deletion("ann:4", 3, "ann:3")])
+  engine.compact()
+  engine.enroll("cy")
+  engine.send([deletion("cy:3", 0, "ann:2"), ack("ann:5", 4, "cy:3")])
+  if each(false, true) { engine.compact() }
+  expect engine.receipt_for([typing("cy:4", 3, "ann:2", "X")]).void == [id("cy:4")]
+
+  engine.send([ack("cy:5", 4, "ann:4")])
+  expect not engine.keeps_after_compaction("ann:2")
+}
+
 test "a returning browser gets what it lacks in causal order, without its own or held edits" {
   var engine = classroom()
   ops = [

@@ -113,7 +113,7 @@ fn Browser.make_edit(edit self, edit rng: random.Rng, is_careless: Bool) -> Edit
 }
 
 // An engine that's compared with the model at each event. `late` has the browsers that enrolled
-// after a compaction.
+// after a purge.
 data Checked {
   engine: Engine = Engine(),
   expected: Model = Model {},
@@ -128,7 +128,7 @@ fn Checked.enroll(edit self, name: Name) {
   if @enrolled.has(name) or @retired.has(name) { return }
   @engine.enroll(name)
   @enrolled.push(name)
-  if @was_compacted { @late.push(name) }
+  if not @purged.is_empty() { @late.push(name) }
 }
 
 fn Checked.retire(edit self, name: Name) {
@@ -298,4 +298,43 @@ test "the same edits give the same text, however late browsers enroll and howeve
   if is_whole {
     expect store.engine.document.text() == first.engine.document.text()
   }
+}
+
+test "once a browser has enrolled, neither order nor compaction decides which edits stand" {
+  set_time_limit(120s)
+  var rng = random.new(each(500..700))
+  made = session(edit rng, is_careless: true).expected.applied
+
+  // The newcomer acknowledges just some of the others, and enrolls just before its first edit.
+  newcomer = rng.choice(made)?.id.browser else return
+  heard = names.filter(_ => rng.chance(0.5))
+  ops = made.map(op => {
+    Edit { ..op, seen: op.seen.filter(id => op.id.browser != newcomer or heard.has(id.browser)) }
+  })
+
+  arrival = ops.find_where(op => op.id.browser == newcomer) else panic("it made an edit")
+  var orderly = Checked {}
+  for op in ops[..arrival] {
+    orderly.enroll(op.id.browser)
+    orderly.send(op, is_careless: false)
+  }
+
+  orderly.compact()
+  var later = copy ops[arrival..]
+  for op in later { orderly.enroll(op.id.browser) }
+  var other = copy orderly
+  if rng.chance(0.5) { rng.shuffle(edit later) }
+  for op in later {
+    _ = other.deliver(op)
+    if rng.chance(0.3) { other.compact() }
+  }
+
+  // An insert that overtook its browser's acknowledgement may have to be sent again.
+  for op in ops[arrival..] {
+    _ = orderly.deliver(op)
+    _ = other.deliver(op)
+  }
+
+  expect other.engine.roster.applied == orderly.engine.roster.applied
+  expect other.engine.document.text() == orderly.engine.document.text()
 }
