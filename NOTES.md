@@ -3,7 +3,7 @@
 ## Open questions about the spec
 - **What if a browser types after a character whose deletion it has acknowledged?** That character may have been purged, so applying the insert would make the text depend on when compaction ran. Such an insert is *void*, purged or not: it uses up its IDs, adds no text, and is reported.
 - **What if a browser never comes back?** It would stop all purging. Nothing times out, but an operator can retire it.
-- **Can a browser enroll after editing has begun?** Yes. It's treated as if it had been enrolled all along and had acknowledged nothing, so nothing more is purged until it has acknowledged the deletion too.
+- **Can a browser enroll after editing has begun?** Yes. It's treated as if it had been enrolled all along and had acknowledged nothing, so nothing more is purged until it has acknowledged the deletion too, along with those that were purged before it came. Sending a snapshot's `applied` as `seen` does that.
 - **What if a late browser types after a character that was purged before it enrolled?** Its place is lost, so the insert can't give the text that it would have without that compaction. It's *refused*, and can be made again from a snapshot. A browser that enrolls before it loads any text never meets this.
 
 ## Rules that must always hold
@@ -17,7 +17,7 @@
 ## Other rules
 - Deleting a character counts as its deleter's acknowledgement. If several browsers delete one, it's purged once everyone has acknowledged any one of those deletions.
 - An insert is also void if it follows an ID that was never a character. Other browsers are sent an `ack` in its place.
-- The store can't tell such an ID from a purged character's. So a late browser's insert after either is refused, and not void, unless the browser has acknowledged all that was compacted before it came.
+- The store can't tell such an ID from a purged character's, if a later character from the same browser has been purged. An insert after either is then refused, and not void, until its browser has acknowledged the deletions that were purged before it enrolled.
 - A browser that the first build enrolled is still taken to know of the deletions that were applied before it came, so that old journals keep their text.
 - An edit is refused if it comes from or names a browser that was never enrolled.
 - A different edit in the place of a stored one is refused. Once everyone has acknowledged the first and compaction has forgotten it, the second counts as a duplicate. Either way the first one stands, so a browser that has lost its ticks should enroll under a new name.

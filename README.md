@@ -65,7 +65,7 @@ src/letters.stet describes the text as a plain list of characters, and most clai
 - Only tested: that these rules give the same text in any order, spotting duplicates, and that an edit from a browser that enrolled after a purge either gives that text or is refused. Random sessions, with late and retired browsers, are compared with a plain tree that never purges.
 
 **2 and 3. Purging.**
-- Proved: a whole compaction in memory, including packing the runs and rebuilding the document, drops exactly the characters with a deletion that every enrolled browser has acknowledged. The rest keep their IDs, deletions and order, and the text, acknowledgements and held edits don't change.
+- Proved: a whole compaction in memory, including packing the runs and rebuilding the document, drops exactly the characters with a deletion that every enrolled browser has acknowledged, or none while a newcomer has yet to acknowledge an earlier purge. The rest keep their IDs, deletions and order, and the text, acknowledgements and held edits don't change.
 - Proved: an applied edit acknowledges exactly itself and its `seen`, for its own browser alone, and takes back no acknowledgement. Enrolling or retiring a browser leaves the others' as they were.
 - Only tested: that the commands call for this, and that writing a snapshot as JSON and reading it back loses nothing.
 

@@ -7,15 +7,17 @@ import ./history { History }
 import ./ids { Id, Name, Version }
 import ./letters { edited, has_unique_ids, purged, unranked, visible }
 import ./roster { Roster }
-import ./runs
+import ./runs { Run }
 
-// `compacted` is what had been settled at some compaction, so it has each purged deletion.
+// - `purged_by` has a deletion of each character that was purged.
+// - `purged_through` has each of those characters. It's none in an earlier build's snapshot.
 pub type Engine {
   pub readonly roster: Roster = Roster(),
   pub readonly document: Document = Document.of([]),
   pub readonly held: Held = Held(),
   history: History = History(),
-  compacted: Version = Version.of([]),
+  purged_by: Version = Version.of([]),
+  purged_through: Version? = none,
 }
   claim every pub method {
     if (old self).is_sound() { @is_sound() }
@@ -29,7 +31,10 @@ pub spec fn Engine.is_sound(self) -> Bool {
 }
 
 // This is the form of a sealed snapshot.
-pub Engine is Json { is_saved = true }
+pub Engine is Json {
+  is_saved = true
+  purged_by as "compacted"
+}
 
 pub type Refusal =
   | not_enrolled(Name)
@@ -59,7 +64,7 @@ pub Receipt is Json
 pub fn Engine.new() -> Engine {
   claim result.is_sound()
 
-  Engine {}
+  Engine { purged_through: Version.of([]) }
 }
 
 // A retired name isn't given out again, since edits that were made under it may still be on their
@@ -118,24 +123,53 @@ pub fn Engine.receive(edit self, op: Edit, edit receipt: Receipt) {
   }
 }
 
-// Forgets what no browser can still refer to.
+// Forgets what no browser can still refer to. Nothing is purged while a browser has missed a purge,
+// since that would change which of its edits `check_place` refuses.
 pub fn Engine.compact(edit self) {
   spec had = (old @document).letters()
-  claim @document.letters() == purged(had, @roster, none)
+  spec waits = any name, _ in (old @roster).enrolled { (old self).has_missed_purge(name) }
+  claim @document.letters() == if waits { had } else { purged(had, @roster, none) }
 
   // Just the characters whose deletion everyone has acknowledged go. The rest keep their order.
-  claim @document.letters().map(unranked)
-    == had.filter(letter => not letter.can_purge(@roster)).map(unranked)
+  claim if not waits {
+    @document.letters().map(unranked)
+      == had.filter(letter => not letter.can_purge(@roster)).map(unranked)
+  }
 
   // No reader sees a change, and no acknowledgement or held edit is lost.
   claim visible(@document.letters()) == visible(had)
   claim identical(@roster, old @roster) and identical(@held, old @held)
 
+  @history.forget_settled(@roster)
+  if @roster.enrolled.any((name, _) => @has_missed_purge(name)) { return }
+
   proof if @is_sound() { letters.purge_keeps_ids_unique(had, @roster, none) }
   proof letters.purge_keeps_the_rest(had, @roster, none)
-  @document = Document.of(runs.purge(@document.to_runs(), @roster))
-  @history.forget_settled(@roster)
-  @compacted.include_all(@roster.settled())
+  all = @document.to_runs()
+  @note_purged(all)
+  @document = Document.of(runs.purge(all, @roster))
+}
+
+fn Engine.note_purged(edit self, all: [Run]) {
+  var through = copy @may_be_purged()
+  for run in all {
+    deletion = run.deleted_by.first_where(each => @roster.is_settled(each)) else continue
+    @purged_by.include(deletion)
+    through.include(run.id.plus(run.text.list.size - 1))
+  }
+
+  @purged_through = through
+}
+
+fn Engine.may_be_purged(self) -> read Version {
+  if @purged_through is some(through) { through } else { @roster.applied }
+}
+
+// Returns true if a character was purged before the browser enrolled, and it hasn't acknowledged
+// the deletion since, even counting `seen`.
+fn Engine.has_missed_purge(self, name: Name, seen: [Id] = []) -> Bool {
+  acked = Version.of(seen)
+  @purged_by.latest().any(id => not @roster.knows(name, id) and not acked.has(id))
 }
 
 // Returns the edits that a browser lacks, if it has what it has acknowledged and all up to `have`.
@@ -164,12 +198,8 @@ fn Engine.check_names(self, op: Edit) {
 fn Engine.check_place(self, op: Edit) {
   :insert(insert) = op.change() else return
   after = insert.after else return
-  if not @roster.applied.has(after) or @document.deletions_of(after) is not none { return }
-
-  seen = Version.of(op.seen)
-  if not @compacted.latest().all(id => @roster.knows(op.id.browser, id) or seen.has(id)) {
-    fail Refusal.gone(after)
-  }
+  if not @may_be_purged().has(after) or @document.deletions_of(after) is not none { return }
+  if @has_missed_purge(op.id.browser, op.seen) { fail Refusal.gone(after) }
 }
 
 // Fails if a different edit has already taken this one's place.

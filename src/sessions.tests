@@ -121,6 +121,7 @@ data Checked {
   retired: List<Name> = [],
   late: List<Name> = [],
   purged: Set<Id> = Set(),
+  purged_by: Set<Id> = Set(),
   was_compacted: Bool = false,
 }
 
@@ -165,12 +166,16 @@ fn Checked.send(edit self, op: Edit, is_careless: Bool) {
   expect @deliver(op) or is_careless or @retired.has(op.id.browser)
 }
 
+fn Checked.is_settled(self, id: Id) -> Bool { @enrolled.all(name => @expected.has_acked(name, id)) }
+
 fn Checked.compact(edit self) {
   @engine.compact()
   @was_compacted = true
-  for letter in @expected.replica.letters {
-    if letter.deleted_by.any(id => @enrolled.all(name => @expected.has_acked(name, id))) {
+  if @purged_by.all(id => @is_settled(id)) {
+    for letter in @expected.replica.letters.filter(letter => not @purged.has(letter.id)) {
+      deletion = letter.deleted_by.sorted().first_where(id => @is_settled(id)) else continue
       @purged.add(letter.id)
+      @purged_by.add(deletion)
     }
   }
 
