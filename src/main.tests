@@ -258,3 +258,16 @@ test "a journal from the first build still has the text that its browsers were g
     expect output_of("doc compact") == "" and output_of("doc text") == "ab"
   })
 }
+
+// Ann typed "abc" and deleted the c, which the first build purged.
+const first_build_purged_journal: [u8] = embed "samples/first_build_purged.journal"
+
+test "an insert after what the first build purged is refused, and not lost" with scenarios {
+  with_store(() => {
+    write_file("doc/journal", first_build_purged_journal)
+    expect output_of("doc enroll cy") == ""
+    late = `{"type":"insert","id":"cy:4","prev":0,"after":"ann:3","text":"my work"}`
+    expect run_command("doc apply", input: late)
+      == failure(1, "an insert follows ann:3, which isn't in the snapshot")
+  })
+}
