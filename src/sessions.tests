@@ -343,3 +343,30 @@ test "once a browser has enrolled, neither order nor compaction decides which ed
   expect other.engine.roster.applied == orderly.engine.roster.applied
   expect other.engine.document.text() == orderly.engine.document.text()
 }
+
+test "no newcomer's insert is lost to a purge, whichever build wrote the snapshot" {
+  var rng = random.new(each(700..720))
+  store = session(edit rng, is_careless: false)
+
+  // Earlier builds left out the first of these, or both.
+  var snapshot = json.parse(json.encode(store.engine)).tree()
+  for member in ["purged_through", "compacted"].first_items(each(0..=2)) {
+    expect snapshot.remove(member) is not none
+  }
+
+  var engine = json.decode_saved<Engine>(snapshot.json()), receipt = Receipt {}
+  if each(false, true) { engine.compact() }
+  engine.enroll("eve")
+  engine.compact()
+  for letter in store.expected.replica.letters {
+    prev = engine.roster.applied.tick_of("eve")
+    id = Id { browser: "eve", tick: max(prev, letter.id.tick) + 1 }
+    op = Edit(id, prev, :insert(Insert { after: letter.id, text: Chars { list: ['!'] } }))
+    if engine.document.deletions_of(letter.id) is none {
+      expect engine.receive(op, edit receipt) fails Refusal.gone(letter.id)
+    } else {
+      engine.receive(op, edit receipt)
+      expect engine.document.deletions_of(id) is some([])
+    }
+  }
+}
