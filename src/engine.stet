@@ -127,11 +127,13 @@ pub fn Engine.receive(edit self, op: Edit, edit receipt: Receipt) {
 // since that would change which of its edits `check_place` refuses.
 pub fn Engine.compact(edit self) {
   spec had = (old @document).letters()
-  spec waits = any name, _ in (old @roster).enrolled { (old self).has_missed_purge(name) }
-  claim @document.letters() == if waits { had } else { purged(had, @roster, none) }
+  claim @document.letters() == if @has_settled_purges() { purged(had, @roster, none) } else { had }
+  claim if (old @purged_through) is not none {
+    @has_settled_purges() == (old self).has_settled_purges()
+  }
 
   // Just the characters whose deletion everyone has acknowledged go. The rest keep their order.
-  claim if not waits {
+  claim if @has_settled_purges() {
     @document.letters().map(unranked)
       == had.filter(letter => not letter.can_purge(@roster)).map(unranked)
   }
@@ -140,8 +142,9 @@ pub fn Engine.compact(edit self) {
   claim visible(@document.letters()) == visible(had)
   claim identical(@roster, old @roster) and identical(@held, old @held)
 
+  @note_earlier_purges()
   @history.forget_settled(@roster)
-  if @roster.enrolled.any((name, _) => @has_missed_purge(name)) { return }
+  if not @has_settled_purges() { return }
 
   proof if @is_sound() { letters.purge_keeps_ids_unique(had, @roster, none) }
   proof letters.purge_keeps_the_rest(had, @roster, none)
@@ -150,9 +153,25 @@ pub fn Engine.compact(edit self) {
   @document = Document.of(runs.purge(all, @roster))
 }
 
+// An earlier build may have purged any character, by any deletion that it forgot. This can't be
+// noted as its snapshot is read, or an edit that it accepted might be refused as the log replays.
+fn Engine.note_earlier_purges(edit self) {
+  if @purged_through is not none { return }
+  @purged_through = @roster.applied
+  @purged_by.include_all(@history.forgotten(@roster.applied))
+}
+
 fn Engine.note_purged(edit self, all: [Run]) {
+  claim every id: Id {
+    @roster.is_settled(id) or @purged_by.has(id) == (old @purged_by).has(id)
+  }
+
   var through = copy @may_be_purged()
   for run in all {
+    invariant every id: Id {
+      @roster.is_settled(id) or @purged_by.has(id) == (old @purged_by).has(id)
+    }
+
     deletion = run.deleted_by.first_where(each => @roster.is_settled(each)) else continue
     @purged_by.include(deletion)
     through.include(run.id.plus(run.text.list.size - 1))
@@ -165,11 +184,11 @@ fn Engine.may_be_purged(self) -> read Version {
   if @purged_through is some(through) { through } else { @roster.applied }
 }
 
-// Returns true if a character was purged before the browser enrolled, and it hasn't acknowledged
-// the deletion since, even counting `seen`.
-fn Engine.has_missed_purge(self, name: Name, seen: [Id] = []) -> Bool {
-  acked = Version.of(seen)
-  @purged_by.latest().any(id => not @roster.knows(name, id) and not acked.has(id))
+// Returns false until each newcomer has acknowledged the deletions that were purged before it came.
+fn Engine.has_settled_purges(self) -> Bool {
+  claim result == every id: Id { @roster.is_settled(id) or not @purged_by.has(id) }
+
+  @purged_by.latest().all(id => @roster.is_settled(id))
 }
 
 // Returns the edits that a browser lacks, if it has what it has acknowledged and all up to `have`.
@@ -199,7 +218,11 @@ fn Engine.check_place(self, op: Edit) {
   :insert(insert) = op.change() else return
   after = insert.after else return
   if not @may_be_purged().has(after) or @document.deletions_of(after) is not none { return }
-  if @has_missed_purge(op.id.browser, op.seen) { fail Refusal.gone(after) }
+
+  seen = Version.of(op.seen)
+  if not @purged_by.latest().all(id => @roster.knows(op.id.browser, id) or seen.has(id)) {
+    fail Refusal.gone(after)
+  }
 }
 
 // Fails if a different edit has already taken this one's place.

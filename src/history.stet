@@ -2,7 +2,7 @@
 import json { Json }
 import ./edits { Edit }
 import ./held { Held }
-import ./ids { Name, Tick, Version }
+import ./ids { Id, Name, Tick, Version }
 import ./roster { Roster }
 
 // The edit has no `seen`, which is only for the engine.
@@ -99,6 +99,14 @@ pub fn History.forget_settled(edit self, roster: Roster) {
     settled = roster.settled_tick(author)
     chain = entries_after(chain, settled).map(entry => entry.rest_after(settled))
   }
+}
+
+// Returns each browser's last ID that has been forgotten.
+pub fn History.forgotten(self, applied: Version) -> List<Id> {
+  applied.latest().map(latest => {
+    oldest = @chains.get(latest.browser)?.first() else return latest
+    Id { ..latest, tick: oldest.op.prev }
+  })
 }
 
 // The first of them may begin before `tick`.

@@ -109,5 +109,9 @@ pub fn Version.include_all(edit self, ids: [Id]) {
 
 // Returns each browser's last ID, in the order of their names.
 pub fn Version.latest(self) -> List<Id> {
+  claim every id: Id {
+    @has(id) == (id.tick == 0 or any last in result { last.covers(id) })
+  }
+
   @ticks.map((browser, tick) => Id { tick, browser }).sorted_by(id => id.browser[..])
 }

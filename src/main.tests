@@ -271,3 +271,14 @@ test "an insert after what the first build purged is refused, and not lost" with
       == failure(1, "an insert follows ann:3, which isn't in the snapshot")
   })
 }
+
+// The second build enrolled Cy in that store, and logged her insert as void.
+const second_build_journal: [u8] = embed "samples/second_build.journal"
+
+test "a log still replays if it has an edit that would now be refused" with scenarios {
+  with_store(() => {
+    write_file("doc/journal", second_build_journal)
+    expect output_of("doc text") == "ab"
+    expect output_of("doc compact") == "" and output_of("doc text") == "ab"
+  })
+}

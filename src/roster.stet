@@ -116,8 +116,3 @@ pub fn Roster.settled_tick(self, author: Name) -> Tick {
   applied = @applied.tick_of(author)
   min(applied, @enrolled.map((_, browser) => browser.acked.tick_of(author)).min() else applied)
 }
-
-// Returns the last settled ID of each browser's.
-pub fn Roster.settled(self) -> List<Id> {
-  @applied.latest().map(id => Id { ..id, tick: @settled_tick(id.browser) })
-}
