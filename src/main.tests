@@ -86,6 +86,21 @@ test "a torn batch is dropped only if a write was interrupted, and can be sent a
   })
 }
 
+test "damage to stored batches isn't taken for the tear that a full disk left" with scenarios {
+  with_store(() => {
+    _ = output_of("doc apply", trim)
+    scenarios.main_host().edit_disk(disk => disk.free_bytes = 30)
+    expect run_command("doc apply", input: exclaim).exit_code == 3
+    scenarios.main_host().edit_disk(disk => disk.free_bytes = 1_000_000)
+    expect read_file("doc/writing") is not none
+
+    damaged = journal_text().replace("edits", "?????")
+    write_file("doc/journal", damaged)
+    for command in ["text", "compact"] { expect run_command("doc {command}").exit_code == 3 }
+    expect journal_text() == damaged
+  })
+}
+
 test "a missing or damaged store is reported, and left as it is" with scenarios {
   with_store(() => {
     damaged = journal_text().replace("bob", "rob")
