@@ -42,3 +42,28 @@ test "any changed bit is damage, except in the last record after a crash" {
     expect records_in(bytes, may_be_torn) fails Damaged { at: 27 }
   }
 }
+
+test "wherever the power fails, later damage to what had been stored is reported and left alone"
+    with Fs, Disk, FileInfo, FileControl = FakeDisk.new() {
+  io.make_folders("doc")
+  io.save("doc/journal", sample())
+  var stored_size = 40
+  Disk.power_loss_after = each(0..30)
+  {
+    if each(false, true) {
+      seal("doc", "snap")
+    } else {
+      append("doc", read("doc", contents => contents.layout), "six")
+      stored_size = 53
+    }
+  } catch _ {}
+
+  Disk.restart(each(0..4))
+  var bytes = io.read("doc/journal")
+  end = min(stored_size, bytes.size)
+  for edit byte in bytes[end - each(1, 14)..end] { byte = 0 }
+  io.save("doc/journal", bytes)
+  expect read("doc", contents => contents.layout) fails Damaged { .. }
+  _ = recover("doc") catch Damaged(_) {}
+  expect io.read("doc/journal") == bytes
+}
