@@ -4,9 +4,9 @@
 // payload and a newline. Payloads are JSON, which has neither of those bytes. Sealing a new
 // snapshot replaces the whole file at once, so a snapshot is never paired with the wrong log.
 //
-// The empty file `writing` is beside the journal from before each write until its sync has
-// succeeded. So if it isn't there, all of the journal is on the disk, and a bad frame is damage and
-// not a crash. Callers lock the folder.
+// The file `writing` is beside the journal from before each write until its sync has succeeded. So
+// if it isn't there, all of the journal is on the disk. Its one frame says where an append began,
+// and a bad frame anywhere before that is damage and not a crash. Callers lock the folder.
 import crc
 import io
 
@@ -37,7 +37,7 @@ fn first_payload(bytes: [u8]) -> [u8]? {
   if line.starts_with(checksum(payload)) { payload } else { none }
 }
 
-fn parse(bytes: [u8], may_be_torn: Bool) -> Contents {
+fn parse(bytes: [u8], torn_from: Size?) -> Contents {
   snapshot = first_payload(bytes) else fail Damaged { at: 0 }
   var records = List<[u8]>(), end = frame_size(snapshot)
   while first_payload(bytes[end..]) is some(record) {
@@ -45,9 +45,10 @@ fn parse(bytes: [u8], may_be_torn: Bool) -> Contents {
     end += frame_size(record)
   }
 
-  // A crash can only tear the last frame.
+  // A crash can only tear the frame that was being added.
+  if end < (torn_from else bytes.size) { fail Damaged { at: end } }
   for at in end..bytes.size {
-    if not may_be_torn or first_payload(bytes[at..]) is not none { fail Damaged { at: end } }
+    if first_payload(bytes[at..]) is not none { fail Damaged { at: end } }
   }
 
   Contents { snapshot, records, layout: Layout { log_start: frame_size(snapshot), end } }
@@ -60,7 +61,7 @@ pub fn exists(folder: Path) -> Bool { io.exists(journal_in(folder)) }
 
 pub fn read<T: Owned, E>(folder: Path, replay: fn(Contents) -> T fails E) -> T {
   bytes = io.read(journal_in(folder))
-  replay(parse(bytes, may_be_torn: io.exists(marker_in(folder))))
+  replay(parse(bytes, unfinished_append(folder)))
 }
 
 // Puts right an interrupted write, so call it before any other. It copies the whole frames to a new
@@ -68,15 +69,16 @@ pub fn read<T: Owned, E>(folder: Path, replay: fn(Contents) -> T fails E) -> T {
 pub fn recover(folder: Path) {
   if not io.exists(marker_in(folder)) { return }
   bytes = io.read(journal_in(folder))
-  end = parse(bytes, may_be_torn: true).layout.end
-  while_marked(folder, () => io.save(journal_in(folder), bytes[..end]))
+  end = parse(bytes, unfinished_append(folder)).layout.end
+  io.save(journal_in(folder), bytes[..end])
+  io.remove(marker_in(folder))
 }
 
 // Replaces the journal with one that has this snapshot and an empty log.
 pub fn seal(folder: Path, snapshot: [u8]) {
   claim if succeeds { io.save(_, _, true) returned _ }
 
-  while_marked(folder, () => io.save(journal_in(folder), frame(snapshot)))
+  while_marked(folder, "", () => io.save(journal_in(folder), frame(snapshot)))
 }
 
 pub fn append(folder: Path, layout: Layout, record: [u8]) {
@@ -86,16 +88,25 @@ pub fn append(folder: Path, layout: Layout, record: [u8]) {
   }
 
   file = io.open_to_write(journal_in(folder), create: false)
-  while_marked(folder, () => {
+  while_marked(folder, "{layout.end}", () => {
     file.write_at(layout.end, frame(record))
     file.sync()
   })
 }
 
-fn while_marked(folder: Path, write: fn() fails io.Error) {
-  _ = io.open_to_write(marker_in(folder))
+fn while_marked(folder: Path, marker: Str, write: fn() fails io.Error) {
+  io.save(marker_in(folder), frame(marker))
   write()
 
-  // If a power cut brings it back, that only costs a copy.
-  io.remove(marker_in(folder), durable: false)
+  // This is durable, or a power cut could make a stored record look like an unfinished one.
+  io.remove(marker_in(folder))
+}
+
+// Returns where an interrupted append began. Earlier builds left the marker empty, so theirs may
+// have begun anywhere.
+fn unfinished_append(folder: Path) -> Size? {
+  marker = io.read(marker_in(folder)) catch io.Error { reason: :missing, .. } { return none }
+  if marker.is_empty() { return 0 }
+  digits = try first_payload(marker)
+  Size.of(try digits.parse_digits(10))
 }

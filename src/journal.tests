@@ -4,7 +4,8 @@ import system { FakeDisk }
 fn sample() -> List<u8> { frame("snap") + frame("one") + frame("two") }
 
 fn records_in(bytes: [u8], may_be_torn: Bool) -> List<Text> {
-  parse(bytes, may_be_torn).records.map(record => record.utf8_lossy())
+  parse(bytes, torn_from: if may_be_torn { 0 } else { none }).records
+    .map(record => record.utf8_lossy())
 }
 
 test "records are added after the snapshot, and a new snapshot empties the log"
