@@ -52,6 +52,14 @@ test "init and enroll can be repeated" with scenarios {
   })
 }
 
+test "init doesn't remove somebody's file named writing" with scenarios {
+  with_store(() => {
+    write_file("essays/writing", "My holidays")
+    expect run_command("essays init").exit_code == 3
+    expect read_file("essays/writing") == "My holidays"
+  })
+}
+
 test "a batch with a bad edit stores nothing" with scenarios {
   with_store(() => {
     before = journal_text()
