@@ -60,6 +60,20 @@ test "init doesn't remove somebody's file named writing" with scenarios {
   })
 }
 
+test "no command harms a file that isn't the store's, and init only succeeds if there's a store"
+    with scenarios {
+  path = "essays/{each("journal", "writing", "draft")}"
+  contents = each("My holidays\n", "14")
+  with_store(() => {
+    write_file(path, contents)
+    exit_code: u8 = if path == "essays/draft" { 0 } else { 3 }
+    for command in ["init", "enroll ann", "apply", "compact", "retire ann", "init", "text"] {
+      expect run_command("essays {command}", input: hello).exit_code == exit_code
+      expect read_file(path) == contents
+    }
+  })
+}
+
 test "a batch with a bad edit stores nothing" with scenarios {
   with_store(() => {
     before = journal_text()
