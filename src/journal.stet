@@ -74,6 +74,15 @@ pub fn recover(folder: Path) {
   io.remove(marker_in(folder))
 }
 
+// The folder may have other files, so a marker is only replaced if an interrupted seal left it.
+pub fn create(folder: Path, snapshot: [u8]) {
+  if read_marker(folder) is some(marker) and not marker.is_empty() and marker != frame("") {
+    fail io.error(marker_in(folder), :exists)
+  }
+
+  seal(folder, snapshot)
+}
+
 // Replaces the journal with one that has this snapshot and an empty log.
 pub fn seal(folder: Path, snapshot: [u8]) {
   claim if succeeds { io.save(_, _, true) returned _ }
@@ -102,10 +111,14 @@ fn while_marked(folder: Path, marker: Str, write: fn() fails io.Error) {
   io.remove(marker_in(folder))
 }
 
+fn read_marker(folder: Path) -> List<u8>? {
+  io.read(marker_in(folder)) catch io.Error { reason: :missing, .. } { return none }
+}
+
 // Returns where an interrupted append began. Earlier builds left the marker empty, so theirs may
 // have begun anywhere.
 fn unfinished_append(folder: Path) -> Size? {
-  marker = io.read(marker_in(folder)) catch io.Error { reason: :missing, .. } { return none }
+  marker = try read_marker(folder)
   if marker.is_empty() { return 0 }
   digits = try first_payload(marker)
   Size.of(try digits.parse_digits(10))

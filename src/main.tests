@@ -132,7 +132,8 @@ test "a missing or damaged store is reported, and left as it is" with scenarios 
       expect run_command("doc {command}") == failure(3, "the journal is damaged at byte 0")
     }
 
-    expect output_of("doc init") == "" and journal_text() == damaged
+    expect run_command("doc init") == failure(3, "the journal is damaged at byte 0")
+    expect journal_text() == damaged
   })
 }
 

@@ -22,11 +22,16 @@ pub Unusable is Shown {
 
 data Loaded { engine: Engine, layout: Layout }
 
-// Does nothing to a store that's already there.
+// A store that's already there is only checked.
 pub fn create(folder: Path) {
   io.make_folders(folder)
   _lock = io.lock("{folder}/")
-  if journal.exists(folder) { journal.recover(folder) } else { seal(folder, Engine()) }
+  if journal.exists(folder) {
+    journal.recover(folder)
+    _ = load(folder)
+  } else {
+    journal.create(folder, json.encode(Engine()))
+  }
 }
 
 pub fn read(folder: Path) -> Engine {
