@@ -109,6 +109,17 @@ test "a purge rejoins the run that the purged characters had split" {
   expect engine.document.to_runs() == [Run { id: id("ann:1"), text: chars("abc") }]
 }
 
+test "clearing the text again and again doesn't make the snapshot outgrow the edits" {
+  ops = List.filled_by(400, prev => {
+    at = "ann:{prev + 1}"
+    if prev % 2 == 0 { typing(at, prev, "", "x") } else { deletion(at, prev, "ann:1-{prev}") }
+  })
+
+  var engine = classroom()
+  engine.send(ops)
+  expect json.encode(engine).size < 3 * json.encode(ops).size
+}
+
 // The X ranks above the b, and below the Z that follows the b. If the b left no trace, it'd pass
 // the Z.
 test "a purged character still stops an insert that doesn't name it" {
