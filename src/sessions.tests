@@ -101,7 +101,8 @@ fn Browser.make_edit(edit self, edit rng: random.Rng, is_careless: Bool) -> Edit
   id = Id { browser: @name, tick }
   seen = @have().filter(_ => rng.chance(0.5))
   op = if target is some(last) and is_delete {
-    span = Span { first: Id { ..last, tick: max(last.tick - rng.below(3), 1) }, through: last.tick }
+    width = rng.below(if rng.chance(0.1) { last.tick } else { 3 })
+    span = Span { first: Id { ..last, tick: max(last.tick - width, 1) }, through: last.tick }
     Edit(id, prev, :delete(Delete { chars: [span] }), seen)
   } else {
     text = Chars { list: List.filled_by(1 + rng.below(3), _ => Char(u8(33 + rng.below(90)))) }
@@ -184,6 +185,11 @@ fn Checked.compact(edit self) {
   expect kept
     == @expected.replica.following(none).map(letter => letter.id).filter(id => not @purged.has(id))
   expect @engine.document.text() == @expected.replica.text()
+
+  // What's kept for a character is limited by the number of browsers, and not of edits.
+  for run in @engine.document.to_runs() {
+    expect Set.of(run.deleted_by.map(id => id.browser)).size == run.deleted_by.size
+  }
 }
 
 fn Checked.reload(edit self) { @engine = json.decode_saved<Engine>(json.encode(@engine)) }
