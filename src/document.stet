@@ -139,7 +139,7 @@ pub fn Document.to_runs(self) -> List<Run> {
   runs.pack(in_order)
 }
 
-// Returns the edits that have deleted a character, or none if there's no such character.
+// Returns each browser's first deletion of a character, or none if there's no such character.
 pub fn Document.deletions_of(self, char: Id) -> [Id]? {
   claim if has_unique_ids(@letters()) {
     match letters.find(@letters(), char) {
@@ -227,8 +227,9 @@ fn Document.delete_pieces(edit self, span: Span, deletion: Id) {
 fn add_deletion(edit deleted_by: List<Id>, deletion: Id) {
   claim deleted_by == letters.with_deletion(old deleted_by, deletion)
 
+  if deleted_by.any(each => deletion.covers(each)) { return }
   at = (deleted_by.find_last_where(each => each < deletion) else -1) + 1
-  if deleted_by.get(at) != deletion { deleted_by.insert(at, deletion) }
+  deleted_by.insert(at, deletion)
 }
 
 fn key_of(id: Id) -> (Name, Tick) { (id.browser, id.tick) }

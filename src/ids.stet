@@ -41,7 +41,7 @@ fn read_tick(digits: Str) -> Tick? {
 pub fn Id.plus(self, ticks: Int) -> Id { Id { ..self, tick: @tick + ticks } }
 
 // An ID stands for itself and all that its browser did before.
-pub spec fn Id.covers(self, other: Id) -> Bool { other.browser == @browser and other.tick <= @tick }
+pub fn Id.covers(self, other: Id) -> Bool { other.browser == @browser and other.tick <= @tick }
 
 // Returns true if this ID comes right after the `size` IDs that begin with `first`.
 pub fn Id.continues(self, first: Id, size: Size) -> Bool {

@@ -74,13 +74,17 @@ pub spec fn Letter.deleted(self, deletion: Id) -> Letter {
   Letter { ..self, deleted_by: with_deletion(@deleted_by, deletion) }
 }
 
+// A browser's first deletion stands for its later ones, since acknowledging those acknowledges it.
 pub spec fn with_deletion(deleted_by: [Id], deletion: Id) -> List<Id> {
   opaque
 
-  claim every id: Id { result.has(id) == (id == deletion or deleted_by.has(id)) }
+  claim every id: Id {
+    result.has(id)
+      == (deleted_by.has(id) or (id == deletion and not any each in deleted_by { id.covers(each) }))
+  }
 
+  if any each in deleted_by { deletion.covers(each) } { return deleted_by }
   at = (deleted_by.find_last_where(each => each < deletion) else -1) + 1
-  if deleted_by.get(at) == deletion { return deleted_by }
   deleted_by[..at] + [deletion] + deleted_by[at..]
 }
 

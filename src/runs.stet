@@ -8,7 +8,7 @@ import ./letters { Letter, Mark, mark, purged, spelled }
 import ./roster { Roster }
 
 // Adjacent characters with consecutive IDs, starting at `id`.
-// - `deleted_by` has the edits that deleted them, in order. It's empty while they're visible.
+// - `deleted_by` has each browser's first deletion of them, in order. Visible ones have none.
 // - `ranks_as` is the lowest ID that was purged from just before them, if that's below their own.
 pub data Run { id: Id, text: Chars, deleted_by: List<Id> = [], ranks_as: Id? = none }
 
