@@ -1,0 +1,36 @@
+#!/usr/bin/env python3
+"""A large edit that's waiting mustn't slow down the edits that go past it."""
+import json
+import os
+import resource
+import subprocess
+import tempfile
+
+COUNT = 40_000
+
+
+def cpu_seconds(*arguments, edits=()):
+    lines = "".join(json.dumps(edit) + "\n" for edit in edits).encode()
+    start = resource.getrusage(resource.RUSAGE_CHILDREN).ru_utime
+    command = [os.environ["PROGRAM"], *arguments]
+    subprocess.run(command, input=lines, stdout=subprocess.DEVNULL, check=True)
+    return resource.getrusage(resource.RUSAGE_CHILDREN).ru_utime - start
+
+
+def cost(edits):
+    store = tempfile.mkdtemp(dir=".")
+    cpu_seconds(store, "init")
+    cpu_seconds(store, "enroll", "ann", "bob", "cy", "dee")
+    return cpu_seconds(store, "apply", edits=edits) + cpu_seconds(store, "missing", "dee")
+
+
+typed = [{"type": "insert", "id": f"ann:{at + 1}", "prev": at, "text": "x"} for at in range(COUNT)]
+ids = [edit["id"] for edit in typed]
+bobs = {"id": f"bob:{COUNT + 1}", "prev": 0}
+cases = {
+    "a delete that overtook the typing": [dict(bobs, type="delete", chars=ids), *typed],
+}
+
+alone = cost(typed)
+costs = {name: cost(edits) for name, edits in cases.items()}
+assert max(costs.values()) < 5 * alone + 0.5, (alone, costs)
