@@ -29,6 +29,13 @@ ids = [edit["id"] for edit in typed]
 bobs = {"id": f"bob:{COUNT + 1}", "prev": 0}
 cases = {
     "a delete that overtook the typing": [dict(bobs, type="delete", chars=ids), *typed],
+    "the same, backwards": [dict(bobs, type="delete", chars=ids[::-1]), *typed],
+    "an ack that overtook it": [dict(bobs, type="ack", seen=ids), *typed],
+    "a delete that waits in missing": [
+        {"type": "ack", "id": f"cy:{COUNT + 1}", "prev": 0},
+        {"type": "delete", "id": "bob:2", "prev": 0, "chars": ["cy:1"] * COUNT},
+        *typed,
+    ],
 }
 
 alone = cost(typed)
