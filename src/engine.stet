@@ -112,7 +112,7 @@ pub fn Engine.receive(edit self, op: Edit, edit receipt: Receipt) {
   @check_place(op)
   if @roster.is_ready(op) {
     @apply(op, edit receipt)
-    while @held.take_ready(each => @roster.is_ready(each)) is some(released) {
+    while @held.take_ready(@roster.applied, each => @roster.is_ready(each)) is some(released) {
       invariant @roster.applied.has(op.last())
       invariant if (old self).is_sound() { @is_sound() }
 

@@ -1,15 +1,19 @@
 // The edits that have arrived ahead of their predecessors.
 import sorted { SortedMap }
 import ./edits { Edit }
-import ./ids { Name, Tick }
+import ./ids { Id, Name, Tick, Version }
+
+// `awaited` is the highest ID that the edit lacked when it was last checked. Going by that, an edit
+// with many ranges is checked about once for each browser, and not after each applied edit.
+data Waiting { op: Edit, awaited: Id? = none }
 
 // Each browser's edits by their `prev`. No two of them overlap.
-pub type Held { queues: Map<Name, SortedMap<Tick, Edit>> = Map() }
+pub type Held { queues: Map<Name, SortedMap<Tick, Waiting>> = Map() }
 
 pub Held is StandIn {
   fn stand_in(self) -> List<Edit> {
     var ops = List<Edit>()
-    for _, queue in @queues { ops.append(queue.values()) }
+    for _, queue in @queues { ops.append(queue.iter().map((_, waiting) => waiting.op)) }
     ops
   }
 
@@ -29,26 +33,32 @@ pub fn Held.count_from(self, name: Name) -> Size { @queues.get(name)?.size else 
 pub fn Held.drop_from(edit self, name: Name) { _ = @queues.swap_remove(name) }
 
 pub fn Held.add(edit self, op: Edit) {
-  _ = @queues.get_or_insert(op.id.browser, SortedMap.new()).put(op.prev, op)
+  _ = @queues.get_or_insert(op.id.browser, SortedMap.new()).put(op.prev, Waiting { op })
 }
 
 // Returns an edit that has some of the same place in its browser's chain.
 pub fn Held.overlapping(self, op: Edit) -> read Edit? {
   queue = try @queues.get(op.id.browser)
   nearest = try queue.iter().less_than(op.last().tick).descending().first()
-  if nearest.value.last().tick > op.prev { nearest.value } else { none }
+  if nearest.value.op.last().tick > op.prev { nearest.value.op } else { none }
 }
 
-// Removes and returns an edit that has nothing left to wait for.
-pub fn Held.take_ready(edit self, is_ready: fn(Edit) -> Bool) -> Edit? {
+// Removes and returns an edit that has nothing left to wait for. `is_ready` has to be false of an
+// edit that can't follow `applied`.
+pub fn Held.take_ready(edit self, applied: Version, is_ready: fn(Edit) -> Bool) -> Edit? {
   claim if result is some(op) { is_ready(op) }
 
-  for _, edit queue in @queues {
-    if queue.first() is some(first) and is_ready(first.value) {
-      ready = first.value
-      _ = queue.pop_first()
+  for browser, edit queue in @queues {
+    prev = applied.tick_of(browser)
+    edit next = queue.get(prev) else continue
+    if next.awaited is some(id) and not applied.has(id) { continue }
+    if is_ready(next.op) {
+      ready = next.op
+      _ = queue.remove(prev)
       return ready
     }
+
+    next.awaited = next.op.predecessors().filter(id => not applied.has(id)).max()
   }
 
   none

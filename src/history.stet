@@ -61,7 +61,7 @@ fn in_causal_order(have: Version, take ops: List<Edit>) -> List<Edit> {
 
       reached.include(ready.last())
       ordered.push(ready)
-      next = waiting.take_ready(each => each.can_follow(reached))
+      next = waiting.take_ready(reached, each => each.can_follow(reached))
     }
   }
 
