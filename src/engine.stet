@@ -24,6 +24,19 @@ pub type Engine {
   }
   // Enrolling and retiring change no character, and nor may a method that's added later.
   claim every pub method except [receive, compact] { identical(@document, old @document) }
+  // A purge waits for each browser until it's retired, and only an edit can acknowledge for it.
+  claim every pub method except [retire] {
+    every name: Name {
+      @roster.enrolled.has(name) or not (old @roster).enrolled.has(name)
+    }
+  }
+  claim every pub method except [receive] {
+    every name: Name {
+      every id: Id {
+        (old @roster).has_acked(name, id) or not @roster.has_acked(name, id) or id.tick == 0
+      }
+    }
+  }
 
 // No two characters share an ID, and none has one that a later edit could use.
 pub spec fn Engine.is_sound(self) -> Bool {
@@ -76,6 +89,10 @@ pub fn Engine.enroll(edit self, name: Name) {
 
 // Stops waiting for a browser. Its applied edits stay, and no more of its edits will be applied.
 pub fn Engine.retire(edit self, name: Name, drop_held: Bool) {
+  claim every other: Name {
+    other == name or identical(@roster.enrolled.get(other), (old @roster).enrolled.get(other))
+  }
+
   if not @roster.has_ever_enrolled(name) { fail Refusal.not_enrolled(name) }
   if @held.count_from(name) > 0 and not drop_held { fail Refusal.has_held_edits(name) }
   @held.drop_from(name)
@@ -114,6 +131,10 @@ pub fn Engine.receive(edit self, op: Edit, edit receipt: Receipt) {
     @apply(op, edit receipt)
     while @held.take_ready(@roster.applied, each => @roster.is_ready(each)) is some(released) {
       invariant @roster.applied.has(op.last())
+      invariant every name: Name {
+        @roster.enrolled.has(name) == (old @roster).enrolled.has(name)
+      }
+
       invariant if (old self).is_sound() { @is_sound() }
 
       @apply(released, edit receipt)
@@ -246,6 +267,10 @@ fn Engine.apply(edit self, op: Edit, edit receipt: Receipt) {
   spec was_sound = (old self).is_sound()
   claim if was_sound { @document.letters() == edited(had, op, @roster) }
   claim if was_sound { @is_sound() }
+  claim every name: Name {
+    @roster.enrolled.has(name) == (old @roster).enrolled.has(name)
+  }
+
   claim every id: Id {
     @roster.applied.has(id) == ((old @roster).applied.has(id) or op.last().covers(id))
   }

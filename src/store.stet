@@ -48,6 +48,10 @@ pub fn receive(folder: Path, take edits: List<Edit>) -> (Receipt, Int) {
     journal.append returned _ or journal.seal returned _
   }
 
+  claim before journal.append(_, _, logged) {
+    logged == json.encode(Batch { edits: old edits }).bytes
+  }
+
   _lock = lock(folder, shared: false)
   journal.recover(folder)
   var loaded = load(folder), receipt = Receipt {}
