@@ -53,7 +53,7 @@ An ID such as `ann:7` is a browser's name and a *tick*, from 1 to 2^53 − 1. ID
 - **To start,** enroll, and then ask what's `missing`. After loading a snapshot, apply again any of your own edits that it doesn't include. Text from before you enrolled may have characters that were purged since, and an insert after one is refused.
 
 ## The files
-`DIR/journal` has a snapshot and then a line for each batch, all with checksums. `DIR/writing` marks an unfinished write, which the next one puts right, so don't remove it. Each command reads the whole journal. Applying 300,000 keystrokes from 30 browsers takes about a second, and a later command about a tenth of that. An insert walks past the concurrent runs at its own place, so two browsers that each put 30,000 separate runs at one place take 8 seconds.
+`DIR/journal` has a snapshot and then a line for each batch, all with checksums. `DIR/writing` marks an unfinished write, which the next one puts right, so don't remove it. Each command reads the whole journal. Applying 300,000 keystrokes from 30 browsers takes about a second, and a later command about a tenth of that. An insert walks past the concurrent runs at its own place, so two browsers that each put 30,000 separate runs at one place take 8 seconds. A delete visits each run in its ranges, even one that's already deleted.
 
 ## What's proved, and what's tested
 src/letters.stet describes the text as a plain list of characters, and most claims are in its terms. `stet prove --list-claims` lists them. They're about calls that return, and the numbers here are those of the rules in NOTES.md.
@@ -62,12 +62,13 @@ src/letters.stet describes the text as a plain list of characters, and most clai
 - Proved: applying an edit does just what the rules above say, at any character, even inside a run, unless it's an insert that NOTES.md calls void, which changes no character. The text is the undeleted characters, in order. Enrolling and retiring change no character, and a newcomer is taken to know of no deletion.
 - Proved: a purge before an edit leaves the same characters and ranks as that purge would after it, if the edit's browser was enrolled at the purge.
 - Those proofs about edits need each character's ID to be unique and already applied. That's proved of a new engine and through each change to it, but isn't checked when a snapshot is read.
-- Only tested: that these rules give the same text in any order, spotting duplicates, and that an edit from a browser that enrolled after a purge either gives that text or is refused. Random sessions, with late and retired browsers, are compared with a plain tree that never purges.
+- Proved: an edit whose ticks have been applied counts as a duplicate, unless it's found to differ from the stored one.
+- Only tested: that these rules give the same text in any order, and comparing an edit with the stored one. So are that an edit from a browser that enrolled after a purge either gives that text or is refused, and that nothing but that purge can keep it out for good. Random sessions, with late and retired browsers, are compared with a plain tree that never purges.
 
 **2 and 3. Purging.**
 - Proved: a whole compaction in memory, including packing the runs and rebuilding the document, drops exactly the characters with a deletion that every enrolled browser has acknowledged, or none while a newcomer has yet to acknowledge an earlier purge. The rest keep their IDs, deletions and order, and the text, acknowledgements and held edits don't change.
-- Proved: an applied edit acknowledges exactly itself and its `seen`, for its own browser alone, and takes back no acknowledgement. Enrolling or retiring a browser leaves the others' as they were.
-- Only tested: that the commands call for this, and that writing a snapshot as JSON and reading it back loses nothing.
+- Proved: an applied edit acknowledges exactly itself and its `seen`, for its own browser alone, and takes back no acknowledgement. Nothing else adds one, and a browser stays enrolled until it's the one that's retired.
+- Only tested: that the commands call for this, the record of earlier purges, and that writing a snapshot as JSON and reading it back loses nothing.
 
 **4. Waiting.**
 - Proved: an edit, and so an acknowledgement, counts as applied only after its browser's earlier edits, what it names and its `seen`. An accepted edit that isn't already held is applied at once if those are there. If they aren't, its arrival changes no character or acknowledgement. A refused edit leaves the engine as it was.
@@ -76,10 +77,10 @@ src/letters.stet describes the text as a plain list of characters, and most clai
 **5. Catching up.**
 - Proved: each edit that's chosen for `missing` is its browser's next, and comes after each ID that it names, given what the returning browser has.
 - Checked on every call: that putting them in that order leaves none waiting.
-- Only tested: that they're all that it lacks, what's printed, and starting from a snapshot. test/classroom.py has a browser that follows the rules above.
+- Only tested: that they're all that it lacks, that compaction forgets none of them, what's printed, and starting from a snapshot. test/classroom.py has a browser that follows the rules above.
 
 **6. Crashes.**
-- Proved: an append to the journal succeeds only after a sync, and a batch succeeds only after an append or a seal, unless all of it is reported as duplicates.
-- Only tested: that a batch survives kills, power cuts and disk failures whole or not at all, that concurrent commands take turns, and that damage is reported.
+- Proved: an append to the journal succeeds only after a sync, and a batch succeeds only after it's appended whole or there's a seal, unless all of it is reported as duplicates.
+- Only tested: that a seal includes the batch, that a batch survives kills, power cuts and disk failures whole or not at all, that concurrent commands take turns, and that damage is reported.
 
 The form of each edit is checked as it's read. Browsers are trusted to use their own names.
