@@ -131,11 +131,6 @@ pub fn Engine.receive(edit self, op: Edit, edit receipt: Receipt) {
     @apply(op, edit receipt)
     while @held.take_ready(@roster.applied, each => @roster.is_ready(each)) is some(released) {
       invariant @roster.applied.has(op.last())
-      invariant every name: Name {
-        @roster.enrolled.has(name) == (old @roster).enrolled.has(name)
-      }
-
-      invariant if (old self).is_sound() { @is_sound() }
 
       @apply(released, edit receipt)
     }

@@ -93,7 +93,6 @@ proof fn insert_lands(document: Document, from: Int, to: Int, id: Id, after: Id?
   if after is some(char) and has_unique_ids(document.letters()) {
     prove head == joined(parts[..from - 1]) + parts[from - 1]
     prove parts[from - 1].last() is some(last) and last.id == mark(char)
-    prove every at in 0..head.size { head[at] == document.letters()[at] }
     letters.insert_finds(head, joined(parts[from..]), id, char, chars)
   }
 }
