@@ -4,7 +4,7 @@
 - **What if a browser types after a character whose deletion it has acknowledged?** That character may have been purged, so applying the insert would make the text depend on when compaction ran. Such an insert is *void*, purged or not: it uses up its IDs, adds no text, and is reported.
 - **What if a browser never comes back?** It would stop all purging. Nothing times out, but an operator can retire it. An edit that waits for one of its lost edits stays held, so that browser has to be retired too. Applying it anyway would make the text depend on when the first was retired.
 - **Can a browser enroll after editing has begun?** Yes. It's treated as if it had been enrolled all along and had acknowledged nothing, so nothing more is purged until it has acknowledged the deletion too, along with those that were purged before it came. Sending a snapshot's `applied` as `seen` does that.
-- **What if a late browser types after a character that was purged before it enrolled?** Its place is lost, so the insert can't give the text that it would have without that compaction. It's *refused*, and can be made again from a snapshot. A browser that enrolls before it loads any text never meets this. It's the one exception to rule 1, and closing it would mean purging nothing until enrolling is over. The refusal comes on arrival, so an insert that overtakes its browser's acknowledgement of that purge is refused too, and is void when it's sent after it.
+- **What if a late browser types after a character that was purged before it enrolled?** Its place is lost, so the insert can't give the text that it would have without that compaction. It's *refused*, and can be made again from a snapshot. A browser that enrolls before it loads any text never meets this. It's an exception to rule 1, and closing it would mean purging nothing until enrolling is over. The refusal comes on arrival, so an insert that overtakes its browser's acknowledgement of that purge is refused too, and is void when it's sent after it.
 - **Should a browser always be told that its insert was void?** Only the answer to the batch that applies it says so, and that's another browser's if the insert was held. Its own text then differs until it loads a snapshot. `missing` could send one instead. A browser that types only after visible characters never meets this.
 - **Should a tick be allowed to jump?** It may, by any amount. So a faulty browser can type a character at the last tick, which nobody can delete or type after. A limit on each jump would refuse that, and also browsers that use the time as their tick.
 
