@@ -7,9 +7,9 @@ part proofs/document
 
 import sorted { SortedMap }
 import ./edits { Chars }
-import ./ids { Id, Name, Span, Tick }
+import ./ids { Id, Name, Span, Step, Tick }
 import ./letters { Letter, Mark, deleted, has_unique_ids, inserted, mark, spelled, visible }
-import ./runs { Run, letters_of }
+import ./runs { Run, deletions_at, letters_of }
 
 // A position in `Document.pieces`.
 type Slot = Size
@@ -20,6 +20,7 @@ data Piece {
   size: Size,
   offset: Size,
   deleted_by: List<Id> = [],
+  step: Step = 0,
   ranks_as: Id? = none,
   next: Slot? = none,
 }
@@ -72,6 +73,7 @@ pub fn Document.of(in_order: [Run]) -> Document {
       size: run.text.list.size,
       offset,
       deleted_by: run.deleted_by,
+      step: run.step,
       ranks_as: run.ranks_as,
     }
 
@@ -105,7 +107,13 @@ pub fn Document.text(self) -> Text {
       }
     }
 
-    proof letters.visible_spelled(piece.id, @chars_of(piece), piece.deleted_by, piece.rank())
+    proof letters.visible_spelled(
+      piece.id,
+      @chars_of(piece),
+      piece.deleted_by,
+      piece.step,
+      piece.rank(),
+    )
     prove joined(@parts()[..done + 1]) == joined(@parts()[..done]) + piece.letters(@chars)
     next = piece.next
     spec done += 1
@@ -130,6 +138,7 @@ pub fn Document.to_runs(self) -> List<Run> {
       id: piece.id,
       text: Chars { list: @chars_of(piece) },
       deleted_by: piece.deleted_by,
+      step: if piece.size > 1 { piece.step } else { 0 },
       ranks_as: piece.ranks_as,
     })
 
@@ -140,7 +149,7 @@ pub fn Document.to_runs(self) -> List<Run> {
 }
 
 // Returns each browser's first deletion of a character, or none if there's no such character.
-pub fn Document.deletions_of(self, char: Id) -> [Id]? {
+pub fn Document.deletions_of(self, char: Id) -> List<Id>? {
   claim if has_unique_ids(@letters()) {
     match letters.find(@letters(), char) {
       some(letter) => result is some(deletions) and deletions == letter.deleted_by
@@ -151,7 +160,8 @@ pub fn Document.deletions_of(self, char: Id) -> [Id]? {
   slot = @find(char)
   proof pieces_are_disjoint(self)
   proof if has_unique_ids(@letters()) { piece_gives_letter(self, char, slot) }
-  @pieces[try slot].deleted_by[..]
+  piece = @pieces[try slot]
+  deletions_at(piece.deleted_by, piece.step, char.tick - piece.id.tick)
 }
 
 // Adds characters with new IDs, starting at `id`. `after` has to be here, and below `id`.
@@ -177,9 +187,28 @@ pub fn Document.delete(edit self, span: Span, deletion: Id) {
   proof pieces_are_disjoint(self)
   _ = @split_after(span.first.plus(-1))
   _ = @split_after(span.last())
+  @split_uneven(span, deletion)
   spec split = self
   @delete_pieces(span, deletion)
   proof if has_unique_ids(had) { deleting_pieces_deletes_letters(split, self, span, deletion) }
+}
+
+// Splits each piece in the span into single characters, if it can't take the deletion as a whole.
+fn Document.split_uneven(edit self, span: Span, deletion: Id) {
+  if span.first.tick == span.through { return }
+  named = @slots.iter().at_least(key_of(span.first)).at_most(key_of(span.last()))
+  uneven = named.filter_map((_, slot) => if @pieces[slot].can_take(deletion) { none } else { slot })
+  for slot in uneven {
+    while @pieces[slot].size > 1 { @split(slot, @pieces[slot].size - 1) }
+  }
+}
+
+// Returns true if one piece could still stand for these characters after the deletion.
+fn Piece.can_take(self, deletion: Id) -> Bool {
+  if @size == 1 or @step == 0 { return true }
+
+  // Nothing changes if that browser has deleted them all before.
+  @deleted_by.any(each => deletion.covers(each) and deletion.covers(each.plus(@step * (@size - 1))))
 }
 
 // Marks the pieces that begin in the span.
@@ -306,15 +335,20 @@ fn Document.split_after(edit self, char: Id) -> Slot? {
   claim every other: Mark { @is_cut_after(other) or not (old self).is_cut_after(other) }
 
   slot = try @find(char)
-  whole = @pieces[slot]
-  kept = char.tick - whole.id.tick + 1
-  if kept == whole.size { return slot }
+  kept = char.tick - @pieces[slot].id.tick + 1
+  if kept < @pieces[slot].size { @split(slot, kept) }
+  slot
+}
 
+// Moves all but the first `kept` of a piece's characters to a new piece.
+fn Document.split(edit self, slot: Slot, kept: Size) {
+  whole = @pieces[slot]
   tail = Piece {
-    id: char.plus(1),
+    id: whole.id.plus(kept),
     size: whole.size - kept,
     offset: whole.offset + kept,
-    deleted_by: whole.deleted_by,
+    deleted_by: deletions_at(whole.deleted_by, whole.step, kept),
+    step: whole.step,
   }
 
   spec at = @place_after(slot) - 1
@@ -325,7 +359,6 @@ fn Document.split_after(edit self, char: Id) -> Slot? {
   proof joined_split(before, at, first_half, tail.letters(@chars))
   prove @parts()[..at + 1] == before[..at] + [first_half] and @parts()[at + 1..] == before[at + 1..]
   _ = @link_after(slot, tail)
-  slot
 }
 
 // Returns the last of the pieces after `start` that all rank above `id`. A character's ID is above
@@ -348,10 +381,11 @@ fn Document.pass_higher(self, start: Slot?, id: Id) -> Slot? {
 fn Document.type_after(edit self, left: Slot?, id: Id, text: Chars) {
   spec at = (old self).place_after(left)
   spec before = (old self).parts()
-  claim @letters() == joined(before[..at]) + spelled(id, text.list, [], id) + joined(before[at..])
+  claim @letters()
+    == joined(before[..at]) + spelled(id, text.list, [], 0, id) + joined(before[at..])
 
   piece = Piece { id, size: text.list.size, offset: @store(text) }
-  prove piece.letters(@chars) == spelled(id, text.list, [], id)
+  prove piece.letters(@chars) == spelled(id, text.list, [], 0, id)
   if left is some(slot) and piece.extends(@pieces[slot]) {
     spec head = @pieces[slot]
     @pieces[slot].size += piece.size

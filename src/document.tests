@@ -38,9 +38,9 @@ test "a deletion takes just the characters that it names, and each deleter is re
 
 type Who = ann | bob | cy
 type Few = Int where 0 <= it <= 3
-type Step = write(who: Who, place: u8, more: Few) | erase(place: u8, more: Few) | reload
+type Action = write(who: Who, place: u8, more: Few) | erase(place: u8, more: Few) | reload
 
-test "a document agrees with a plain tree" (steps: List<Step>) {
+test "a document agrees with a plain tree" (steps: List<Action>) {
   var document = Document.of([]), replica = Replica {}, clocks = [0; 3]
   for step in steps {
     match step {

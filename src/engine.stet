@@ -164,7 +164,7 @@ pub fn Engine.compact(edit self) {
 
   proof if @is_sound() { letters.purge_keeps_ids_unique(had, @roster, none) }
   proof letters.purge_keeps_the_rest(had, @roster, none)
-  all = @document.to_runs()
+  all = runs.cut_at_settled(@document.to_runs(), @roster)
   @note_purged(all)
   @document = Document.of(runs.purge(all, @roster))
 }
@@ -189,8 +189,9 @@ fn Engine.note_purged(edit self, all: [Run]) {
     }
 
     deletion = run.deleted_by.first_where(each => @roster.is_settled(each)) else continue
-    @purged_by.include(deletion)
-    through.include(run.id.plus(run.text.list.size - 1))
+    last = run.text.list.size - 1
+    @purged_by.include(if run.step > 0 { deletion.plus(last) } else { deletion })
+    through.include(run.id.plus(last))
   }
 
   @purged_through = through

@@ -233,3 +233,21 @@ test "a delete is sent after the ID that its range ends on, even if that isn't a
   if each(false, true) { engine.compact() }
   expect engine.lacking("cy", []) is some(ops) and ops == [typed, sent_as, erased, retyped]
 }
+
+test "a newcomer has to acknowledge the last keystroke of a purged run before more is purged" {
+  var engine = Engine()
+  engine.enroll("ann")
+  (first, second) = each(("ann:1", "ann:2"), ("ann:2", "ann:1"))
+  engine.send([
+    typing("ann:1", 0, "", "abc"),
+    deletion("ann:4", 3, first),
+    deletion("ann:5", 4, second),
+  ])
+  engine.compact()
+  engine.enroll("cy")
+  engine.send([deletion("cy:4", 0, "ann:3", seen: "ann:4"), ack("ann:6", 5, "cy:4")])
+  expect engine.keeps_after_compaction("ann:3")
+
+  engine.send([ack("cy:5", 4, "ann:5")])
+  expect not engine.keeps_after_compaction("ann:3")
+}

@@ -17,6 +17,9 @@ pub const max_tick = (1 << 53) - 1
 // A reading of one browser's logical clock, which rises with each edit. It's 0 before the first.
 pub type Tick = Int where 0 <= it <= max_tick
 
+// How many ticks later each character was deleted than the one with the ID before it.
+pub type Step = Int where -1 <= it <= 1
+
 // The permanent ID of a character or an edit, written as "ann:7". IDs are ordered by tick first.
 pub data Id { tick: Tick, browser: Name }
 

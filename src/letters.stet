@@ -3,7 +3,7 @@
 part proofs/letters
 
 import ./edits { Edit }
-import ./ids { Id, Name, Span, Version }
+import ./ids { Id, Name, Span, Step, Version, max_tick }
 import ./roster { Roster }
 
 // An ID whose tick has no limit, so that a proof can count on from it.
@@ -19,12 +19,29 @@ pub spec fn Mark.is_below(self, other: Mark) -> Bool {
 
 pub spec data Letter { id: Mark, char: Char, deleted_by: List<Id>, rank: Mark }
 
-// Characters with consecutive IDs from `id` on. Each but the first ranks as its own ID.
-pub spec fn spelled(id: Id, chars: [Char], deleted_by: List<Id>, rank: Id) -> List<Letter> {
+// The ID that's `count` steps on. Code that went past the first or last tick would panic.
+pub spec fn stepped(id: Id, step: Step, count: Int) -> Id {
+  tick = id.tick + if step > 0 { count } else if step < 0 { -count } else { 0 }
+  Id { ..id, tick: if 0 <= tick <= max_tick { tick } else { 0 } }
+}
+
+pub spec fn all_stepped(deleted_by: List<Id>, step: Step, count: Int) -> List<Id> {
+  if step == 0 or count == 0 { deleted_by } else { deleted_by.map(id => stepped(id, step, count)) }
+}
+
+// Characters with consecutive IDs from `id` on. Each but the first ranks as its own ID, and was
+// deleted a step after the one before it.
+pub spec fn spelled(
+  id: Id,
+  chars: [Char],
+  deleted_by: List<Id>,
+  step: Step,
+  rank: Id,
+) -> List<Letter> {
   range_list(0, chars.size).map(at => Letter {
     id: mark(id).plus(at),
     char: chars[at],
-    deleted_by,
+    deleted_by: all_stepped(deleted_by, step, at),
     rank: if at == 0 { mark(rank) } else { mark(id).plus(at) },
   })
 }
@@ -52,9 +69,9 @@ pub spec fn find(text: [Letter], char: Id) -> Letter? {
 
 // The rule for inserts: start after `after`, pass all that ranks above `id`, and put `chars` there.
 pub spec fn inserted(text: [Letter], id: Id, after: Id?, chars: [Char]) -> List<Letter> {
-  letter = text.first() else return spelled(id, chars, [], id)
+  letter = text.first() else return spelled(id, chars, [], 0, id)
   if after is none and not mark(id).is_below(letter.rank) {
-    return spelled(id, chars, [], id) + text
+    return spelled(id, chars, [], 0, id) + text
   }
 
   sought = if after is some(char) and letter.id != mark(char) { after } else { none }

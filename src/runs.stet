@@ -3,14 +3,21 @@ part proofs/runs
 
 import json { Json }
 import ./edits { Chars }
-import ./ids { Id }
+import ./ids { Id, Step }
 import ./letters { Letter, Mark, mark, purged, spelled }
 import ./roster { Roster }
 
 // Adjacent characters with consecutive IDs, starting at `id`.
-// - `deleted_by` has each browser's first deletion of them, in order. Visible ones have none.
+// - `deleted_by` has each browser's first deletion of the first, in order. Visible ones have none.
+// - `step` gives the deletions of the rest. It's 0 if they're all the same.
 // - `ranks_as` is the lowest ID that was purged from just before them, if that's below their own.
-pub data Run { id: Id, text: Chars, deleted_by: List<Id> = [], ranks_as: Id? = none }
+pub data Run {
+  id: Id,
+  text: Chars,
+  deleted_by: List<Id> = [],
+  step: Step = 0,
+  ranks_as: Id? = none,
+} where step == 0 or (deleted_by.size == 1 and text.list.size > 1)
 
 pub Run is Json { omits_defaults = true }
 
@@ -20,17 +27,45 @@ pub fn Run.rank(self) -> Id {
   if @ranks_as is some(lower) and lower < @id { lower } else { @id }
 }
 
-pub spec fn Run.letters(self) -> List<Letter> { spelled(@id, @text.list, @deleted_by, @rank()) }
+pub spec fn Run.letters(self) -> List<Letter> {
+  spelled(@id, @text.list, @deleted_by, @step, @rank())
+}
 
 pub spec fn letters_of(runs: [Run]) -> List<Letter> { runs.flat_map(run => run.letters()) }
 
-fn Run.continues(self, earlier: Run) -> Bool {
-  @id.continues(earlier.id, earlier.text.list.size)
-    and @deleted_by == earlier.deleted_by
-    and @ranks_as is none
+// Returns the deletions of the character that's `at` places into a run.
+pub fn deletions_at(deleted_by: [Id], step: Step, at: Size) -> List<Id> {
+  deleted_by.map(deletion => deletion.plus(step * at))
 }
 
-// Joins each run to the one before it, where one run can stand for both.
+fn Run.part(self, start: Size, end: Size) -> Run {
+  Run {
+    id: @id.plus(start),
+    text: Chars { list: @text.list[start..end] },
+    deleted_by: deletions_at(@deleted_by, @step, start),
+    step: if end - start > 1 { @step } else { 0 },
+    ranks_as: if start == 0 { @ranks_as } else { none },
+  }
+}
+
+// Returns the step with which this run can take in the first character of the next, if it can.
+fn Run.step_to(self, next: Run) -> Step? {
+  size = @text.list.size
+  if not next.id.continues(@id, size) or next.ranks_as is not none { return none }
+  if @step == 0 and next.deleted_by == @deleted_by { return 0 }
+
+  [first] = @deleted_by else return none
+  [following] = next.deleted_by else return none
+  step: Step = if size > 1 { @step } else if following.tick > first.tick { 1 } else { -1 }
+  if following.browser == first.browser and following.tick == first.tick + step * size {
+    step
+  } else {
+    none
+  }
+}
+
+// Makes each run as long as it can be, from the start of the text. One may take just the first
+// character of the next, so the result doesn't depend on where the runs were cut before.
 pub fn pack(take runs: List<Run>) -> List<Run> {
   claim letters_of(result) == letters_of(old runs)
 
@@ -38,22 +73,42 @@ pub fn pack(take runs: List<Run>) -> List<Run> {
   for at, run in take runs {
     invariant letters_of(packed) == letters_of((old runs)[..at])
 
-    if edit packed.last() is some(last) and run.continues(last) {
-      proof letters.spelled_in_two(
-        last.id,
-        last.text.list,
-        run.id,
-        run.text.list,
-        run.deleted_by,
-        last.rank(),
-      )
-      last.text.list.extend(run.text.list)
+    if edit packed.last() is some(last) and last.step_to(run) is some(step) {
+      size = run.text.list.size
+      taken = if run.step == step { size } else { 1 }
+      last.text.list.extend(run.text.list[..taken])
+      last.step = step
+      if taken < size { packed.push(run.part(taken, size)) }
     } else {
       packed.push(run)
     }
   }
 
   packed
+}
+
+// Cuts each run in two if everyone has acknowledged just some of its deletions.
+pub fn cut_at_settled(take runs: List<Run>, roster: Roster) -> List<Run> {
+  var cut = List<Run>()
+  for run in take runs {
+    if run.settled_boundary(roster) is some(boundary) {
+      cut.push(run.part(0, boundary))
+      cut.push(run.part(boundary, run.text.list.size))
+    } else {
+      cut.push(run)
+    }
+  }
+
+  cut
+}
+
+// Returns the place in the run where its settled deletions meet the others, if it has both.
+fn Run.settled_boundary(self, roster: Roster) -> Size? {
+  if @step == 0 { return none }
+  first = @deleted_by[0]
+  settled = roster.settled_tick(first.browser)
+  boundary = if @step > 0 { settled - first.tick + 1 } else { first.tick - settled }
+  if 0 < boundary < @text.list.size { boundary } else { none }
 }
 
 fn Run.can_purge(self, roster: Roster) -> Bool {
@@ -73,7 +128,7 @@ fn Run.can_purge(self, roster: Roster) -> Bool {
   @deleted_by.any(deletion => roster.is_settled(deletion))
 }
 
-// Leaves out the runs that no browser can still refer to.
+// Leaves out the runs that no browser can still refer to. They have to come from `cut_at_settled`.
 pub fn purge(runs: [Run], roster: Roster) -> List<Run> {
   claim letters_of(result) == purged(letters_of(runs), roster, none)
 

@@ -3,7 +3,7 @@ part of document
 spec fn Piece.letters(self, chars: [Char]) -> List<Letter> {
   opaque
   if @offset + @size > chars.size { return [] }
-  spelled(@id, chars[@offset..@offset + @size], @deleted_by, @rank())
+  spelled(@id, chars[@offset..@offset + @size], @deleted_by, @step, @rank())
 }
 
 spec fn Piece.holds(self, char: Mark) -> Bool {
@@ -56,7 +56,7 @@ proof fn insert_passes_pieces(document: Document, from: Int, to: Int, id: Id, ch
 
   spec parts = document.parts()
   claim inserted(joined(parts[from..]), id, none, chars)
-    == joined(parts[from..to]) + spelled(id, chars, [], id) + joined(parts[to..])
+    == joined(parts[from..to]) + spelled(id, chars, [], 0, id) + joined(parts[to..])
 
   if from < parts.size {
     piece = document.pieces[document.order[from]]
@@ -84,7 +84,7 @@ proof fn insert_lands(document: Document, from: Int, to: Int, id: Id, after: Id?
   spec parts = document.parts()
   claim if has_unique_ids(document.letters()) {
     inserted(document.letters(), id, after, chars)
-      == joined(parts[..to]) + spelled(id, chars, [], id) + joined(parts[to..])
+      == joined(parts[..to]) + spelled(id, chars, [], 0, id) + joined(parts[to..])
   }
 
   insert_passes_pieces(document, from, to, id, chars)

@@ -6,11 +6,13 @@ pub proof fn spelled_in_two(
   tail_id: Id,
   tail: [Char],
   deleted_by: List<Id>,
+  step: Step,
   rank: Id,
 ) {
   require head.size > 0, mark(tail_id) == mark(id).plus(head.size)
-  claim spelled(id, head + tail, deleted_by, rank)
-    == spelled(id, head, deleted_by, rank) + spelled(tail_id, tail, deleted_by, tail_id)
+  claim spelled(id, head + tail, deleted_by, step, rank)
+    == spelled(id, head, deleted_by, step, rank)
+      + spelled(tail_id, tail, all_stepped(deleted_by, step, head.size), step, tail_id)
 }
 
 pub proof fn purge_keeps(run: [Letter], rest: [Letter], roster: Roster, lowest: Mark?) {
@@ -33,14 +35,14 @@ pub proof fn purge_drops(run: [Letter], rest: [Letter], roster: Roster, lowest: 
   }
 }
 
-pub proof fn visible_spelled(id: Id, chars: [Char], deleted_by: List<Id>, rank: Id) {
-  claim visible(spelled(id, chars, deleted_by, rank))
+pub proof fn visible_spelled(id: Id, chars: [Char], deleted_by: List<Id>, step: Step, rank: Id) {
+  claim visible(spelled(id, chars, deleted_by, step, rank))
     == if deleted_by.is_empty() { utf8(chars) } else { [] }
 
   if chars.size > 0 {
-    visible_spelled(id, chars[..chars.size - 1], deleted_by, rank)
-    prove spelled(id, chars, deleted_by, rank)[..chars.size - 1]
-      == spelled(id, chars[..chars.size - 1], deleted_by, rank)
+    visible_spelled(id, chars[..chars.size - 1], deleted_by, step, rank)
+    prove spelled(id, chars, deleted_by, step, rank)[..chars.size - 1]
+      == spelled(id, chars[..chars.size - 1], deleted_by, step, rank)
   }
 }
 
@@ -97,7 +99,7 @@ proof fn insert_commutes(
   claim inserted(purged(text, roster, lowest), id, after, chars)
     == purged(inserted(text, id, after, chars), roster, lowest)
 
-  typed = spelled(id, chars, [], id)
+  typed = spelled(id, chars, [], 0, id)
   if text.first() is some(letter) and (after is not none or mark(id).is_below(letter.rank)) {
     sought = if after is some(char) and letter.id != mark(char) { after } else { none }
     rank = lower(lowest, letter.rank)

@@ -8,7 +8,7 @@ proof fn purge_first(runs: [Run], roster: Roster, lowest: Mark?, rank: Id) {
     == if run.can_purge(roster) {
       purged(letters_of(runs[1..]), roster, mark(rank))
     } else {
-      spelled(run.id, run.text.list, run.deleted_by, rank)
+      spelled(run.id, run.text.list, run.deleted_by, run.step, rank)
         + purged(letters_of(runs[1..]), roster, none)
     }
 
