@@ -180,39 +180,49 @@ pub fn Document.insert(edit self, id: Id, after: Id?, text: Chars) {
 }
 
 // Marks the span's characters as deleted. It may include IDs that no character here has.
-pub fn Document.delete(edit self, span: Span, deletion: Id) {
+// `deletion` is that of its first ID, and each next ID's is a step on.
+pub fn Document.delete(edit self, span: Span, deletion: Id, step: Step = 0) {
   spec had = (old self).letters()
-  claim if has_unique_ids(had) { @letters() == deleted(had, span, deletion) }
+  claim if has_unique_ids(had) { @letters() == deleted(had, span, deletion, step) }
 
   proof pieces_are_disjoint(self)
   _ = @split_after(span.first.plus(-1))
   _ = @split_after(span.last())
-  @split_uneven(span, deletion)
+  @split_uneven(span, deletion, step)
   spec split = self
-  @delete_pieces(span, deletion)
-  proof if has_unique_ids(had) { deleting_pieces_deletes_letters(split, self, span, deletion) }
+  @delete_pieces(span, deletion, step)
+  proof if has_unique_ids(had) {
+    deleting_pieces_deletes_letters(split, self, span, deletion, step)
+  }
 }
 
 // Splits each piece in the span into single characters, if it can't take the deletion as a whole.
-fn Document.split_uneven(edit self, span: Span, deletion: Id) {
+fn Document.split_uneven(edit self, span: Span, deletion: Id, step: Step) {
   if span.first.tick == span.through { return }
   named = @slots.iter().at_least(key_of(span.first)).at_most(key_of(span.last()))
-  uneven = named.filter_map((_, slot) => if @pieces[slot].can_take(deletion) { none } else { slot })
+  uneven = named.filter_map((_, slot) => if @pieces[slot].can_take(span, deletion, step) {
+    none
+  } else {
+    slot
+  })
+
   for slot in uneven {
     while @pieces[slot].size > 1 { @split(slot, @pieces[slot].size - 1) }
   }
 }
 
 // Returns true if one piece could still stand for these characters after the deletion.
-fn Piece.can_take(self, deletion: Id) -> Bool {
-  if @size == 1 or @step == 0 { return true }
+fn Piece.can_take(self, span: Span, deletion: Id, step: Step) -> Bool {
+  if @size == 1 or @deleted_by.is_empty() or (@step == 0 and step == 0) { return true }
 
   // Nothing changes if that browser has deleted them all before.
-  @deleted_by.any(each => deletion.covers(each) and deletion.covers(each.plus(@step * (@size - 1))))
+  first = deletion.plus(step * (@id.tick - span.first.tick))
+  last = first.plus(step * (@size - 1))
+  @deleted_by.any(each => first.covers(each) and last.covers(each.plus(@step * (@size - 1))))
 }
 
 // Marks the pieces that begin in the span.
-fn Document.delete_pieces(edit self, span: Span, deletion: Id) {
+fn Document.delete_pieces(edit self, span: Span, deletion: Id, step: Step) {
   claim @order == old @order and @chars == old @chars
   claim @pieces.size == old @pieces.size
   claim if (old self).is_disjoint() {
@@ -249,7 +259,9 @@ fn Document.delete_pieces(edit self, span: Span, deletion: Id) {
       }
     }
 
-    add_deletion(edit @pieces[entry.value].deleted_by, deletion)
+    edit piece = @pieces[entry.value]
+    if piece.deleted_by.is_empty() { piece.step = step }
+    add_deletion(edit piece.deleted_by, deletion.plus(step * (piece.id.tick - span.first.tick)))
   }
 }
 

@@ -3,7 +3,7 @@
 // effect ahead of an edit that the browser made earlier.
 import format
 import json { Json }
-import ./ids { Id, Span, Tick, Version, max_tick }
+import ./ids { Id, Span, Step, Tick, Version, max_tick }
 
 // Text that's indexed by Unicode scalar value, since each of those has an ID.
 pub data Chars { list: List<Char> } where not list.is_empty()
@@ -29,7 +29,31 @@ pub data Insert { after: Id? = none, text: Chars }
 
 pub data Delete { chars: List<Span> }
 
-pub type Change = insert(Insert) | delete(Delete) | ack
+// One-character deletes at consecutive ticks. The first deletes `from`, and each next one deletes
+// the ID that's a tick nearer `to`.
+pub data Erase { from: Id, to: Id }
+  where from.browser == to.browser and from.tick != to.tick,
+    "from and to must be different IDs of one browser"
+
+// It's -1 for Backspace, and 1 for Delete.
+pub fn Erase.step(self) -> Step {
+  if @from.tick < @to.tick { 1 } else { -1 }
+}
+
+pub fn Erase.span(self) -> Span {
+  Span {
+    first: Id { ..@from, tick: min(@from.tick, @to.tick) },
+    through: max(@from.tick, @to.tick),
+  }
+}
+
+pub type Change = insert(Insert) | delete(Delete) | ack | erase(Erase)
+
+// A keystroke that's alone is a delete.
+fn erasing(from: Id, to: Id) -> Change {
+  if from != to { return :erase(Erase { from, to }) }
+  :delete(Delete { chars: [Span { first: from, through: from.tick }] })
+}
 
 pub Change is Json { tag = :member("type") }
 
@@ -37,6 +61,7 @@ pub Change is Json { tag = :member("type") }
 fn Change.ticks(self) -> Size {
   match self {
     :insert(insert) => insert.text.list.size
+    :erase(erase) => (erase.to.tick - erase.from.tick).abs() + 1
     :delete(_) | :ack => 1
   }
 }
@@ -46,6 +71,7 @@ fn Change.named(self) -> List<Id> {
   match self {
     :insert(insert) => if insert.after is some(after) { [after] } else { [] }
     :delete(delete) => delete.chars.map(span => span.last())
+    :erase(erase) => [erase.from, erase.to]
     :ack => []
   }
 }
@@ -53,6 +79,8 @@ fn Change.named(self) -> List<Id> {
 // `seen` acknowledges each ID in it, along with all that its browser did before.
 pub data Edit { id: Id, prev: Tick, body: format.Flat<Change>, seen: List<Id> = [] }
   where prev < id.tick, "prev must be below the edit's tick",
+    body.value is not :erase(_) or body.value.ticks() - 1 <= max_tick - id.tick,
+    "the erase runs past the last tick",
     body.value.ticks() - 1 <= max_tick - id.tick, "the text runs past the last tick",
     body.value.named().all(char => char.tick < id.tick),
     "the edit's tick must be above that of each character that it names",
@@ -71,7 +99,11 @@ pub fn Edit.change(self) -> read Change { @body.value }
 pub fn Edit.last(self) -> Id {
   claim result.browser == @id.browser
   claim result.tick
-    == @id.tick + if @body.value is :insert(insert) { insert.text.list.size - 1 } else { 0 }
+    == @id.tick + match @body.value {
+      :insert(insert) => insert.text.list.size - 1
+      :erase(erase) => max(erase.to.tick - erase.from.tick, erase.from.tick - erase.to.tick)
+      :delete(_) | :ack => 0
+    }
 
   @id.plus(@change().ticks() - 1)
 }
@@ -85,6 +117,7 @@ pub fn Edit.predecessors(self) -> List<Id> {
         :delete(delete) => any span in delete.chars {
           id.browser == span.first.browser and id.tick == span.through
         }
+        :erase(erase) => id == erase.from or id == erase.to
         :ack => false
       })
   }
@@ -107,9 +140,15 @@ pub fn Edit.part(self, prev: Tick, last: Tick) -> Edit? {
   if not (@prev <= prev < last <= @last().tick) { return none }
   if @change() is :ack { return Edit(Id { ..@id, tick: last }, prev, :ack) }
   if last < @id.tick { return none }
-  :insert(insert) = @change() else return Edit(@id, prev, @change())
 
   skipped = max(prev + 1 - @id.tick, 0)
+  if @change() is :erase(erase) {
+    from = erase.from.plus(erase.step() * skipped)
+    to = erase.from.plus(erase.step() * (last - @id.tick))
+    return Edit(@id.plus(skipped), prev, erasing(from, to))
+  }
+
+  :insert(insert) = @change() else return Edit(@id, prev, @change())
   after = if skipped == 0 { insert.after } else { @id.plus(skipped - 1) }
   text = Chars { list: insert.text.list[skipped..last - @id.tick + 1] }
   Edit(@id.plus(skipped), prev, :insert(Insert { after, text }))

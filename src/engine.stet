@@ -291,6 +291,10 @@ fn Engine.apply(edit self, op: Edit, edit receipt: Receipt) {
 
       @document.delete(span, op.id)
     }
+    :erase(erase) => {
+      lowest_by = if erase.step() > 0 { op.id } else { op.last() }
+      @document.delete(erase.span(), lowest_by, erase.step())
+    }
     :ack => {}
   }
 }

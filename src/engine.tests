@@ -1,5 +1,5 @@
 import ./runs { Run }
-import ./samples { ack, chars, deletion, id, typing }
+import ./samples { ack, chars, deletion, erasure, id, typing }
 
 fn classroom() -> Engine {
   var engine = Engine()
@@ -250,4 +250,36 @@ test "a newcomer has to acknowledge the last keystroke of a purged run before mo
 
   engine.send([ack("cy:5", 4, "ann:5")])
   expect not engine.keeps_after_compaction("ann:3")
+}
+
+test "an erase waits for both of its ends, and counts as one edit" {
+  var engine = classroom()
+  (from, to) = each(("ann:2", "ann:4"), ("ann:4", "ann:2"))
+  engine.send([typing("ann:1", 0, "", "abc"), erasure("bob:5", 0, from, to)])
+  expect engine.held.size() == 1 and engine.document.text() == "abc"
+  expect engine.receipt_for([typing("ann:4", 3, "ann:3", "de")]) == Receipt { applied: 2 }
+  expect engine.document.text() == "ae"
+  expect engine.send([erasure("cy:3", 0, "eve:1", "eve:2")]) fails Refusal.not_enrolled("eve")
+}
+
+test "a seen inside an erase covers just the keystrokes up to there" {
+  var engine = classroom()
+  (from, to) = each(("ann:2", "ann:4"), ("ann:4", "ann:2"))
+  engine.send([typing("ann:1", 0, "", "abcd"), erasure("ann:5", 4, from, to)])
+  engine.send([ack("bob:1", 0, "ann:7"), ack("cy:1", 0, "ann:6")])
+  if each(false, true) {
+    expect engine.keeps_after_compaction(to) and not engine.keeps_after_compaction("ann:3")
+  }
+
+  late = [typing("cy:5", 1, "ann:3", "X"), typing("cy:6", 5, to, "Y")]
+  expect engine.receipt_for(late).void == [id("cy:5")] and engine.document.text() == "aY"
+}
+
+test "an erase may cover any number of ticks that aren't characters" {
+  var engine = classroom()
+  far = 1 << 51
+  engine.send([typing("ann:1", 0, "", "abc"), ack("ann:{far}", 3)])
+  engine.send([erasure("bob:{far + 1}", 0, "ann:{far}", "ann:2")])
+  expect engine.document.to_runs()[1]
+    == Run { id: id("ann:2"), text: chars("bc"), deleted_by: [id("bob:{2 * far - 1}")], step: -1 }
 }

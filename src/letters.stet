@@ -2,7 +2,7 @@
 // the claims on runs, the document and the engine say that they do.
 part proofs/letters
 
-import ./edits { Edit }
+import ./edits { Edit, Erase }
 import ./ids { Id, Name, Span, Step, Version, max_tick }
 import ./roster { Roster }
 
@@ -82,9 +82,30 @@ pub spec fn Mark.is_in(self, span: Span) -> Bool {
   @browser == span.first.browser and span.first.tick <= @tick <= span.through
 }
 
-// The span's characters gain this deletion, and nothing else changes.
-pub spec fn deleted(text: [Letter], span: Span, deletion: Id) -> List<Letter> {
-  text.map(letter => if letter.id.is_in(span) { letter.deleted(deletion) } else { letter })
+// The span's first character gains this deletion, and each next gains the one that's a step on.
+// Nothing else changes.
+pub spec fn deleted(text: [Letter], span: Span, deletion: Id, step: Step) -> List<Letter> {
+  text.map(letter => if letter.id.is_in(span) {
+    letter.deleted(stepped(deletion, step, letter.id.tick - span.first.tick))
+  } else {
+    letter
+  })
+}
+
+// Each character between `from` and `to` gains a deletion of its own, which is as many ticks after
+// `id` as the character is away from `from`.
+pub spec fn erased(text: [Letter], erase: Erase, id: Id) -> List<Letter> {
+  (from, to) = (erase.from.tick, erase.to.tick)
+  text.map(letter => {
+    tick = letter.id.tick
+    is_named =
+      letter.id.browser == erase.from.browser and (from <= tick <= to or to <= tick <= from)
+    if is_named {
+      letter.deleted(stepped(id, 1, max(tick - from, from - tick)))
+    } else {
+      letter
+    }
+  })
 }
 
 pub spec fn Letter.deleted(self, deletion: Id) -> Letter {
@@ -109,7 +130,7 @@ pub spec fn all_deleted(text: [Letter], spans: [Span], deletion: Id) -> List<Let
   claim result.size == text.size and every at in 0..text.size { result[at].id == text[at].id }
 
   span = spans.last() else return text
-  deleted(all_deleted(text, spans[..spans.size - 1], deletion), span, deletion)
+  deleted(all_deleted(text, spans[..spans.size - 1], deletion), span, deletion, 0)
 }
 
 // An insert is void if what it follows isn't there, or its browser knew that to be deleted.
@@ -126,6 +147,7 @@ pub spec fn edited(text: [Letter], op: Edit, roster: Roster) -> List<Letter> {
   match op.body.value {
     :insert(insert) => inserted(text, op.id, insert.after, insert.text.list)
     :delete(delete) => all_deleted(text, delete.chars, op.id)
+    :erase(erase) => erased(text, erase, op.id)
     :ack => text
   }
 }
@@ -177,6 +199,6 @@ pub proof fn purge_changes_no_edit(text: [Letter], at_purge: Roster, op: Edit, a
       }
     }
     :delete(delete) => all_deletes_commute(text, at_purge, delete.chars, op.id)
-    :ack => {}
+    :erase(_) | :ack => {}
   }
 }

@@ -1,10 +1,36 @@
 // A slow and obvious replica, to compare the engine with. It's a tree of single characters, which
 // packs nothing and never forgets one. It shares only the types of edits with the real code.
-import ./edits { Edit }
-import ./ids { Id }
+import ./edits { Chars, Change, Delete, Edit, Insert }
+import ./ids { Id, Span }
 
 pub data Letter { id: Id, after: Id?, char: Char, deleted_by: List<Id> = [] }
 pub data Replica { letters: List<Letter> = [] }
+
+// The edits of one tick each that an edit stands for. The first has its `seen`.
+pub fn keystrokes(op: Edit) -> List<Edit> {
+  var changes = List<Change>()
+  match op.body.value {
+    :insert(insert) => for at, char in insert.text.list {
+      after = if at == 0 { insert.after } else { Id { ..op.id, tick: op.id.tick + at - 1 } }
+      changes.push(:insert(Insert { after, text: Chars { list: [char] } }))
+    }
+    :erase(erase) => {
+      for tick in min(erase.from.tick, erase.to.tick)..=max(erase.from.tick, erase.to.tick) {
+        changes.push(:delete(Delete {
+          chars: [Span { first: Id { ..erase.from, tick }, through: tick }],
+        }))
+      }
+
+      if erase.to.tick < erase.from.tick { changes.reverse() }
+    }
+    :delete(_) | :ack => return [op]
+  }
+
+  List.filled_by(changes.size, at => {
+    if at == 0 { return Edit(op.id, op.prev, changes[0], op.seen) }
+    Edit(Id { ..op.id, tick: op.id.tick + at }, op.id.tick + at - 1, changes[at])
+  })
+}
 
 pub fn Replica.apply(edit self, op: Edit) {
   match op.body.value {
@@ -24,6 +50,7 @@ pub fn Replica.apply(edit self, op: Edit) {
 
       if is_named { letter.deleted_by.push(op.id) }
     }
+    :erase(_) => for keystroke in keystrokes(op) { @apply(keystroke) }
     :ack => {}
   }
 }

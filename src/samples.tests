@@ -29,4 +29,8 @@ pub fn deletion(at: Str, prev: Tick, spans: Str, seen: Str = "") -> Edit {
   sent("delete", at, prev, seen, ",\"chars\":{json_words(spans)}")
 }
 
+pub fn erasure(at: Str, prev: Tick, from: Str, to: Str, seen: Str = "") -> Edit {
+  sent("erase", at, prev, seen, ",\"from\":{json.quote(from)},\"to\":{json.quote(to)}")
+}
+
 pub fn ack(at: Str, prev: Tick, seen: Str = "") -> Edit { sent("ack", at, prev, seen, "") }

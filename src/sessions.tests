@@ -3,7 +3,7 @@
 // the rules in NOTES.md.
 import json
 import random
-import ./edits { Chars, Delete, Edit, Insert }
+import ./edits { Chars, Delete, Edit, Erase, Insert }
 import ./engine { Engine, Receipt, Refusal }
 import ./ids { Id, Name, Span }
 import ./model { Replica }
@@ -11,7 +11,11 @@ import ./model { Replica }
 const names: List<Name> = ["ann", "bob", "cy", "dee"]
 
 fn last_tick(op: Edit) -> Int {
-  op.id.tick + if op.body.value is :insert(insert) { insert.text.list.size - 1 } else { 0 }
+  match op.body.value {
+    :insert(insert) => op.id.tick + insert.text.list.size - 1
+    :erase(erase) => op.id.tick + (erase.from.tick - erase.to.tick).abs()
+    :delete(_) | :ack => op.id.tick
+  }
 }
 
 // What the engine should make of the edits that have arrived. It isn't told who is enrolled, or of
@@ -33,6 +37,7 @@ fn Model.can_apply(self, op: Edit) -> Bool {
   has_named = match op.body.value {
     :insert(insert) => if insert.after is some(id) { id.tick <= @reached(id.browser) } else { true }
     :delete(delete) => delete.chars.all(span => span.through <= @reached(span.first.browser))
+    :erase(erase) => [erase.from, erase.to].all(id => id.tick <= @reached(id.browser))
     :ack => true
   }
 
@@ -85,7 +90,8 @@ fn Browser.acknowledge(edit self) -> Edit {
 }
 
 // A delete's range may end on any tick, such as an ack's or one that was skipped. A careless
-// browser types after those too, and names characters that it knows to be deleted.
+// browser types after those too, and names characters that it knows to be deleted. A `seen` may
+// fall inside an edit.
 fn Browser.make_edit(edit self, edit rng: random.Rng, is_careless: Bool) -> Edit {
   prev = @view.reached(@name)
   letters = @view.replica.letters.filter(letter => is_careless or letter.deleted_by.is_empty())
@@ -99,11 +105,17 @@ fn Browser.make_edit(edit self, edit rng: random.Rng, is_careless: Bool) -> Edit
 
   tick = max(prev, target?.tick else 0) + 1 + if rng.chance(0.3) { rng.below(20) } else { 0 }
   id = Id { browser: @name, tick }
-  seen = @have().filter(_ => rng.chance(0.5))
+  seen = @have()
+    .filter(_ => rng.chance(0.5))
+    .map(last => if rng.chance(0.3) { last.plus(-rng.below(min(last.tick, 4))) } else { last })
   op = if target is some(last) and is_delete {
     width = rng.below(if rng.chance(0.1) { last.tick } else { 3 })
     span = Span { first: Id { ..last, tick: max(last.tick - width, 1) }, through: last.tick }
-    Edit(id, prev, :delete(Delete { chars: [span] }), seen)
+    match if span.first == last { 0 } else { rng.below(3) } {
+      0 => Edit(id, prev, :delete(Delete { chars: [span] }), seen)
+      1 => Edit(id, prev, :erase(Erase { from: last, to: span.first }), seen)
+      else => Edit(id, prev, :erase(Erase { from: span.first, to: last }), seen)
+    }
   } else {
     text = Chars { list: List.filled_by(1 + rng.below(3), _ => Char(u8(33 + rng.below(90)))) }
     Edit(id, prev, :insert(Insert { after: target, text }), seen)

@@ -158,13 +158,19 @@ proof fn pieces_are_disjoint(document: Document) {
   }
 }
 
-proof fn joined_deleted(before: [List<Letter>], after: [List<Letter>], span: Span, deletion: Id) {
+proof fn joined_deleted(
+  before: [List<Letter>],
+  after: [List<Letter>],
+  span: Span,
+  deletion: Id,
+  step: Step,
+) {
   require before.size == after.size
-  require every at in 0..before.size { after[at] == deleted(before[at], span, deletion) }
-  claim joined(after) == deleted(joined(before), span, deletion)
+  require every at in 0..before.size { after[at] == deleted(before[at], span, deletion, step) }
+  claim joined(after) == deleted(joined(before), span, deletion, step)
 
   if before.size > 0 {
-    joined_deleted(before[..before.size - 1], after[..after.size - 1], span, deletion)
+    joined_deleted(before[..before.size - 1], after[..after.size - 1], span, deletion, step)
   }
 }
 
@@ -173,6 +179,7 @@ proof fn deleting_pieces_deletes_letters(
   after: Document,
   span: Span,
   deletion: Id,
+  step: Step,
 ) {
   require before.is_cut_after(mark(span.first).plus(-1))
   require before.is_cut_after(Mark { tick: span.through, browser: span.first.browser })
@@ -183,13 +190,14 @@ proof fn deleting_pieces_deletes_letters(
     after.pieces[slot].is_after_delete(was, mark(was.id).is_in(span), deletion)
   }
 
-  claim after.letters() == deleted(before.letters(), span, deletion)
+  claim after.letters() == deleted(before.letters(), span, deletion, step)
 
   prove every slot, was in before.pieces {
-    after.pieces[slot].letters(after.chars) == deleted(was.letters(before.chars), span, deletion)
+    after.pieces[slot].letters(after.chars)
+      == deleted(was.letters(before.chars), span, deletion, step)
   }
 
-  joined_deleted(before.parts(), after.parts(), span, deletion)
+  joined_deleted(before.parts(), after.parts(), span, deletion, step)
 }
 
 proof fn piece_gives_letter(document: Document, char: Id, found: Slot?) {

@@ -120,16 +120,23 @@ proof fn insert_commutes(
   }
 }
 
-proof fn delete_commutes(text: [Letter], roster: Roster, lowest: Mark?, span: Span, deletion: Id) {
+proof fn delete_commutes(
+  text: [Letter],
+  roster: Roster,
+  lowest: Mark?,
+  span: Span,
+  deletion: Id,
+  step: Step,
+) {
   require not roster.applied.has(deletion)
-  claim deleted(purged(text, roster, lowest), span, deletion)
-    == purged(deleted(text, span, deletion), roster, lowest)
+  claim deleted(purged(text, roster, lowest), span, deletion, step)
+    == purged(deleted(text, span, deletion, step), roster, lowest)
 
   if text.first() is some(letter) {
-    prove deleted(text, span, deletion)[0].can_purge(roster) == letter.can_purge(roster)
-    prove deleted(text, span, deletion)[1..] == deleted(text[1..], span, deletion)
-    delete_commutes(text[1..], roster, none, span, deletion)
-    delete_commutes(text[1..], roster, lower(lowest, letter.rank), span, deletion)
+    prove deleted(text, span, deletion, step)[0].can_purge(roster) == letter.can_purge(roster)
+    prove deleted(text, span, deletion, step)[1..] == deleted(text[1..], span, deletion, step)
+    delete_commutes(text[1..], roster, none, span, deletion, step)
+    delete_commutes(text[1..], roster, lower(lowest, letter.rank), span, deletion, step)
   }
 }
 
@@ -170,7 +177,7 @@ proof fn all_deletes_commute(text: [Letter], roster: Roster, spans: [Span], dele
   if spans.last() is some(span) {
     earlier = spans[..spans.size - 1]
     all_deletes_commute(text, roster, earlier, deletion)
-    delete_commutes(all_deleted(text, earlier, deletion), roster, none, span, deletion)
+    delete_commutes(all_deleted(text, earlier, deletion), roster, none, span, deletion, 0)
   }
 }
 
