@@ -154,6 +154,19 @@ pub fn Edit.part(self, prev: Tick, last: Tick) -> Edit? {
   Edit(@id.plus(skipped), prev, :insert(Insert { after, text }))
 }
 
+// Returns true if the edit's place in its chain begins at this tick, or one of its keystrokes has
+// it.
+pub fn Edit.can_cut_at(self, tick: Tick) -> Bool {
+  tick == @prev or @id.tick <= tick <= @last().tick
+}
+
+// Returns true if two edits that overlap in a chain have the same keystrokes there, `seen` aside.
+pub fn Edit.agrees_with(self, other: Edit) -> Bool {
+  (prev, last) = (max(@prev, other.prev), min(@last().tick, other.last().tick))
+  [prev, last].all(tick => @can_cut_at(tick) and other.can_cut_at(tick))
+    and @part(prev, last) == other.part(prev, last)
+}
+
 // Makes this edit stand for the next in its chain too, apart from that one's `seen`, if it can.
 // allow(slow-guard): the checks loop over the few IDs that the edit names, and not over its text.
 pub fn Edit.absorb(edit self, next: Edit) -> Bool {

@@ -99,15 +99,15 @@ pub fn Engine.retire(edit self, name: Name, drop_held: Bool) {
   @roster.retire(name)
 }
 
-// Applies an edit and all that were waiting for it, or holds it back, or finds that it's a
-// duplicate.
+// Takes each stretch of an edit that isn't stored yet as an edit of its own. If there's none, it's
+// a duplicate.
 pub fn Engine.receive(edit self, op: Edit, edit receipt: Receipt) {
   claim if fails { identical(self, old self) }
 
   // An edit that has nothing to wait for is applied at once, and any other has no effect yet. That
   // such an edit is never among the held ones is only tested.
   spec is_ready = (old @roster).is_ready(op)
-  claim if is_ready and succeeds and (old @held).overlapping(op) is none {
+  claim if is_ready and succeeds and (old @held).overlapping(op).is_empty() {
     @roster.applied.has(op.last())
   }
 
@@ -120,13 +120,18 @@ pub fn Engine.receive(edit self, op: Edit, edit receipt: Receipt) {
     succeeds and receipt.duplicates == old receipt.duplicates + 1
   }
 
-  if @is_duplicate(op) {
-    receipt.duplicates += 1
-    return
+  stretches = @new_stretches(op)
+  if stretches.is_empty() { receipt.duplicates += 1 }
+  for stretch in stretches {
+    @check_names(stretch)
+    @check_place(stretch)
   }
 
-  @check_names(op)
-  @check_place(op)
+  for stretch in stretches { @admit(stretch, edit receipt) }
+}
+
+// Applies a new edit and all that were waiting for it, or holds it back.
+fn Engine.admit(edit self, op: Edit, edit receipt: Receipt) {
   if @roster.is_ready(op) {
     @apply(op, edit receipt)
     while @held.take_ready(@roster.applied, each => @roster.is_ready(each)) is some(released) {
@@ -242,19 +247,29 @@ fn Engine.check_place(self, op: Edit) {
   }
 }
 
-// Fails if a different edit has already taken this one's place.
-fn Engine.is_duplicate(self, op: Edit) -> Bool {
-  if op.prev < @roster.applied.tick_of(op.id.browser) {
-    if not @roster.applied.has(op.last()) or @history.contradicts(op) {
-      fail Refusal.conflict(op.id)
+// Returns the unbroken parts of an edit that are neither applied nor held. Fails if the rest
+// differs from what's stored.
+fn Engine.new_stretches(self, op: Edit) -> List<Edit> {
+  var from = max(op.prev, @roster.applied.tick_of(op.id.browser))
+  if from > op.prev and @history.contradicts(op) { fail Refusal.conflict(op.id) }
+  if from >= op.last().tick { return [] }
+  if not op.can_cut_at(from) { fail Refusal.conflict(op.id) }
+
+  overlapping = @held.overlapping(op)
+  if from == op.prev and overlapping.is_empty() { return [op] }
+
+  var stretches = List<Edit>()
+  for waiting in overlapping {
+    if not waiting.agrees_with(op) { fail Refusal.conflict(op.id) }
+    if op.part(from, waiting.prev) is some(stretch) {
+      stretches.push(Edit { ..stretch, seen: if stretch.id == op.id { op.seen } else { [] } })
     }
 
-    return true
+    from = waiting.last().tick
   }
 
-  waiting = @held.overlapping(op) else return false
-  if waiting != op { fail Refusal.conflict(op.id) }
-  true
+  if op.part(from, op.last().tick) is some(rest) { stretches.push(rest) }
+  stretches
 }
 
 fn Engine.apply(edit self, op: Edit, edit receipt: Receipt) {

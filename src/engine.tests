@@ -41,7 +41,7 @@ test "an edit can't take the place of another" {
   var engine = classroom()
   engine.send([typing("ann:1", 0, "", "ab"), typing("ann:5", 4, "", "ef")])
   op = each(
-    typing("ann:1", 0, "", "abc"),
+    typing("ann:1", 0, "", "aBc"),
     typing("ann:1", 0, "", "AB"),
     typing("ann:3", 0, "", "c"),
     typing("ann:3", 2, "", "cde"),
@@ -282,4 +282,81 @@ test "an erase may cover any number of ticks that aren't characters" {
   engine.send([erasure("bob:{far + 1}", 0, "ann:{far}", "ann:2")])
   expect engine.document.to_runs()[1]
     == Run { id: id("ann:2"), text: chars("bc"), deleted_by: [id("bob:{2 * far - 1}")], step: -1 }
+}
+
+test "each new stretch of an edit counts as an edit, around what's applied or held" {
+  var engine = classroom()
+  engine.send([typing("ann:1", 0, "", "ab"), typing("ann:5", 4, "ann:4", "ef")])
+  whole = typing("ann:1", 0, "", "abcdefg")
+  expect engine.receipt_for([whole]) == Receipt { applied: 3 }
+  expect engine.receipt_for([whole]) == Receipt { duplicates: 1 }
+
+  engine.send([erasure("bob:10", 9, "ann:5", "ann:4"), deletion("bob:12", 11, "ann:3")])
+  again = [deletion("bob:11", 10, "ann:4"), erasure("bob:11", 10, "ann:4", "ann:3")]
+  expect engine.receipt_for(again) == Receipt { duplicates: 2 }
+  expect engine.receipt_for([erasure("bob:9", 8, "ann:6", "ann:2")]) == Receipt {}
+  expect engine.held.size() == 4 and engine.document.text() == "abcdefg"
+  expect engine.receipt_for([erasure("bob:8", 0, "ann:7", "ann:5")]) == Receipt { applied: 5 }
+  expect engine.document.text() == "a"
+}
+
+test "one keystroke that differs is a conflict, whether the stored one is applied or held" {
+  var engine = classroom()
+  if each(false, true) { engine.send([typing("ann:1", 0, "", "abcdef")]) }
+  engine.send([
+    ack("bob:2", 0),
+    erasure("bob:9", 2, "ann:5", "ann:4"),
+    deletion("bob:11", 10, "ann:2-3"),
+  ])
+  op = each(
+    erasure("bob:9", 2, "ann:5", "ann:6"),
+    erasure("bob:9", 2, "ann:5", "ann:1"),
+    erasure("bob:8", 2, "ann:6", "ann:4"),
+    erasure("bob:9", 0, "ann:5", "ann:4"),
+    erasure("bob:12", 10, "ann:2", "ann:1"),
+    deletion("bob:10", 9, "ann:5"),
+    deletion("bob:10", 2, "ann:4"),
+    deletion("bob:9", 2, "ann:4-5"),
+    typing("bob:10", 9, "ann:4", "xyz"),
+    ack("bob:10", 9),
+  )
+  expect engine.send([op]) fails Refusal.conflict(op.id)
+}
+
+test "new keystrokes aren't taken from an edit that has the wrong prev" {
+  var engine = classroom()
+  if each(false, true) { engine.send([ack("ann:2", 0)]) }
+  engine.send([typing("ann:5", 2, "", "ab")])
+  expect engine.send([typing("ann:5", each(1, 3), "", "abc")]) fails Refusal.conflict(id("ann:5"))
+}
+
+test "seen is never compared, and counts only if the first keystroke is new" {
+  var engine = classroom()
+  engine.send([typing("ann:2", 1, "ann:1", "b"), ack("bob:2", 1)])
+  again = [typing("ann:2", 1, "ann:1", "b", seen: "cy:9"), ack("bob:2", 1, "cy:9")]
+  expect engine.receipt_for(again) == Receipt { duplicates: 2 }
+
+  expect engine.receipt_for([typing("ann:1", 0, "", "abc", seen: "cy:1")]) == Receipt {}
+  expect engine.receipt_for([ack("cy:1", 0)]) == Receipt { applied: 4 }
+  expect engine.receipt_for([typing("ann:1", 0, "", "abcd", seen: "cy:9")])
+    == Receipt { applied: 1 }
+  expect engine.roster.has_acked("ann", id("cy:1"))
+    and not engine.roster.has_acked("ann", id("cy:2"))
+}
+
+test "forgotten keystrokes are taken to agree, and the others are still compared" {
+  var engine = classroom()
+  engine.send([typing("ann:1", 0, "", "abc"), ack("bob:1", 0, "ann:2"), ack("cy:1", 0, "ann:3")])
+  engine.compact()
+  expect engine.send([typing("ann:1", 0, "", "abCd")]) fails Refusal.conflict(id("ann:1"))
+  expect engine.receipt_for([typing("ann:1", 0, "", "ABcd")]) == Receipt { applied: 1 }
+  expect engine.document.text() == "abcd"
+}
+
+test "more of a void insert is void, and a retired browser can't add to one of its edits" {
+  var engine = classroom()
+  engine.send([ack("bob:1", 0), typing("ann:2", 0, "bob:1", "ab")])
+  expect engine.receipt_for([typing("ann:2", 0, "bob:1", "abc")]).void == [id("ann:4")]
+  engine.retire("ann", drop_held: false)
+  expect engine.send([typing("ann:2", 0, "bob:1", "abcd")]) fails Refusal.retired("ann")
 }

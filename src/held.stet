@@ -36,11 +36,17 @@ pub fn Held.add(edit self, op: Edit) {
   _ = @queues.get_or_insert(op.id.browser, SortedMap.new()).put(op.prev, Waiting { op })
 }
 
-// Returns an edit that has some of the same place in its browser's chain.
-pub fn Held.overlapping(self, op: Edit) -> read Edit? {
-  queue = try @queues.get(op.id.browser)
-  nearest = try queue.iter().less_than(op.last().tick).descending().first()
-  if nearest.value.op.last().tick > op.prev { nearest.value.op } else { none }
+// Returns the edits that have some of the same place in their browser's chain, in order.
+pub fn Held.overlapping(self, op: Edit) -> List<read Edit> {
+  var found = List<read Edit>()
+  queue = @queues.get(op.id.browser) else return found
+  for entry in queue.iter().less_than(op.last().tick).descending() {
+    if entry.value.op.last().tick <= op.prev { break }
+    found.push(entry.value.op)
+  }
+
+  found.reverse()
+  found
 }
 
 // Removes and returns an edit that has nothing left to wait for. `is_ready` has to be false of an

@@ -83,15 +83,23 @@ spec fn tick_after(have: Version, ops: [Edit], name: Name) -> Int {
   if op.id.browser == name { op.last().tick } else { tick_after(have, ops[..ops.size - 1], name) }
 }
 
-// Returns true if a different edit was applied in this one's place, as far as that's remembered.
+// Returns true if something different was applied in any of this edit's place, as far as that's
+// remembered.
 pub fn History.contradicts(self, op: Edit) -> Bool {
   chain = @chains.get(op.id.browser) else return false
-  oldest = chain.first() else return false
-  (prev, last) = (max(op.prev, oldest.op.prev), op.last().tick)
-  if last <= prev { return false }
+  newest = chain.last() else return false
+  end = op.last().tick
+  is_partly_new = end > newest.op.last().tick
+  for entry in entries_after(chain, op.prev) {
+    (prev, last) = (max(op.prev, entry.op.prev), min(end, entry.op.last().tick))
+    if last <= prev { break }
+    if entry.op.part(prev, last) != op.part(prev, last) { return true }
 
-  entry = entries_after(chain, prev).first() else return false
-  entry.op.part(prev, last) != op.part(prev, last)
+    // A mere duplicate's `prev` may be a tick that was skipped, and a log may have such an edit.
+    if is_partly_new and not entry.op.can_cut_at(prev) { return true }
+  }
+
+  false
 }
 
 pub fn History.forget_settled(edit self, roster: Roster) {
