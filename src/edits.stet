@@ -57,6 +57,15 @@ fn erasing(from: Id, to: Id) -> Change {
 
 pub Change is Json { tag = :member("type") }
 
+// Returns the first and last IDs that an erase or a one-character delete deletes.
+fn Change.erased_ends(self) -> (Id, Id)? {
+  match self {
+    :erase(erase) => (erase.from, erase.to)
+    :delete(Delete { chars: [span] }) if span.first.tick == span.through => (span.first, span.first)
+    else => none
+  }
+}
+
 // How many ticks the change uses up.
 fn Change.ticks(self) -> Size {
   match self {
@@ -154,6 +163,13 @@ pub fn Edit.part(self, prev: Tick, last: Tick) -> Edit? {
   Edit(@id.plus(skipped), prev, :insert(Insert { after, text }))
 }
 
+// Returns the keystrokes of a waiting erase that could follow `applied` without the rest.
+pub fn Edit.ready_start(self, applied: Version) -> Edit? {
+  :erase(erase) = @change() else return none
+  if not applied.has(erase.from) { return none }
+  @part(@prev, @id.tick + applied.tick_of(erase.from.browser) - erase.from.tick)
+}
+
 // Returns true if the edit's place in its chain begins at this tick, or one of its keystrokes has
 // it.
 pub fn Edit.can_cut_at(self, tick: Tick) -> Bool {
@@ -167,21 +183,33 @@ pub fn Edit.agrees_with(self, other: Edit) -> Bool {
     and @part(prev, last) == other.part(prev, last)
 }
 
-// Makes this edit stand for the next in its chain too, apart from that one's `seen`, if it can.
+// Makes this edit stand for as much as it can of the next in its chain too. Returns what's left of
+// that one, without its `seen`.
 // allow(slow-guard): the checks loop over the few IDs that the edit names, and not over its text.
-pub fn Edit.absorb(edit self, next: Edit) -> Bool {
+pub fn Edit.absorb(edit self, next: Edit) -> Edit? {
   last = @last()
-  if @change() is :ack and next.change() is :ack {
-    @id = next.id
-    return true
+  match next.change() {
+    :ack => if @change() is :ack { @id = next.id }
+    :insert(more) => if more.after == last and next.id.continues(last, 1) {
+      if edit @body.value is :insert(insert) { insert.text.list.extend(more.text.list) }
+    }
+    :delete(_) | :erase(_) => if @erase_into(next) is some(erase) { @body.value = :erase(erase) }
   }
 
-  :insert(more) = next.change() else return false
-  if more.after != last or not next.id.continues(last, 1) { return false }
-  if edit @body.value is :insert(insert) {
-    insert.text.list.extend(more.text.list)
-    return true
-  }
+  next.part(@last().tick, next.last().tick)
+}
 
-  false
+// Returns the longest valid erase that stands for this edit and the start of the next.
+fn Edit.erase_into(self, next: Edit) -> Erase? {
+  if not next.id.continues(@last(), 1) { return none }
+  (from, to) = try @change().erased_ends()
+  (next_from, next_to) = try next.change().erased_ends()
+  step = next_from.tick - to.tick
+  if next_from.browser != to.browser or step.abs() != 1 { return none }
+  if (to.tick - from.tick).sign() == -step { return none }
+
+  farthest = if (next_to.tick - next_from.tick).sign() == step { next_to } else { next_from }
+  highest_named = if to.browser == @id.browser { @prev } else { @id.tick - 1 }
+  end = Id { ..to, tick: min(farthest.tick, highest_named) }
+  if end == to { none } else { Erase { from, to: end } }
 }

@@ -18,9 +18,16 @@ pub History is Json
 pub fn History.new() -> History { History {} }
 
 pub fn History.add(edit self, op: Edit, is_void: Bool) {
-  edit chain = @chains.get_or_insert(op.id.browser, [])
-  if edit chain.last() is some(last) and last.is_void == is_void and last.op.absorb(op) { return }
-  chain.push(Entry { op: Edit(op.id, op.prev, op.change()), is_void })
+  push_packed(edit @chains.get_or_insert(op.id.browser, []), op, is_void)
+}
+
+fn push_packed(edit chain: List<Entry>, op: Edit, is_void: Bool) {
+  if edit chain.last() is some(last) and last.is_void == is_void {
+    rest = last.op.absorb(op) else return
+    chain.push(Entry { op: rest, is_void })
+  } else {
+    chain.push(Entry { op: Edit(op.id, op.prev, op.change()), is_void })
+  }
 }
 
 // Returns the edits in `applied` that aren't in `have`, each after its predecessors. Returns none
@@ -32,9 +39,9 @@ pub fn History.between(self, have: Version, applied: Version) -> List<Edit>? {
   for latest in applied.latest() {
     if have.has(latest) { continue }
     from = have.tick_of(latest.browser)
-    entries = entries_after(try @chains.get(latest.browser), from)
+    entries = packed_after(try @chains.get(latest.browser), from)
     if (try entries.first()).op.prev > from { return none }
-    for entry in entries { lacking.push(entry.rest_after(from).to_forward()) }
+    for entry in take entries { lacking.push(entry.to_forward()) }
   }
 
   in_causal_order(have, lacking)
@@ -46,8 +53,9 @@ fn in_causal_order(have: Version, take ops: List<Edit>) -> List<Edit> {
   claim is_causal(have, result)
 
   ops.sort_by(op => (op.id.tick, op.id.browser[..]))
+  ops.reverse()
   var ordered = List<Edit>(), reached = copy have, waiting = Held()
-  for op in take ops {
+  while (ops.pop() else waiting.break_cycle(reached)) is some(op) {
     if not op.can_follow(reached) {
       waiting.add(op)
       continue
@@ -103,10 +111,7 @@ pub fn History.contradicts(self, op: Edit) -> Bool {
 }
 
 pub fn History.forget_settled(edit self, roster: Roster) {
-  for author, edit chain in @chains {
-    settled = roster.settled_tick(author)
-    chain = entries_after(chain, settled).map(entry => entry.rest_after(settled))
-  }
+  for author, edit chain in @chains { chain = packed_after(chain, roster.settled_tick(author)) }
 }
 
 // Returns each browser's last ID that has been forgotten.
@@ -122,9 +127,20 @@ fn entries_after(chain: [Entry], tick: Tick) -> [Entry] {
   chain[chain.partition_point(entry => entry.op.last().tick <= tick)..]
 }
 
-fn Entry.rest_after(self, tick: Tick) -> Entry {
-  op = @op.part(max(@op.prev, tick), @op.last().tick) else panic("the entry ends after the tick")
-  Entry { op, is_void: @is_void }
+// Packs the ticks after `tick` afresh, since how far an erase can go depends on where it begins,
+// and an earlier build didn't join deletes.
+fn packed_after(chain: [Entry], tick: Tick) -> List<Entry> {
+  var packed = List<Entry>()
+  for entry in entries_after(chain, tick) {
+    if entry.op.prev < tick {
+      rest = entry.op.part(tick, entry.op.last().tick) else panic("the entry ends after the tick")
+      push_packed(edit packed, rest, entry.is_void)
+    } else {
+      push_packed(edit packed, entry.op, entry.is_void)
+    }
+  }
+
+  packed
 }
 
 // A void insert is passed on as an edit that does nothing, so browsers needn't know what makes one

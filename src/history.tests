@@ -1,4 +1,4 @@
-import ./samples { ack, deletion, id, typing }
+import ./samples { ack, deletion, erasure, id, typing }
 
 fn ann_so_far() -> List<Edit> {
   [
@@ -64,4 +64,69 @@ test "only what everyone has acknowledged is forgotten" {
   expect history.since("ann:2") == sample().since("ann:2")
   expect history.since("ann:1") is none
   expect not history.contradicts(typing("ann:1", 0, "", "abc"))
+}
+
+// Bob's deletes at each tick from 10 on, one for each word.
+fn bobs_deletes(prev: Tick, spans: Str) -> List<Edit> {
+  words = spans.words().list()
+  List.filled_by(
+    words.size,
+    at => deletion("bob:{10 + at}", if at == 0 { prev } else { 9 + at }, words[at]),
+  )
+}
+
+fn sent_on(ops: [Edit], have: Str) -> List<Edit> {
+  var history = History()
+  for op in ops { history.add(op, false) }
+  expect not ops.any(op => history.contradicts(op))
+  applied = Version.of(ops.map(op => op.last()))
+  history.between(Version.of(have.words().map(id)), applied) else panic("nothing was forgotten")
+}
+
+test "each erase is as long as it can be, from the first keystroke that's lacking" {
+  ops = bobs_deletes(0, "ann:5 ann:4 ann:5 ann:6")
+  expect sent_on(ops, "ann:9")
+    == [erasure("bob:10", 0, "ann:5", "ann:4"), erasure("bob:12", 11, "ann:5", "ann:6")]
+  expect sent_on(ops, "ann:9 bob:10") == [erasure("bob:11", 10, "ann:4", "ann:6")]
+  expect sent_on(ops, "ann:9 bob:12") == [ops[3]]
+  expect sent_on([ops[0], erasure("bob:11", 10, "ann:4", "ann:6")], "ann:9")
+    == sent_on(ops, "ann:9")
+}
+
+test "deletes aren't joined into an erase that would be refused" {
+  expect sent_on(bobs_deletes(0, "ann:8 ann:9 ann:10 ann:11 ann:12"), "ann:12") == [
+    erasure("bob:10", 0, "ann:8", "ann:9"),
+    erasure("bob:12", 11, "ann:10", "ann:11"),
+    deletion("bob:14", 13, "ann:12"),
+  ]
+  expect sent_on(bobs_deletes(3, "bob:2 bob:3 bob:4 bob:5"), "bob:3")
+    == [erasure("bob:10", 3, "bob:2", "bob:3"), erasure("bob:12", 11, "bob:4", "bob:5")]
+}
+
+test "other deletes are passed on as they came" {
+  ops = bobs_deletes(0, "ann:9 ann:9 ann:7 cy:6 cy:4-5 cy:3")
+    + [deletion("bob:17", 15, "cy:2"), deletion("bob:18", 17, "cy:1 cy:1")]
+  expect sent_on(ops, "ann:9 cy:9") == ops
+}
+
+test "an erase is cut where it would wait for an edit that waits for it, and no other is" {
+  typed = typing("ann:1", 0, "", "abc")
+  anns = deletion("ann:20", 3, "bob:1-11")  // This skips ann:4.
+  bobs = bobs_deletes(0, "ann:2 ann:3 ann:4 ann:3")
+  cys = erasure(each("cy:5", "cy:30"), 0, "ann:3", "ann:4")
+  sent = sent_on([typed, bobs[0], bobs[1], anns, bobs[2], bobs[3], cys], "")
+  expect sent.has(cys)
+  expect sent.filter(op => op != cys) == [
+    typed,
+    erasure("bob:10", 0, "ann:2", "ann:3"),
+    anns,
+    erasure("bob:12", 11, "ann:4", "ann:3"),
+  ]
+}
+
+test "of two erases that would wait for each other, just the later is cut" {
+  anns = erasure("ann:9", 3, "bob:3", "bob:4")
+  bobs = bobs_deletes(3, "ann:3 ann:4")
+  ops = [ack("ann:3", 0), ack("bob:3", 0), bobs[0], anns, bobs[1]]
+  expect sent_on(ops, "") == ops
 }

@@ -62,7 +62,12 @@ class Browser:
                 at += 1
             self.chars[at:at] = chars_of(edit["id"], edit["text"])
             self.ticks[name] += len(edit["text"]) - 1
-        for span in edit.get("chars", []):
+        spans = edit.get("chars", [])
+        if edit["type"] == "erase":
+            (low, author), (high, _) = sorted(map(parse_id, [edit["from"], edit["to"]]))
+            spans = [f"{author}:{low}-{high}"]
+            self.ticks[name] += high - low
+        for span in spans:
             author, ticks = span.split(":")
             ends = [int(end) for end in ticks.split("-")]
             assert ends[-1] <= self.ticks.get(author, 0), edit
