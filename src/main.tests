@@ -18,6 +18,8 @@ fn failure(exit_code: u8, message: Str) -> CommandResult {
   CommandResult { exit_code, stderr: "editlog: {message}\n" }
 }
 
+fn lines(each_line: [Str]) -> Text { each_line.map(line => "{line}\n").join("") }
+
 fn journal_text() -> Text { read_file("doc/journal") else panic("there's a journal") }
 
 // Runs a test with a store named doc, in which Ann has typed "hello world", and Bob is enrolled.
@@ -318,5 +320,67 @@ test "a log still replays if it has an edit that would now be refused" with scen
     write_file("doc/journal", second_build_journal)
     expect output_of("doc text") == "ab"
     expect output_of("doc compact") == "" and output_of("doc text") == "ab"
+  })
+}
+
+// Ann typed "hello world" and four backspaces, each of which that build kept by itself.
+const third_build_journal: [u8] = embed "samples/third_build.journal"
+
+test "an older store gives packed answers at once, and shrinks when it's compacted" with scenarios {
+  with_store(() => {
+    write_file("doc/journal", third_build_journal)
+    if each(false, true) {
+      expect output_of("doc compact") == "" and journal_text().size < third_build_journal.size - 300
+    }
+
+    expect output_of("doc status").contains(`"deleted":4,"runs":2`)
+    expect output_of("doc snapshot")
+      .contains(`{"id":"ann:8","text":"orld","deleted_by":["ann:15"],"step":-1}`)
+    expect output_of("doc missing bob") == lines([
+      `{"type":"insert","id":"ann:1","prev":0,"text":"hello world"}`,
+      `{"type":"erase","id":"ann:12","prev":11,"from":"ann:11","to":"ann:8"}`,
+    ])
+  })
+}
+
+test "a lesson with erases that overlap, are partly acknowledged, conflict and wait"
+    with scenarios {
+  with_store(() => {
+    write_file("doc/journal", third_build_journal)
+    overlapping = lines([
+      `{"type":"erase","id":"bob:14","prev":0,"from":"ann:1","to":"ann:3","seen":["ann:13"]}`,
+      `{"type":"delete","id":"ann:17","prev":16,"chars":["ann:6"]}`,
+      `{"type":"erase","id":"ann:14","prev":13,"from":"ann:9","to":"ann:5"}`,
+      `{"type":"erase","id":"ann:12","prev":11,"from":"ann:11","to":"ann:5"}`,
+      `{"type":"delete","id":"bob:15","prev":14,"chars":["ann:2"]}`,
+      `{"type":"insert","id":"ann:19","prev":18,"after":"ann:4","text":"ab"}`,
+      `{"type":"insert","id":"ann:19","prev":18,"after":"ann:4","text":"abel"}`,
+    ])
+    expect output_of("doc apply", overlapping)
+      == lines([`{"applied":6,"duplicates":2,"void":[],"held":0}`])
+    expect output_of("doc compact") == ""
+    expect output_of("doc snapshot")
+      == `{"type":"snapshot","applied":["ann:22","bob:16"],"runs":[`
+        + `{"id":"ann:1","text":"hel","deleted_by":["bob:14"],"step":1},{"id":"ann:4","text":"l"},`
+        + `{"id":"ann:19","text":"abel"},`
+        + `{"id":"ann:5","text":"o wor","deleted_by":["ann:18"],"step":-1}]}`
+        + "\n"
+    expect output_of("doc missing bob --have ann:17") == lines([
+      `{"type":"delete","id":"ann:18","prev":17,"chars":["ann:5"]}`,
+      `{"type":"insert","id":"ann:19","prev":18,"after":"ann:4","text":"abel"}`,
+    ])
+
+    different = `{"type":"erase","id":"bob:15","prev":14,"from":"ann:2","to":"ann:1"}`
+    expect run_command("doc apply", input: different)
+      == failure(1, "bob:15 conflicts with another edit from that browser")
+
+    bobs = lines([
+      `{"type":"insert","id":"bob:17","prev":16,"after":"ann:9","text":"?","seen":["ann:14"]}`,
+      `{"type":"insert","id":"bob:18","prev":17,"after":"ann:8","text":"s"}`,
+      `{"type":"erase","id":"bob:30","prev":18,"from":"ann:22","to":"ann:24"}`,
+    ])
+    expect output_of("doc apply", bobs)
+      == lines([`{"applied":2,"duplicates":0,"void":["bob:17"],"held":1}`])
+    expect output_of("doc text") == "labels"
   })
 }

@@ -1,6 +1,6 @@
 // A slow and obvious replica, to compare the engine with. It's a tree of single characters, which
 // packs nothing and never forgets one. It shares only the types of edits with the real code.
-import ./edits { Chars, Change, Delete, Edit, Insert }
+import ./edits { Chars, Change, Delete, Edit, Erase, Insert }
 import ./ids { Id, Span }
 
 pub data Letter { id: Id, after: Id?, char: Char, deleted_by: List<Id> = [] }
@@ -30,6 +30,41 @@ pub fn keystrokes(op: Edit) -> List<Edit> {
     if at == 0 { return Edit(op.id, op.prev, changes[0], op.seen) }
     Edit(Id { ..op.id, tick: op.id.tick + at }, op.id.tick + at - 1, changes[at])
   })
+}
+
+// The one valid edit that stands for these keystrokes, if there is one.
+pub fn joined(keys: [Edit]) -> Edit? {
+  (first, last) = (keys[0], keys[keys.size - 1])
+  if keys.size == 1 { return first }
+  change: Change = match (first.body.value, last.body.value) {
+    (:insert(insert), _) => {
+      list =
+        keys.filter_map(key => if key.body.value is :insert(one) { one.text.list[0] } else { none })
+      :insert(Insert { after: insert.after, text: Chars { list } })
+    }
+    (:delete(Delete { chars: [start] }), :delete(Delete { chars: [end] })) => {
+      (from, to) = (start.first, end.first)
+      if from == to or from.browser != to.browser or to.tick >= first.id.tick { return none }
+      if to.browser == first.id.browser and to.tick > first.prev { return none }
+      :erase(Erase { from, to })
+    }
+    else => return none
+  }
+
+  op = Edit(first.id, first.prev, change, first.seen)
+  if keystrokes(op) == keys { op } else { none }
+}
+
+// Joins one browser's keystrokes into edits that are each as long as they can be.
+pub fn packed(keys: [Edit]) -> List<Edit> {
+  if keys.is_empty() { return [] }
+  var count = 1, op = copy keys[0]
+  while count < keys.size and joined(keys[..count + 1]) is some(longer) {
+    op = longer
+    count += 1
+  }
+
+  [op] + packed(keys[count..])
 }
 
 pub fn Replica.apply(edit self, op: Edit) {

@@ -3,10 +3,10 @@
 // the rules in NOTES.md.
 import json
 import random
-import ./edits { Chars, Delete, Edit, Erase, Insert }
+import ./edits { Change, Chars, Delete, Edit, Erase, Insert }
 import ./engine { Engine, Receipt, Refusal }
 import ./ids { Id, Name, Span }
-import ./model { Replica }
+import ./model { Replica, keystrokes, packed }
 
 const names: List<Name> = ["ann", "bob", "cy", "dee"]
 
@@ -387,4 +387,149 @@ test "no newcomer's insert is lost to a purge, whichever build wrote the snapsho
       expect engine.document.deletions_of(id) is some([])
     }
   }
+}
+
+// Single keystrokes, in an order that can be applied. Browsers hold a key down and turn back, and
+// name any tick that has been reached, even one that was skipped.
+fn streaks(edit rng: random.Rng) -> List<Edit> {
+  var made = Model {}
+  for _ in 0..120 {
+    name = names[rng.below(3)]
+    prev = made.reached(name)
+    other = names[rng.below(3)]
+    recent = Id { browser: other, tick: max(made.reached(other) - rng.below(5), 0) }
+    var (is_delete, target) = (rng.chance(0.5), copy recent)
+    if rng.chance(0.75) and made.applied.last_where(op => op.id.browser == name) is some(last) {
+      if last.body.value is :delete(delete) {
+        step = if rng.chance(0.85) == (prev / 16 % 2 == 0) { 1 } else { -1 }
+        (is_delete, target) = (true, delete.chars[0].first.plus(step))
+      } else {
+        (is_delete, target) = (false, last.id)
+      }
+    }
+
+    is_named = 0 < target.tick <= made.reached(target.browser)
+    change: Change = if is_named and is_delete {
+      width = if rng.chance(0.1) { rng.below(min(target.tick, 3)) } else { 0 }
+      :delete(Delete { chars: [Span { first: target.plus(-width), through: target.tick }] })
+    } else {
+      is_placed =
+        made.replica.letters.any(letter => letter.id == target) or (is_named and rng.chance(0.3))
+      text = Chars { list: [Char(u8(97 + rng.below(26)))] }
+      :insert(Insert { after: if is_placed { target } else { none }, text })
+    }
+
+    tick = max(prev, target.tick) + 1 + if rng.chance(0.1) { rng.below(6) } else { 0 }
+    seen = names
+      .map(browser => Id { browser, tick: max(made.reached(browser) - rng.below(9), 0) })
+      .filter(id => id.tick > 0)
+    made.receive(
+      Edit(Id { browser: name, tick }, prev, change, if rng.chance(0.1) { seen } else { [] })
+    )
+  }
+
+  made.applied
+}
+
+// The model is given each unbroken stretch of the edit's new keystrokes.
+fn Checked.deliver_overlapping(edit self, op: Edit) {
+  stored = @expected.applied + @expected.held
+  stretches = keystrokes(op)
+    .split_where(
+      key => stored.any(
+        each => each.id.browser == key.id.browser and each.id.tick <= key.id.tick <= last_tick(each)
+      )
+    )
+    .filter(keys => not keys.is_empty())
+    .flat_map(keys => packed(keys))
+  before = @expected.applied.size
+  for stretch in stretches { @expected.receive(stretch) }
+
+  var receipt = Receipt {}
+  @engine.receive(op, edit receipt)
+  expect receipt.applied == @expected.applied.size - before
+  expect receipt.duplicates == if stretches.is_empty() { 1 } else { 0 }
+  expect @engine.held.size() == @expected.held.size
+}
+
+// Each character has the model's deletions, and no run could take in the next one's first.
+fn Checked.check_runs(self) {
+  all = @engine.document.to_runs()
+  for at, run in all {
+    var deletions = List.filled_by(run.text.list.size, offset => @deletions_of(run.id.plus(offset)))
+    for offset, each in deletions {
+      expect each == run.deleted_by.map(id => id.plus(run.step * offset))
+    }
+
+    next = all.get(at + 1) else continue
+    if next.id != run.id.plus(deletions.size) or next.ranks_as is not none { continue }
+    deletions.push(next.deleted_by)
+    for step in -1..=1 {
+      if step != 0 and run.deleted_by.size != 1 { continue }
+      expect deletions != List.filled_by(deletions.size, offset => run.deleted_by.map(id => Id {
+        ..id,
+        tick: max(id.tick + step * offset, 0),
+      }))
+    }
+  }
+}
+
+fn Checked.deletions_of(self, char: Id) -> List<Id> {
+  letter = @expected.replica.letters.first_where(each => each.id == char) else panic("it was typed")
+  names.filter_map(name => letter.deleted_by.first_where(id => id.browser == name)).sorted()
+}
+
+fn is_deletion(op: Edit) -> Bool { op.body.value is :delete(_) | :erase(_) }
+
+// Dee has the first of the keystrokes, and is sent the rest.
+fn Checked.check_missing(self, keys: [Edit], count: Size) -> List<Edit> {
+  var dee = Browser { name: "dee" }
+  _ = dee.acknowledge()  // The store has one edit of hers.
+  for key in keys[..count] { dee.view.receive(key) }
+  sent = @engine.lacking("dee", dee.have()) else panic("she has all that she acknowledged")
+  lacking = keys[count..].filter(is_deletion).map(key => Edit { ..key, seen: [] })
+  expect sent.filter(is_deletion).flat_map(keystrokes).sorted_by(op => op.id)
+    == lacking.sorted_by(op => op.id)
+
+  // They're as long as they can be, unless she couldn't apply those in any order.
+  longest = names.flat_map(name => packed(lacking.filter(key => key.id.browser == name)))
+  var trial = copy dee.view
+  for op in longest + sent.filter(op => not is_deletion(op)) { trial.receive(op) }
+  expect longest.all(op => sent.has(op)) == trial.held.is_empty()
+
+  dee.catch_up(@engine)
+  sent
+}
+
+test "however keystrokes are packed, split or sent again, the text, runs and missing are the same" {
+  set_time_limit(120s)
+  var rng = random.new(each(0..300))
+  keys = streaks(edit rng)
+  acked = rng.below(keys.size)
+  dees = Edit(Id { browser: "dee", tick: 1 }, 0, :ack, keys[..acked].map(key => key.id))
+  var singly = Checked {}
+  for name in names { singly.enroll(name) }
+  singly.deliver_overlapping(dees)
+  var mixed = copy singly
+  for key in keys { singly.deliver_overlapping(key) }
+
+  for at, key in keys {
+    near = keys[(at + rng.below(30) - 15).clamp(0, keys.size - 1)..]
+    window = near.filter(each => each.id.browser == near[0].id.browser).first_items(rng.below(7))
+    for op in packed(window) + [key] { mixed.deliver_overlapping(op) }
+    if rng.chance(0.03) { mixed.compact() }
+    if rng.chance(0.03) { mixed.reload() }
+  }
+
+  singly.check_runs()
+  singly.compact()
+  singly.check_runs()
+  count = acked + rng.below(keys.size - acked) / 2
+  sent = singly.check_missing(keys, count)
+
+  // A browser's own packing may have made an erase wait for good, as the model's then does.
+  if not mixed.expected.held.is_empty() { return }
+  mixed.compact()
+  expect mixed.engine.document.to_runs() == singly.engine.document.to_runs()
+  expect mixed.check_missing(keys, count) == sent
 }

@@ -105,13 +105,21 @@ class Browser:
         cursor = rng.randint(0, len(visible))
         left = visible[cursor - 1 : cursor] if cursor else []
         if left and rng.random() < 0.5:
-            return self.make("delete", left, chars=[left[0].id])
+            ahead = rng.choice([visible[cursor - 1 :], visible[cursor - 1 :: -1]])
+            return self.rub_out(ahead[: rng.randint(1, 2)])
 
         after = left[0].id if left else None
         at = self.position_after(after)
         typed = "".join(rng.choices('abcdefgh é😀\n"\x1e', k=rng.randint(1, 2)))
         self.make("insert", left + self.chars[at : at + 1], after=after, text=typed)
         assert self.text() == before[:cursor] + typed + before[cursor:]
+
+    def rub_out(self, chars):
+        first, last = chars[0], chars[-1]
+        if first.name == last.name and abs(first.tick - last.tick) == 1:
+            self.make("erase", chars, **{"from": first.id, "to": last.id})
+        else:
+            self.make("delete", [first], chars=[first.id])
 
     def send(self, rng, count):
         rng.shuffle(self.outbox)
