@@ -182,6 +182,7 @@ pub fn Document.insert(edit self, id: Id, after: Id?, text: Chars) {
 // Marks the span's characters as deleted. It may include IDs that no character here has.
 // `deletion` is that of its first ID, and each next ID's is a step on.
 pub fn Document.delete(edit self, span: Span, deletion: Id, step: Step = 0) {
+  proved require letters.can_step([deletion], step, span.through - span.first.tick)
   spec had = (old self).letters()
   claim if has_unique_ids(had) { @letters() == deleted(had, span, deletion, step) }
 
@@ -198,21 +199,79 @@ pub fn Document.delete(edit self, span: Span, deletion: Id, step: Step = 0) {
 
 // Splits each piece in the span into single characters, if it can't take the deletion as a whole.
 fn Document.split_uneven(edit self, span: Span, deletion: Id, step: Step) {
-  if span.first.tick == span.through { return }
-  named = @slots.iter().at_least(key_of(span.first)).at_most(key_of(span.last()))
-  uneven = named.filter_map((_, slot) => if @pieces[slot].can_take(span, deletion, step) {
-    none
-  } else {
-    slot
-  })
+  claim @letters() == (old self).letters()
+  claim every char: Mark { @is_cut_after(char) or not (old self).is_cut_after(char) }
+  claim if (old self).is_disjoint() and (old self).is_cut_after(mark(span.last())) {
+    every piece in @pieces {
+      piece.takes_whole(span, deletion, step) or not mark(piece.id).is_in(span)
+    }
+  }
 
-  for slot in uneven {
-    while @pieces[slot].size > 1 { @split(slot, @pieces[slot].size - 1) }
+  if span.first.tick == span.through { return }
+  uneven = @uneven_slots(span, deletion, step)
+  for at, slot in uneven {
+    invariant @letters() == (old self).letters() and @only_has_more_singles(old self)
+    invariant every done in uneven[..at] { done < @pieces.size and @pieces[done].size == 1 }
+
+    @split_into_singles(slot)
+  }
+}
+
+fn Document.uneven_slots(self, span: Span, deletion: Id, step: Step) -> List<Slot> {
+  claim if @is_disjoint() {
+    every slot, piece in @pieces {
+      result.has(slot) or piece.takes_whole(span, deletion, step) or not mark(piece.id).is_in(span)
+    }
+  }
+
+  named = @slots.iter().at_least(key_of(span.first)).at_most(key_of(span.last()))
+  prove every piece in @pieces {
+    mark(piece.id).is_in(span) == any each in named.entries() { each.key == key_of(piece.id) }
+  } by {
+    prove any each in @slots.entries() { each.key == key_of(piece.id) }
+  }
+
+  var uneven = List<Slot>()
+  for entry in named {
+    invariant every left in _rest.entries() {
+      @pieces.get(left.value) is some(piece) and left.key == key_of(piece.id)
+    }
+
+    invariant if @is_disjoint() {
+      every slot, piece in @pieces {
+        uneven.has(slot)
+          or piece.takes_whole(span, deletion, step)
+          or not mark(piece.id).is_in(span)
+          or any left in _rest.entries() { left.key == key_of(piece.id) }
+      }
+    }
+
+    if not @pieces[entry.value].can_take(span, deletion, step) { uneven.push(entry.value) }
+  }
+
+  uneven
+}
+
+fn Document.split_into_singles(edit self, slot: Slot) {
+  claim @letters() == (old self).letters()
+  claim @only_has_more_singles(old self) and slot < @pieces.size and @pieces[slot].size == 1
+
+  while @pieces[slot].size > 1 {
+    invariant @letters() == (old self).letters() and @pieces.size >= old @pieces.size
+    invariant every at, piece in @pieces {
+      at == slot
+        or piece.size == 1
+        or ((old @pieces).get(at) is some(was) and piece == Piece { ..was, next: piece.next })
+    }
+
+    @split(slot, @pieces[slot].size - 1)
   }
 }
 
 // Returns true if one piece could still stand for these characters after the deletion.
 fn Piece.can_take(self, span: Span, deletion: Id, step: Step) -> Bool {
+  claim result == @takes_whole(span, deletion, step)
+
   if @size == 1 or @deleted_by.is_empty() or (@step == 0 and step == 0) { return true }
 
   // Nothing changes if that browser has deleted them all before.
@@ -227,7 +286,7 @@ fn Document.delete_pieces(edit self, span: Span, deletion: Id, step: Step) {
   claim @pieces.size == old @pieces.size
   claim if (old self).is_disjoint() {
     every slot, was in old @pieces {
-      @pieces[slot].is_after_delete(was, mark(was.id).is_in(span), deletion)
+      @pieces[slot].is_after_delete(was, mark(was.id).is_in(span), span, deletion, step)
     }
   }
 
@@ -254,7 +313,9 @@ fn Document.delete_pieces(edit self, span: Span, deletion: Id, step: Step) {
           was,
           mark(was.id).is_in(span)
             and not any left in _rest.entries() { left.key == key_of(was.id) },
+          span,
           deletion,
+          step,
         )
       }
     }
@@ -354,6 +415,9 @@ fn Document.split_after(edit self, char: Id) -> Slot? {
 
 // Moves all but the first `kept` of a piece's characters to a new piece.
 fn Document.split(edit self, slot: Slot, kept: Size) {
+  proved require slot < @pieces.size and 0 < kept < @pieces[slot].size
+  claim @letters() == (old self).letters()
+
   whole = @pieces[slot]
   tail = Piece {
     id: whole.id.plus(kept),

@@ -4,6 +4,7 @@
 import format
 import json { Json }
 import ./ids { Id, Span, Step, Tick, Version, max_tick }
+import ./letters { Mark, mark }
 
 // Text that's indexed by Unicode scalar value, since each of those has an ID.
 pub data Chars { list: List<Char> } where not list.is_empty()
@@ -143,9 +144,36 @@ pub spec fn Edit.acknowledges(self, id: Id) -> Bool {
   @last().covers(id) or any seen in @seen { seen.covers(id) }
 }
 
+pub spec type Keystroke = types(char: Char, after: Mark?) | deletes(Mark)
+
+// What the edit does at one of its browser's ticks, if that's to type or delete one character.
+pub spec fn Edit.keystroke_at(self, tick: Int) -> Keystroke? {
+  at = tick - @id.tick
+  match @body.value {
+    :insert(insert) => {
+      after = if at > 0 { mark(@id).plus(at - 1) } else { insert.after.map(id => mark(id)) }
+      :types(try insert.text.list.get(at), after)
+    }
+    :erase(erase) if 0 <= at <= erase.to.tick - erase.from.tick =>
+      :deletes(mark(erase.from).plus(at))
+    :erase(erase) if 0 <= at <= erase.from.tick - erase.to.tick =>
+      :deletes(mark(erase.from).plus(-at))
+    :delete(Delete { chars: [span] }) if at == 0 and span.first.tick == span.through =>
+      :deletes(mark(span.first))
+    else => none
+  }
+}
+
 // Returns the edit that has just this one's ticks after `prev` and through `last`, as if it had
 // been sent by itself with no `seen`. Returns none if no part of this edit lies there.
 pub fn Edit.part(self, prev: Tick, last: Tick) -> Edit? {
+  claim if result is some(cut) {
+    cut.prev == prev
+      and cut.last() == Id { ..@id, tick: last }
+      and cut.seen.is_empty()
+      and every tick in prev + 1..last + 1 { cut.keystroke_at(tick) == @keystroke_at(tick) }
+  }
+
   if not (@prev <= prev < last <= @last().tick) { return none }
   if @change() is :ack { return Edit(Id { ..@id, tick: last }, prev, :ack) }
   if last < @id.tick { return none }
@@ -163,6 +191,25 @@ pub fn Edit.part(self, prev: Tick, last: Tick) -> Edit? {
   Edit(@id.plus(skipped), prev, :insert(Insert { after, text }))
 }
 
+// Returns that part, with the edit's `seen` if it has the first keystroke.
+pub fn Edit.stretch(self, prev: Tick, last: Tick) -> Edit? {
+  claim if result is some(stretch) { stretch.is_part_of(self) }
+
+  var stretch = try @part(prev, last)
+  if stretch.id == @id { stretch.seen = @seen }
+  stretch
+}
+
+pub spec fn Edit.is_part_of(self, whole: Edit) -> Bool {
+  @id.browser == whole.id.browser
+    and whole.prev <= @prev
+    and @last().tick <= whole.last().tick
+    and @seen == (if @id == whole.id { whole.seen } else { [] })
+    and every tick in @prev + 1..@last().tick + 1 {
+      @keystroke_at(tick) == whole.keystroke_at(tick)
+    }
+}
+
 // Returns the keystrokes of a waiting erase that could follow `applied` without the rest.
 pub fn Edit.ready_start(self, applied: Version) -> Edit? {
   :erase(erase) = @change() else return none
@@ -178,6 +225,12 @@ pub fn Edit.can_cut_at(self, tick: Tick) -> Bool {
 
 // Returns true if two edits that overlap in a chain have the same keystrokes there, `seen` aside.
 pub fn Edit.agrees_with(self, other: Edit) -> Bool {
+  claim if result {
+    every tick in max(@prev, other.prev) + 1..min(@last().tick, other.last().tick) + 1 {
+      @keystroke_at(tick) == other.keystroke_at(tick)
+    }
+  }
+
   (prev, last) = (max(@prev, other.prev), min(@last().tick, other.last().tick))
   [prev, last].all(tick => @can_cut_at(tick) and other.can_cut_at(tick))
     and @part(prev, last) == other.part(prev, last)
@@ -187,6 +240,14 @@ pub fn Edit.agrees_with(self, other: Edit) -> Bool {
 // that one, without its `seen`.
 // allow(slow-guard): the checks loop over the few IDs that the edit names, and not over its text.
 pub fn Edit.absorb(edit self, next: Edit) -> Edit? {
+  // No keystroke is lost, changed or made up.
+  claim if next.id.browser == (old @id).browser and next.prev == (old self).last().tick {
+    every tick: Int {
+      (@keystroke_at(tick) else result?.keystroke_at(tick))
+        == ((old self).keystroke_at(tick) else next.keystroke_at(tick))
+    }
+  }
+
   last = @last()
   match next.change() {
     :ack => if @change() is :ack { @id = next.id }

@@ -104,14 +104,15 @@ pub fn Engine.retire(edit self, name: Name, drop_held: Bool) {
 pub fn Engine.receive(edit self, op: Edit, edit receipt: Receipt) {
   claim if fails { identical(self, old self) }
 
-  // An edit that has nothing to wait for is applied at once, and any other has no effect yet. That
-  // such an edit is never among the held ones is only tested.
+  // An edit that has nothing to wait for is applied at once, and any other has no effect yet. If
+  // it's partly stored and has its browser's next keystroke, that's claimed of each stretch, on
+  // `admit`.
   spec is_ready = (old @roster).is_ready(op)
-  claim if is_ready and succeeds and (old @held).overlapping(op).is_empty() {
-    @roster.applied.has(op.last())
-  }
-
-  claim if not is_ready {
+  spec reached = (old @roster).applied.tick_of(op.id.browser)
+  spec is_split = op.id.tick <= reached < op.last().tick
+    or (op.prev == reached and not (old @held).overlapping(op).is_empty())
+  claim if is_ready and succeeds and not is_split { @roster.applied.has(op.last()) }
+  claim if not is_ready and not is_split {
     identical(@document, old @document) and identical(@roster, old @roster)
   }
 
@@ -127,11 +128,36 @@ pub fn Engine.receive(edit self, op: Edit, edit receipt: Receipt) {
     @check_place(stretch)
   }
 
-  for stretch in stretches { @admit(stretch, edit receipt) }
+  prove if is_ready and not is_split { stretches.size == 1 and identical(stretches[0], op) }
+  for at, stretch in stretches {
+    invariant if at == 0 { identical(@roster, old @roster) }
+    invariant if (old self).is_sound() { @is_sound() }
+    invariant every name: Name {
+      @roster.enrolled.has(name) == (old @roster).enrolled.has(name)
+    }
+
+    invariant if is_ready and not is_split and at > 0 { @roster.applied.has(op.last()) }
+    invariant if not is_ready and not is_split {
+      identical(@document, old @document) and identical(@roster, old @roster)
+    }
+
+    @admit(stretch, edit receipt)
+  }
 }
 
 // Applies a new edit and all that were waiting for it, or holds it back.
 fn Engine.admit(edit self, op: Edit, edit receipt: Receipt) {
+  claim if (old @roster).is_ready(op) {
+    @roster.applied.has(op.last())
+  } else {
+    identical(@document, old @document) and identical(@roster, old @roster)
+  }
+
+  claim if (old self).is_sound() { @is_sound() }
+  claim every name: Name {
+    @roster.enrolled.has(name) == (old @roster).enrolled.has(name)
+  }
+
   if @roster.is_ready(op) {
     @apply(op, edit receipt)
     while @held.take_ready(@roster.applied, each => @roster.is_ready(each)) is some(released) {
@@ -183,6 +209,7 @@ fn Engine.note_earlier_purges(edit self) {
 }
 
 fn Engine.note_purged(edit self, all: [Run]) {
+  proved require every run in all { run.purges_as_one(@roster) }
   claim every id: Id {
     @roster.is_settled(id) or @purged_by.has(id) == (old @purged_by).has(id)
   }
@@ -250,6 +277,23 @@ fn Engine.check_place(self, op: Edit) {
 // Returns the unbroken parts of an edit that are neither applied nor held. Fails if the rest
 // differs from what's stored.
 fn Engine.new_stretches(self, op: Edit) -> List<Edit> {
+  // Each is a part of the edit, and only the one with its first keystroke acknowledges anything.
+  claim if succeeds {
+    every stretch in result { stretch.is_part_of(op) }
+  }
+
+  // None has an applied tick, and an edit that overlaps nothing is taken as it is.
+  spec reached = @roster.applied.tick_of(op.id.browser)
+  claim if succeeds {
+    every stretch in result { stretch.prev >= reached and op.can_cut_at(stretch.prev) }
+  }
+
+  claim if op.last().tick <= reached and not @history.contradicts(op) {
+    succeeds and result.is_empty()
+  }
+
+  claim if op.prev >= reached and @held.overlapping(op).is_empty() { succeeds and result == [op] }
+
   var from = max(op.prev, @roster.applied.tick_of(op.id.browser))
   if from > op.prev and @history.contradicts(op) { fail Refusal.conflict(op.id) }
   if from >= op.last().tick { return [] }
@@ -260,15 +304,16 @@ fn Engine.new_stretches(self, op: Edit) -> List<Edit> {
 
   var stretches = List<Edit>()
   for waiting in overlapping {
-    if not waiting.agrees_with(op) { fail Refusal.conflict(op.id) }
-    if op.part(from, waiting.prev) is some(stretch) {
-      stretches.push(Edit { ..stretch, seen: if stretch.id == op.id { op.seen } else { [] } })
-    }
+    invariant every stretch in stretches { stretch.is_part_of(op) }
+    invariant every stretch in stretches { stretch.prev >= reached and op.can_cut_at(stretch.prev) }
+    invariant from >= reached and (from == op.prev or from >= op.id.tick)
 
-    from = waiting.last().tick
+    if not waiting.agrees_with(op) { fail Refusal.conflict(op.id) }
+    if op.stretch(from, waiting.prev) is some(stretch) { stretches.push(stretch) }
+    from = max(from, waiting.last().tick)
   }
 
-  if op.part(from, op.last().tick) is some(rest) { stretches.push(rest) }
+  if op.stretch(from, op.last().tick) is some(rest) { stretches.push(rest) }
   stretches
 }
 
@@ -308,6 +353,7 @@ fn Engine.apply(edit self, op: Edit, edit receipt: Receipt) {
     }
     :erase(erase) => {
       lowest_by = if erase.step() > 0 { op.id } else { op.last() }
+      proof letters.erased_as_span(had, erase, op.id, lowest_by)
       @document.delete(erase.span(), lowest_by, erase.step())
     }
     :ack => {}

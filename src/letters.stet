@@ -19,10 +19,18 @@ pub spec fn Mark.is_below(self, other: Mark) -> Bool {
 
 pub spec data Letter { id: Mark, char: Char, deleted_by: List<Id>, rank: Mark }
 
+pub spec fn ticks_in(step: Step, count: Int) -> Int {
+  if step > 0 { count } else if step < 0 { -count } else { 0 }
+}
+
 // The ID that's `count` steps on. Code that went past the first or last tick would panic.
 pub spec fn stepped(id: Id, step: Step, count: Int) -> Id {
-  tick = id.tick + if step > 0 { count } else if step < 0 { -count } else { 0 }
+  tick = id.tick + ticks_in(step, count)
   Id { ..id, tick: if 0 <= tick <= max_tick { tick } else { 0 } }
+}
+
+pub spec fn can_step(deleted_by: [Id], step: Step, count: Int) -> Bool {
+  every id in deleted_by { 0 <= id.tick + ticks_in(step, count) <= max_tick }
 }
 
 pub spec fn all_stepped(deleted_by: List<Id>, step: Step, count: Int) -> List<Id> {
@@ -199,6 +207,12 @@ pub proof fn purge_changes_no_edit(text: [Letter], at_purge: Roster, op: Edit, a
       }
     }
     :delete(delete) => all_deletes_commute(text, at_purge, delete.chars, op.id)
-    :erase(_) | :ack => {}
+    :erase(erase) => {
+      lowest_by = if erase.step() > 0 { op.id } else { op.last() }
+      erased_as_span(text, erase, op.id, lowest_by)
+      erased_as_span(purged(text, at_purge, none), erase, op.id, lowest_by)
+      delete_commutes(text, at_purge, none, erase.span(), lowest_by, erase.step())
+    }
+    :ack => {}
   }
 }

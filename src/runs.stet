@@ -3,7 +3,7 @@ part proofs/runs
 
 import json { Json }
 import ./edits { Chars }
-import ./ids { Id, Step }
+import ./ids { Id, Step, max_tick }
 import ./letters { Letter, Mark, mark, purged, spelled }
 import ./roster { Roster }
 
@@ -17,7 +17,9 @@ pub data Run {
   deleted_by: List<Id> = [],
   step: Step = 0,
   ranks_as: Id? = none,
-} where step == 0 or (deleted_by.size == 1 and text.list.size > 1)
+}
+  where step == 0 or (deleted_by.size == 1 and text.list.size > 1),
+    deleted_by.all(first => 0 <= first.tick + step * (text.list.size - 1) <= max_tick)
 
 pub Run is Json { omits_defaults = true }
 
@@ -35,10 +37,15 @@ pub spec fn letters_of(runs: [Run]) -> List<Letter> { runs.flat_map(run => run.l
 
 // Returns the deletions of the character that's `at` places into a run.
 pub fn deletions_at(deleted_by: [Id], step: Step, at: Size) -> List<Id> {
+  claim result == letters.all_stepped(deleted_by, step, at)
+  claim letters.can_step(deleted_by, step, at)
+
   deleted_by.map(deletion => deletion.plus(step * at))
 }
 
 fn Run.part(self, start: Size, end: Size) -> Run {
+  claim result.letters() == @letters()[start..end]
+
   Run {
     id: @id.plus(start),
     text: Chars { list: @text.list[start..end] },
@@ -64,6 +71,18 @@ fn Run.step_to(self, next: Run) -> Step? {
   }
 }
 
+// Takes in as many of the next run's characters as it can, and returns how many.
+fn Run.absorb(edit self, next: Run) -> Size {
+  claim result <= next.text.list.size
+  claim @letters() == (old self).letters() + next.letters()[..result]
+
+  step = @step_to(next) else return 0
+  taken = if next.step == step { next.text.list.size } else { 1 }
+  @text.list.extend(next.text.list[..taken])
+  @step = step
+  taken
+}
+
 // Makes each run as long as it can be, from the start of the text. One may take just the first
 // character of the next, so the result doesn't depend on where the runs were cut before.
 pub fn pack(take runs: List<Run>) -> List<Run> {
@@ -73,24 +92,29 @@ pub fn pack(take runs: List<Run>) -> List<Run> {
   for at, run in take runs {
     invariant letters_of(packed) == letters_of((old runs)[..at])
 
-    if edit packed.last() is some(last) and last.step_to(run) is some(step) {
-      size = run.text.list.size
-      taken = if run.step == step { size } else { 1 }
-      last.text.list.extend(run.text.list[..taken])
-      last.step = step
-      if taken < size { packed.push(run.part(taken, size)) }
-    } else {
-      packed.push(run)
-    }
+    taken = if edit packed.last() is some(last) { last.absorb(run) } else { 0 }
+    size = run.text.list.size
+    if taken == 0 { packed.push(run) } else if taken < size { packed.push(run.part(taken, size)) }
   }
 
   packed
 }
 
+// Each character's own deletions give the same answer as the first's.
+pub spec fn Run.purges_as_one(self, roster: Roster) -> Bool {
+  every letter in @letters() { letter.can_purge(roster) == @can_purge(roster) }
+}
+
 // Cuts each run in two if everyone has acknowledged just some of its deletions.
 pub fn cut_at_settled(take runs: List<Run>, roster: Roster) -> List<Run> {
+  claim letters_of(result) == letters_of(old runs)
+  claim every run in result { run.purges_as_one(roster) }
+
   var cut = List<Run>()
-  for run in take runs {
+  for at, run in take runs {
+    invariant letters_of(cut) == letters_of((old runs)[..at])
+    invariant every each in cut { each.purges_as_one(roster) }
+
     if run.settled_boundary(roster) is some(boundary) {
       cut.push(run.part(0, boundary))
       cut.push(run.part(boundary, run.text.list.size))
@@ -128,8 +152,9 @@ fn Run.can_purge(self, roster: Roster) -> Bool {
   @deleted_by.any(deletion => roster.is_settled(deletion))
 }
 
-// Leaves out the runs that no browser can still refer to. They have to come from `cut_at_settled`.
+// Leaves out the runs that no browser can still refer to.
 pub fn purge(runs: [Run], roster: Roster) -> List<Run> {
+  proved require every run in runs { run.purges_as_one(roster) }
   claim letters_of(result) == purged(letters_of(runs), roster, none)
 
   // The others stay, in their order.

@@ -10,6 +10,10 @@ spec fn Piece.holds(self, char: Mark) -> Bool {
   char.browser == @id.browser and @id.tick <= char.tick < @id.tick + @size
 }
 
+spec fn Piece.deletions_of(self, char: Mark) -> List<Id> {
+  letters.all_stepped(@deleted_by, @step, char.tick - @id.tick)
+}
+
 // Each piece's characters, in the text's order.
 spec fn Document.parts(self) -> List<List<Letter>> {
   @order.map(slot => if @pieces.get(slot) is some(piece) { piece.letters(@chars) } else { [] })
@@ -41,7 +45,9 @@ proof fn piece_in_two(whole: Piece, head: Piece, tail: Piece, chars: [Char]) {
     whole.offset + whole.size <= chars.size
   require head == Piece { ..whole, size: head.size }
   require mark(tail.id) == mark(head.id).plus(head.size), tail.offset == head.offset + head.size
-  require tail.deleted_by == head.deleted_by, tail.ranks_as is none
+  require tail.deleted_by == letters.all_stepped(head.deleted_by, head.step, head.size)
+  require letters.can_step(head.deleted_by, head.step, head.size)
+  require tail.step == head.step or head.deleted_by.is_empty(), tail.ranks_as is none
   claim whole.letters(chars) == head.letters(chars) + tail.letters(chars)
 }
 
@@ -108,10 +114,40 @@ spec fn Document.is_cut_after(self, char: Mark) -> Bool {
   every piece in @pieces { not (piece.holds(char) and piece.holds(char.plus(1))) }
 }
 
-spec fn Piece.is_after_delete(self, was: Piece, is_named: Bool, deletion: Id) -> Bool {
-  self == Piece { ..was, deleted_by: @deleted_by }
-    and @deleted_by
-      == if is_named { letters.with_deletion(was.deleted_by, deletion) } else { was.deleted_by }
+spec fn Piece.is_after_delete(
+  self,
+  was: Piece,
+  is_named: Bool,
+  span: Span,
+  deletion: Id,
+  step: Step,
+) -> Bool {
+  if not is_named { return self == was }
+  first = letters.stepped(deletion, step, was.id.tick - span.first.tick)
+  self == Piece {
+    ..was,
+    deleted_by: @deleted_by,
+    step: if was.deleted_by.is_empty() { step } else { was.step },
+  } and @deleted_by == letters.with_deletion(was.deleted_by, first)
+}
+
+spec fn Piece.takes_whole(self, span: Span, deletion: Id, step: Step) -> Bool {
+  first = deletion.tick + letters.ticks_in(step, @id.tick - span.first.tick)
+  @size == 1 or @deleted_by.is_empty() or (@step == 0 and step == 0) or any each in @deleted_by {
+    each.browser == deletion.browser
+      and each.tick <= first
+      and 0
+        <= each.tick + letters.ticks_in(@step, @size - 1)
+        <= first + letters.ticks_in(step, @size - 1)
+  }
+}
+
+// Each piece is as it was before, apart from its link, unless it's a single character.
+spec fn Document.only_has_more_singles(self, before: Document) -> Bool {
+  @pieces.size >= before.pieces.size and every slot, piece in @pieces {
+    piece.size == 1
+      or (before.pieces.get(slot) is some(was) and piece == Piece { ..was, next: piece.next })
+  }
 }
 
 // Where a piece's character is among all the characters.
@@ -134,7 +170,7 @@ proof fn piece_has_letter(document: Document, slot: Slot, char: Mark) {
   claim document.order.get(at) == slot
   claim document.parts()[at].get(char.tick - piece.id.tick) is some(letter)
     and letter.id == char
-    and letter.deleted_by == piece.deleted_by
+    and letter.deleted_by == piece.deletions_of(char)
 }
 
 proof fn pieces_are_disjoint(document: Document) {
@@ -174,6 +210,28 @@ proof fn joined_deleted(
   }
 }
 
+proof fn piece_takes_deletion(
+  was: Piece,
+  now: Piece,
+  chars: [Char],
+  span: Span,
+  deletion: Id,
+  step: Step,
+) {
+  require mark(was.id).is_in(span), was.size > 0, was.id.tick + was.size - 1 <= span.through
+  require letters.can_step([deletion], step, span.through - span.first.tick)
+  require was.takes_whole(span, deletion, step),
+    now.is_after_delete(was, true, span, deletion, step)
+  claim now.letters(chars) == deleted(was.letters(chars), span, deletion, step)
+
+  prove every at in 0..was.size {
+    letters.all_stepped(now.deleted_by, now.step, at) == letters.with_deletion(
+      letters.all_stepped(was.deleted_by, was.step, at),
+      letters.stepped(deletion, step, was.id.tick + at - span.first.tick),
+    )
+  }
+}
+
 proof fn deleting_pieces_deletes_letters(
   before: Document,
   after: Document,
@@ -183,11 +241,13 @@ proof fn deleting_pieces_deletes_letters(
 ) {
   require before.is_cut_after(mark(span.first).plus(-1))
   require before.is_cut_after(Mark { tick: span.through, browser: span.first.browser })
+  require letters.can_step([deletion], step, span.through - span.first.tick)
   require after.order == before.order,
     after.chars == before.chars,
     after.pieces.size == before.pieces.size
   require every slot, was in before.pieces {
-    after.pieces[slot].is_after_delete(was, mark(was.id).is_in(span), deletion)
+    after.pieces[slot].is_after_delete(was, mark(was.id).is_in(span), span, deletion, step)
+      and (was.takes_whole(span, deletion, step) or not mark(was.id).is_in(span))
   }
 
   claim after.letters() == deleted(before.letters(), span, deletion, step)
@@ -195,6 +255,10 @@ proof fn deleting_pieces_deletes_letters(
   prove every slot, was in before.pieces {
     after.pieces[slot].letters(after.chars)
       == deleted(was.letters(before.chars), span, deletion, step)
+  } by {
+    if mark(was.id).is_in(span) {
+      piece_takes_deletion(was, after.pieces[slot], before.chars, span, deletion, step)
+    }
   }
 
   joined_deleted(before.parts(), after.parts(), span, deletion, step)
@@ -205,7 +269,8 @@ proof fn piece_gives_letter(document: Document, char: Id, found: Slot?) {
   require if found is some(slot) { slot < document.pieces.size }
   require every slot, piece in document.pieces { piece.holds(mark(char)) == (found == slot) }
   claim match letters.find(document.letters(), char) {
-    some(letter) => found is some(slot) and document.pieces[slot].deleted_by == letter.deleted_by
+    some(letter) =>
+      found is some(slot) and document.pieces[slot].deletions_of(mark(char)) == letter.deleted_by
     none => found is none
   }
 

@@ -1,20 +1,5 @@
 part of letters
 
-pub proof fn spelled_in_two(
-  id: Id,
-  head: [Char],
-  tail_id: Id,
-  tail: [Char],
-  deleted_by: List<Id>,
-  step: Step,
-  rank: Id,
-) {
-  require head.size > 0, mark(tail_id) == mark(id).plus(head.size)
-  claim spelled(id, head + tail, deleted_by, step, rank)
-    == spelled(id, head, deleted_by, step, rank)
-      + spelled(tail_id, tail, all_stepped(deleted_by, step, head.size), step, tail_id)
-}
-
 pub proof fn purge_keeps(run: [Letter], rest: [Letter], roster: Roster, lowest: Mark?) {
   require run.size > 0, every letter in run { not letter.can_purge(roster) }
   claim purged(run + rest, roster, lowest)
@@ -128,7 +113,10 @@ proof fn delete_commutes(
   deletion: Id,
   step: Step,
 ) {
-  require not roster.applied.has(deletion)
+  require every count in 0..span.through - span.first.tick + 1 {
+    not roster.applied.has(stepped(deletion, step, count))
+  }
+
   claim deleted(purged(text, roster, lowest), span, deletion, step)
     == purged(deleted(text, span, deletion, step), roster, lowest)
 
@@ -138,6 +126,11 @@ proof fn delete_commutes(
     delete_commutes(text[1..], roster, none, span, deletion, step)
     delete_commutes(text[1..], roster, lower(lowest, letter.rank), span, deletion, step)
   }
+}
+
+pub proof fn erased_as_span(text: [Letter], erase: Erase, id: Id, lowest_by: Id) {
+  require mark(lowest_by) == mark(id).plus(max(erase.from.tick - erase.to.tick, 0))
+  claim erased(text, erase, id) == deleted(text, erase.span(), lowest_by, erase.step())
 }
 
 pub proof fn insert_keeps_ids_unique(text: [Letter], id: Id, after: Id?, chars: [Char]) {

@@ -2,6 +2,7 @@ part of runs
 
 proof fn purge_first(runs: [Run], roster: Roster, lowest: Mark?, rank: Id) {
   require runs.size > 0, mark(rank) == letters.lower(lowest, mark(runs[0].rank()))
+  require runs[0].purges_as_one(roster)
 
   spec run = runs[0]
   claim purged(letters_of(runs), roster, lowest)
