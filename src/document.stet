@@ -257,7 +257,6 @@ fn Document.split_into_singles(edit self, slot: Slot) {
   claim @only_has_more_singles(old self) and slot < @pieces.size and @pieces[slot].size == 1
 
   while @pieces[slot].size > 1 {
-    invariant @letters() == (old self).letters() and @pieces.size >= old @pieces.size
     invariant every at, piece in @pieces {
       at == slot
         or piece.size == 1

@@ -161,8 +161,6 @@ fn Engine.admit(edit self, op: Edit, edit receipt: Receipt) {
   if @roster.is_ready(op) {
     @apply(op, edit receipt)
     while @held.take_ready(@roster.applied, each => @roster.is_ready(each)) is some(released) {
-      invariant @roster.applied.has(op.last())
-
       @apply(released, edit receipt)
     }
   } else {

@@ -210,7 +210,6 @@ pub proof fn purge_changes_no_edit(text: [Letter], at_purge: Roster, op: Edit, a
     :erase(erase) => {
       lowest_by = if erase.step() > 0 { op.id } else { op.last() }
       erased_as_span(text, erase, op.id, lowest_by)
-      erased_as_span(purged(text, at_purge, none), erase, op.id, lowest_by)
       delete_commutes(text, at_purge, none, erase.span(), lowest_by, erase.step())
     }
     :ack => {}
