@@ -2,6 +2,7 @@
 
 ## Open questions about the spec
 - **What if an erase that `missing` joined would wait for an edit that waits for it?** That takes a delete that names a tick which isn't a character's. No browser could apply either, so rule 5 outranks "as long as it can be": the erase is cut where it has to wait. If several erases wait for each other, the one with the highest ID is cut.
+- **Should a held erase's first keystrokes be applied if they're sent again by themselves?** They're duplicates, and stay held until the erase's `to` has come, though they'd have been applied if they had come first. So for keystrokes that are sent in several packings, rule 1 holds once they're all applied, as rule 7 says. A browser that names only characters that it typed or got from the store never meets this.
 
 ## Rules that must always hold
 1. The same edits give exactly the same text, whatever order they arrive in, however often they're sent, and whenever compaction happens. A late browser's insert may be refused instead, as below.

@@ -26,9 +26,9 @@ A store for the edits that several browsers make to one text, online or off. It 
 | `init` | Makes an empty store in the folder DIR. |
 | `enroll NAME…` | Lets these browsers edit. A name is ASCII letters, digits, `.`, `-` and `_`. |
 | `retire NAME [--drop-held]` | Stops waiting for a browser that won't come back. If it has held edits, the flag is needed, and discards them. |
-| `apply` | Stores the edits on standard input, one to a line: all of them, or none. It's safe to send them again. |
+| `apply` | Stores the edits on standard input, one to a line: all of them, or none. It's safe to send them again, however their keystrokes are packed. |
 | `text` | Prints the current text. |
-| `missing NAME [--have ID]…` | Prints the edits that the browser hasn't acknowledged, in causal order. `--have ann:7` leaves out Ann's up to there. A newcomer gets a snapshot instead, if the edits no longer go back far enough. |
+| `missing NAME [--have ID]…` | Prints the edits that the browser hasn't acknowledged, in causal order. `--have ann:7` leaves out Ann's up to there. One-character deletes are joined into erases, each as long as it can be, from the first that's lacking. A newcomer gets a snapshot instead, if the edits no longer go back far enough. |
 | `snapshot` | Prints the runs, and the last ID from each browser that they include. |
 | `status` | Prints counts of characters, runs and held edits, and what each browser has acknowledged. |
 | `compact` | Purges what it can, seals a snapshot and empties the log. |
@@ -36,42 +36,58 @@ A store for the edits that several browsers make to one text, online or off. It 
 It exits with 1 for a refused edit or browser, 2 for a wrong command line, and 3 if the store is missing or damaged or the disk fails. After a disk failure or a crash, a batch may or may not be stored, so send it again. Commands can run at the same time.
 
 ## What a browser does
-An ID such as `ann:7` is a browser's name and a *tick*, from 1 to 2^53 − 1. IDs are compared by tick, and then by name. An insert uses one tick for each Unicode scalar value, starting at its `id`, and those are the characters' permanent IDs. Any other edit uses one.
+An ID such as `ann:7` is a browser's name and a *tick*, from 1 to 2^53 − 1. IDs are compared by tick, and then by name. An insert uses one tick for each Unicode scalar value, starting at its `id`, and those are the characters' permanent IDs. An erase uses one for each ID from `from` through `to`. Any other edit uses one.
 
 | Member | Meaning |
 |-|-|
-| `type` | `insert`, `delete` or `ack`. An `ack` changes no text, and is for carrying `seen`. |
+| `type` | `insert`, `delete`, `erase` or `ack`. An `ack` changes no text, and is for carrying `seen`. |
 | `id` | Its tick is above `prev`, and above that of each character that the edit names. |
 | `prev` | The last tick of this browser's previous edit, or 0. |
-| `seen` | Optional. Acknowledges these IDs, and all that their browsers did before. It's what the browser had applied when it *made* the edit, and not when it sent it. |
+| `seen` | Optional. Acknowledges these IDs, and all that their browsers did before. It's what the browser had applied when it *made* the edit, and not when it sent it, and it belongs to the first keystroke. |
 | `after`, `text` | For an insert: the character that it follows, left out for the start, and what was typed. |
 | `chars` | For a delete: IDs, or ranges such as `ann:6-11`. A range may cover ticks that aren't characters, and the delete waits for its last. |
+| `from`, `to` | For an erase: two different IDs of one browser. It names both and waits for both, and may cover ticks that aren't characters. |
+
+An erase stands for one-character deletes at consecutive ticks. The first deletes `from`, and each next deletes the ID one tick nearer `to`, which is lower for Backspace and higher for Delete. Here ann:12 deletes ann:11, and ann:15 deletes ann:8:
+
+    {"type":"erase","id":"ann:12","prev":11,"from":"ann:11","to":"ann:8"}
+
+Each keystroke is a deletion of its own, so a `seen` or `--have` inside an erase covers just the keystrokes up to there. In a snapshot, those characters share a run. `deleted_by` is the first character's, and each next one's is `step` ticks later:
+
+    {"id":"ann:8","text":"orld","deleted_by":["ann:15"],"step":-1}
 
 - **To type,** name the visible character before the cursor, and pick a tick that's also above that of the character right after it, deleted or not. The lowest such tick packs best.
 - **To apply an insert,** start after `after`, pass every character that ranks above the insert's ID, and put the text there. A character's rank is its ID, unless it begins a snapshot's run that has `ranks_as`. That stands in for purged characters.
 - **To apply a delete,** hide those of its characters that you have, and keep them in place. A run with `deleted_by` is hidden too.
-- **To start,** enroll, and then ask what's `missing`. After loading a snapshot, apply again any of your own edits that it doesn't include. Text from before you enrolled may have characters that were purged since, and an insert after one is refused.
+- **To send an erase,** join deletes that have consecutive ticks and go one way through consecutive IDs. Both ends have to be below the erase's own tick, and no later than `prev` if they're yours. Start a new edit where they wouldn't be, or to acknowledge something more. A keystroke that's alone is a delete.
+- **To apply an erase,** hide the characters that you have from `from` through `to`, as for a range. You then have its browser's edits through its last tick, which is its `id` plus the distance between those two.
+- **To send keystrokes again,** pack them as you like. Those that are stored, applied or held, stand. Each unbroken stretch of new ones is taken and counted as an edit, and if none is new, the edit is one duplicate. If any differs from the stored one, it's a conflict. `seen` is never compared. Nor are the keystrokes that compaction has forgotten, which it does once everyone has acknowledged them: those are taken to agree, so a difference there goes unnoticed.
+- **To start,** enroll, and then ask what's `missing`. After loading a snapshot, apply again any of your own edits or keystrokes that it doesn't include. Text from before you enrolled may have characters that were purged since, and an insert after one is refused.
 
 ## The files
-`DIR/journal` has a snapshot and then a line for each batch, all with checksums. `DIR/writing` marks an unfinished write, which the next one puts right, so don't remove it. Each command reads the whole journal. Applying 300,000 keystrokes from 30 browsers takes about a second, and a later command about a tenth of that. An insert walks past the concurrent runs at its own place, so two browsers that each put 30,000 separate runs at one place take 8 seconds. A delete visits each run in its ranges, even one that's already deleted.
+`DIR/journal` has a snapshot and then a line for each batch, all with checksums. `DIR/writing` marks an unfinished write, which the next one puts right, so don't remove it. Each command reads the whole journal. Applying 300,000 keystrokes from 30 browsers takes about a second, and a later command about a tenth of that. An insert walks past the concurrent runs at its own place, so two browsers that each put 30,000 separate runs at one place take 8 seconds. A delete or an erase visits each run in its ranges, even one that's already deleted. An edit that's sent again is compared with each held edit that it overlaps.
+
+After `compact`, 10,000 backspaces through one run add under 1 KB. Erased characters that a second browser deletes too take a run each until they're purged. An older store gives the packed answers at once, and shrinks at its next compaction. Don't use an older build on a store that this one has written to, since it can't read an erase, and ignores `step`.
 
 ## What's proved, and what's tested
 src/letters.stet describes the text as a plain list of characters, and most claims are in its terms. `stet prove --list-claims` lists them. They're about calls that return, and the numbers here are those of the rules in NOTES.md.
 
-**1. The same text.**
+**1 and 7. The same text.**
 - Proved: applying an edit does just what the rules above say, at any character, even inside a run, unless it's an insert that NOTES.md calls void, which changes no character. The text is the undeleted characters, in order. Enrolling and retiring change no character, and a newcomer is taken to know of no deletion.
 - Proved: a purge before an edit leaves the same characters and ranks as that purge would after it, if the edit's browser was enrolled at the purge.
 - Those proofs about edits need each character's ID to be unique and already applied. That's proved of a new engine and through each change to it, but isn't checked when a snapshot is read.
+- Proved: cutting an edit, or joining it to its browser's next, changes no keystroke. Whatever is taken from an edit that's sent again is a part of it, has no tick that was applied before it came, and has the `seen` only if it has the first keystroke.
 - Proved: an edit whose ticks have been applied counts as a duplicate, unless it's found to differ from the stored one.
 - Only tested: that these rules give the same text in any order, and comparing an edit with the stored one. So are that an edit from a browser that enrolled after a purge either gives that text or is refused, and that nothing but that purge can keep it out for good. Random sessions, with late and retired browsers, are compared with a plain tree that never purges.
+- Only tested: that every new keystroke is taken and no held one is, that runs and erases are as long as they can be, and that packing changes neither the text, the snapshot nor what's `missing`. Random packings are compared with the same keystrokes sent one by one.
 
-**2 and 3. Purging.**
-- Proved: a whole compaction in memory, including packing the runs and rebuilding the document, drops exactly the characters with a deletion that every enrolled browser has acknowledged, or none while a newcomer has yet to acknowledge an earlier purge. The rest keep their IDs, deletions and order, and the text, acknowledgements and held edits don't change.
+**2, 3 and 8. Purging.**
+- Proved: a whole compaction in memory, including packing the runs and rebuilding the document, drops exactly the characters with a deletion of their own that every enrolled browser has acknowledged, even inside an erase, or none while a newcomer has yet to acknowledge an earlier purge. The rest keep their IDs, deletions and order, and the text, acknowledgements and held edits don't change.
 - Proved: an applied edit acknowledges exactly itself and its `seen`, for its own browser alone, and takes back no acknowledgement. Nothing else adds one, and a browser stays enrolled until it's the one that's retired.
 - Only tested: that the commands call for this, the record of earlier purges, and that writing a snapshot as JSON and reading it back loses nothing.
 
 **4. Waiting.**
-- Proved: an edit, and so an acknowledgement, counts as applied only after its browser's earlier edits, what it names and its `seen`. An accepted edit that isn't already held is applied at once if those are there. If they aren't, its arrival changes no character or acknowledgement. A refused edit leaves the engine as it was.
+- Proved: an edit, and so an acknowledgement, counts as applied only after its browser's earlier edits, what it names and its `seen`. An accepted edit that overlaps nothing stored is applied at once if those are there. If they aren't, its arrival changes no character or acknowledgement. The same goes for each stretch that's taken from one that does overlap. A refused edit leaves the engine as it was.
 - Only tested: that a valid edit is accepted, and that a held one is kept and then released as soon as it can be.
 
 **5. Catching up.**
