@@ -1,8 +1,8 @@
 # Notes
 
 ## Open questions about the spec
-- **What if an erase that `missing` joined would wait for an edit that waits for it?** That takes a delete that names a tick which isn't a character's. No browser could apply either, so rule 5 outranks "as long as it can be": the erase is cut where it has to wait. If several erases wait for each other, the one with the highest ID is cut.
-- **Should a held erase's first keystrokes be applied if they're sent again by themselves?** They're duplicates, and stay held until the erase's `to` has come, though they'd have been applied if they had come first. So for keystrokes that are sent in several packings, rule 1 holds once they're all applied, as rule 7 says. A browser that names only characters that it typed or got from the store never meets this.
+- **What if `missing --ack` overtakes its browser's own edits?** Counting it at once could purge a character that one of them follows, and make that insert void, so rules 1 and 2 outrank the ticket. The call succeeds, is stored, and counts for later `missing` calls. For purging, void inserts and `status`'s `acked` it waits, as a held `ack` edit does. It waits until the browser's edits are applied through the highest own `--have` that it has given with the flag, and through any that were held when it called.
+- **What if a browser acknowledges a deletion by `--ack`, and then types after that character?** The insert is void, unless it overtakes the call, or the call has to wait for it. Then it stands, since a call has no tick to show which came first. So for such an insert, rule 1 holds only if it keeps its side of the call. A browser that types only after visible characters never meets this.
 
 ## Rules that must always hold
 1. The same edits give exactly the same text, whatever order they arrive in, however often they're sent, and whenever compaction happens. A late browser's insert may be refused instead, as below.
@@ -13,6 +13,8 @@
 6. Once I'm told that my edits are stored, no crash or power cut loses them. A batch is stored whole or not at all.
 7. However the same keystrokes are packed, split or sent again, once they're all applied and the store is compacted, the text, the snapshot and what's `missing` are the same.
 8. A character is never purged on the strength of a neighbouring keystroke: everyone must have acknowledged its own deletion.
+9. Once `missing --ack` has succeeded, no crash or power cut loses what it recorded.
+10. A call acknowledges for the asking browser alone, and never more than its `--have`s say.
 
 ## Other rules
 - An insert after a character whose deletion its browser has acknowledged is *void*, purged or not: it uses up its IDs, adds no text, and is reported.
@@ -34,6 +36,9 @@
 - A retired browser's applied edits stay, and count as duplicates if they're sent again. Its later ones are refused, and its name can't be enrolled again.
 - In `apply`'s answer, `applied` includes void edits and held ones that the batch released, and `held` counts all that are held in the store.
 - `missing` leaves out held edits, the browser's own, and each edit's `seen`. It joins consecutive typing into one insert.
+- If an erase that `missing` joined would wait for an edit that waits for it, it's cut where it has to wait. If several erases wait for each other, the one with the highest ID is cut.
+- A held erase's first keystrokes are duplicates if they're sent again by themselves, and stay held until the erase's `to` has come. So for keystrokes that are sent in several packings, rule 1 holds once they're all applied.
+- `missing --ack` may name a retired browser's applied edits. An acknowledgement that's waiting isn't counted in `held`, and retiring its browser discards it without `--drop-held`.
 - Held edits are kept and counted as they were taken, and are only packed once they're applied.
 - Compaction also happens at each `enroll` and `retire`, and when the log would outgrow both the snapshot and 64 KiB.
 - `init` checks a store that's already there, and refuses a folder whose `journal` or `writing` is some other file.
