@@ -24,13 +24,13 @@ pub type Engine {
   }
   // Enrolling and retiring change no character, and nor may a method that's added later.
   claim every pub method except [receive, compact] { identical(@document, old @document) }
-  // A purge waits for each browser until it's retired, and only an edit can acknowledge for it.
+  // A purge waits for each browser until it's retired, and only it can acknowledge for itself.
   claim every pub method except [retire] {
     every name: Name {
       @roster.enrolled.has(name) or not (old @roster).enrolled.has(name)
     }
   }
-  claim every pub method except [receive] {
+  claim every pub method except [receive, acknowledge] {
     every name: Name {
       every id: Id {
         (old @roster).has_acked(name, id) or not @roster.has_acked(name, id) or id.tick == 0
@@ -55,6 +55,8 @@ pub type Refusal =
   | has_held_edits(Name)
   | conflict(Id)
   | gone(Id)
+  | acks_stranger(Id)
+  | acks_unapplied(Id)
 
 pub Refusal is Shown {
   fn text(self) -> Text {
@@ -64,6 +66,8 @@ pub Refusal is Shown {
       :has_held_edits(name) => "{name} has held edits, which --drop-held would discard"
       :conflict(id) => "{id} conflicts with another edit from that browser"
       :gone(char) => "an insert follows {char}, which isn't in the snapshot"
+      :acks_stranger(id) => "{id} can't be acknowledged, since {id.browser} isn't enrolled"
+      :acks_unapplied(id) => "{id} can't be acknowledged, since it hasn't been applied"
     }
   }
 }
@@ -160,12 +164,27 @@ fn Engine.admit(edit self, op: Edit, edit receipt: Receipt) {
 
   if @roster.is_ready(op) {
     @apply(op, edit receipt)
+    @roster.release_acks(op.id.browser)  // They were made after the edit, so they can't void it.
     while @held.take_ready(@roster.applied, each => @roster.is_ready(each)) is some(released) {
       @apply(released, edit receipt)
+      @roster.release_acks(released.id.browser)
     }
   } else {
     @held.add(op)
   }
+}
+
+// Takes a browser's word that it has all up to `have`. Its own edits there, and any that are held,
+// may follow a character whose deletion this acknowledges, so it doesn't count until they're
+// applied.
+pub fn Engine.acknowledge(edit self, name: Name, have: [Id]) {
+  if not @roster.enrolled.has(name) { fail @why_not_enrolled(name) }
+  for id in have {
+    if not @roster.has_ever_enrolled(id.browser) { fail Refusal.acks_stranger(id) }
+    if id.browser != name and not @roster.applied.has(id) { fail Refusal.acks_unapplied(id) }
+  }
+
+  @roster.acknowledge(name, have, max(Version.of(have).tick_of(name), @held.last_tick(name)))
 }
 
 // Forgets what no browser can still refer to. Nothing is purged while a browser has missed a purge,
@@ -241,10 +260,14 @@ fn Engine.has_settled_purges(self) -> Bool {
 // Returns the edits that a browser lacks, if it has what it has acknowledged and all up to `have`.
 // Returns none if some were forgotten before it enrolled.
 pub fn Engine.lacking(self, name: Name, have: [Id]) -> List<Edit>? {
-  browser = @roster.enrolled.get(name) else fail @why_not_enrolled(name)
-  var known = copy browser.acked
+  var known = @reported_by(name)
   known.include_all(have)
   @history.between(known, @roster.applied)
+}
+
+pub fn Engine.reported_by(self, name: Name) -> Version {
+  browser = @roster.enrolled.get(name) else fail @why_not_enrolled(name)
+  browser.reported()
 }
 
 fn Engine.why_not_enrolled(self, name: Name) -> Refusal {

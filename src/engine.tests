@@ -360,3 +360,76 @@ test "more of a void insert is void, and a retired browser can't add to one of i
   engine.retire("ann", drop_held: false)
   expect engine.send([typing("ann:2", 0, "bob:1", "abcd")]) fails Refusal.retired("ann")
 }
+
+// Ann has typed "abc" and deleted the b, and only Cy has yet to acknowledge that.
+fn waiting_for_cy() -> Engine {
+  var engine = classroom()
+  engine.send([typing("ann:1", 0, "", "abc"), deletion("ann:4", 3, "ann:2")])
+  engine.acknowledge("bob", [id("ann:4")])
+  engine
+}
+
+test "a browser can acknowledge without an edit, and can't take that back" {
+  var engine = waiting_for_cy()
+  engine.acknowledge("cy", [id("ann:3")])
+  expect engine.keeps_after_compaction("ann:2")
+
+  engine.acknowledge("cy", [id("ann:4"), id("ann:1")])
+  engine.acknowledge("cy", [id("ann:2")])
+  expect engine.roster.applied.latest() == [id("ann:4")] and engine.lacking("cy", []) is some([])
+  if each(false, true) { expect not engine.keeps_after_compaction("ann:2") }
+  expect engine.receipt_for([typing("cy:4", 0, "ann:2", "X")]).void == [id("cy:4")]
+}
+
+test "a stranger's ID or a held edit can't be acknowledged, but a retired browser's edit can" {
+  var engine = waiting_for_cy()
+  engine.send([ack("bob:2", 1)])
+  engine.retire("ann", drop_held: false)
+  expect engine.acknowledge("cy", [id("ann:4"), id("eve:1")]) fails Refusal.acks_stranger(
+    id("eve:1")
+  )
+  ahead = id(each("ann:5", "bob:2"))
+  expect engine.acknowledge("cy", [id("ann:4"), ahead]) fails Refusal.acks_unapplied(ahead)
+  expect engine.acknowledge("ann", []) fails Refusal.retired("ann")
+  expect engine.keeps_after_compaction("ann:2")
+
+  engine.acknowledge("cy", [id("ann:4")])
+  expect not engine.keeps_after_compaction("ann:2")
+}
+
+test "an acknowledgement that overtakes its browser's typing neither purges nor voids it" {
+  var engine = waiting_for_cy()
+  engine.acknowledge("cy", [id("ann:4"), id("cy:4")])
+  expect engine.lacking("cy", []) is some([])
+  if each(false, true) { expect engine.keeps_after_compaction("ann:2") }
+
+  typed = each("X", "XY")
+  expect engine.receipt_for([typing("cy:4", 0, "ann:2", typed)]) == Receipt { applied: 1 }
+  expect not engine.keeps_after_compaction("ann:2") and engine.document.text() == "a{typed}c"
+}
+
+test "an acknowledgement also waits for edits that are held, or that an earlier one named" {
+  var engine = waiting_for_cy()
+  typed = typing("cy:4", 1, "ann:2", "X")
+  if each(false, true) { engine.send([typed]) } else { engine.acknowledge("cy", [typed.id]) }
+  engine.acknowledge("cy", [id("ann:4"), id("cy:1")].first_items(each(1, 2)))
+  expect engine.keeps_after_compaction("ann:2")
+
+  engine.send([ack("cy:1", 0), typed])
+  expect not engine.keeps_after_compaction("ann:2") and engine.document.text() == "aXc"
+}
+
+test "an acknowledgement doesn't wait for the edits that a later one names" {
+  var engine = waiting_for_cy()
+  engine.send([deletion("ann:5", 4, "ann:3")])
+  engine.acknowledge("cy", [id("ann:4"), id("cy:4")])
+  engine.acknowledge("cy", [id("ann:5"), id("cy:6")])
+  ops = [
+    typing("cy:4", 0, "ann:2", "X"),
+    typing("cy:5", 4, "ann:2", "Y"),
+    typing("cy:6", 5, "ann:3", "Z"),
+  ]
+  expect engine.receipt_for(if each(false, true) { ops.reversed() } else { ops }).void
+    == [id("cy:5")]
+  expect engine.document.text() == "aXZ"
+}

@@ -30,6 +30,13 @@ pub fn Held.size(self) -> Int { @queues.map((_, queue) => queue.size).sum() }
 
 pub fn Held.count_from(self, name: Name) -> Size { @queues.get(name)?.size else 0 }
 
+// Returns the last tick of a browser's held edits, or 0 if it has none.
+pub fn Held.last_tick(self, name: Name) -> Tick {
+  queue = @queues.get(name) else return 0
+  newest = queue.last() else return 0
+  newest.value.op.last().tick
+}
+
 pub fn Held.drop_from(edit self, name: Name) { _ = @queues.swap_remove(name) }
 
 pub fn Held.add(edit self, op: Edit) {

@@ -4,10 +4,23 @@ import json { Json }
 import ./edits { Edit }
 import ./ids { Id, Name, Tick, Version }
 
-// - `acked` is what its applied edits have acknowledged, along with those edits themselves.
+// An acknowledgement that came ahead of its browser's edits through the tick `after`.
+pub data EarlyAck { after: Tick, have: Version }
+
+// - `acked` is its applied edits, and what it has acknowledged with no earlier edit still to come.
 // - `joined_at` is empty, unless an earlier build enrolled it. That took it to know of all that had
 //   been applied by then, and a log has to replay to the text that it gave at the time.
-pub data Browser { acked: Version, joined_at: Version }
+// - `early` is in the order of `after`.
+pub data Browser { acked: Version, joined_at: Version, early: List<EarlyAck> = [] }
+
+pub Browser is Json { omits_defaults = true }
+
+// Returns all that it has said that it has, even if that doesn't count for a purge yet.
+pub fn Browser.reported(self) -> Version {
+  var reported = copy @acked
+  for each in @early { reported.include_all(each.have.latest()) }
+  reported
+}
 
 pub type Roster {
   pub readonly enrolled: Map<Name, Browser> = Map(),
@@ -66,7 +79,7 @@ pub fn Roster.is_ready(self, op: Edit) -> Bool {
   @enrolled.has(op.id.browser) and op.can_follow(@applied)
 }
 
-// Counts an edit as applied. Nothing else adds to what a browser has acknowledged.
+// Counts an edit as applied.
 pub fn Roster.record(edit self, op: Edit) {
   // So an acknowledgement only counts once all of its browser's earlier edits have been applied.
   proved require op.prev == @applied.tick_of(op.id.browser)
@@ -93,6 +106,28 @@ pub fn Roster.record(edit self, op: Edit) {
   edit author = @enrolled.get(op.id.browser) else panic("an applied edit's browser is enrolled")
   author.acked.include(op.last())
   author.acked.include_all(op.seen)
+}
+
+// Takes an acknowledgement that isn't an edit. It counts once its browser's edits are applied
+// through the tick `made`, and never ahead of one that's already waiting.
+pub fn Roster.acknowledge(edit self, name: Name, have: [Id], made: Tick) {
+  edit browser = @enrolled.get(name) else panic("an acknowledging browser is enrolled")
+  if edit browser.early.last() is some(last) and made <= last.after {
+    last.have.include_all(have)
+  } else if made > @applied.tick_of(name) {
+    browser.early.push(EarlyAck { after: made, have: Version.of(have) })
+  } else {
+    browser.acked.include_all(have)
+  }
+}
+
+// Counts the browser's early acknowledgements that have no edit left to wait for.
+pub fn Roster.release_acks(edit self, name: Name) {
+  edit browser = @enrolled.get(name) else panic("an applied edit's browser is enrolled")
+  while browser.early.first() is some(first) and first.after <= @applied.tick_of(name) {
+    due = browser.early.remove(0)
+    browser.acked.include_all(due.have.latest())
+  }
 }
 
 // Returns true if the edit has been applied, and every enrolled browser has acknowledged it.
