@@ -35,6 +35,7 @@ data Retire {
 
 data Missing {
   have: List<Id>,  // the last ID that it has of some browser's, if it hasn't acknowledged that
+  ack: Bool,       // also acknowledge each --have, which must then include its own last ID
 }
 
 type Names = List<Name> where it.size > 0
@@ -74,6 +75,8 @@ fn run(folder: Path, command: Command) -> Text {
       return reports.stored(receipt, held)
     }
     :text => return store.read(folder).document.text()
+    :missing(name, Missing { have, ack: true }) =>
+      return store.acknowledge(folder, name, have, engine => reports.missing(engine, name, have))
     :missing(name, options) => return reports.missing(store.read(folder), name, options.have)
     :snapshot => return reports.snapshot(store.read(folder))
     :status => return reports.status(store.read(folder))

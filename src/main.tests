@@ -207,13 +207,14 @@ test "whatever fails, init makes a whole store or none" with scenarios {
   ]))
 }
 
-table Concurrent | arguments: Str   | input: Str {
-  ann            | "doc apply"      | exclaim
-  bob            | "doc apply"      | trim
-  enroll         | "doc enroll cy"  | ""
-  retire         | "doc retire bob" | ""
-  compact        | "doc compact"    | ""
-  text           | "doc text"       | ""
+table Concurrent | arguments: Str                       | input: Str {
+  ann            | "doc apply"                          | exclaim
+  bob            | "doc apply"                          | trim
+  enroll         | "doc enroll cy"                      | ""
+  retire         | "doc retire bob"                     | ""
+  compact        | "doc compact"                        | ""
+  text           | "doc text"                           | ""
+  ack            | "doc missing bob --have ann:5 --ack" | ""
 }
 
 test "two commands at once act as if one ran after the other" with scenarios {
@@ -382,5 +383,117 @@ test "a lesson with erases that overlap, are partly acknowledged, conflict and w
     expect output_of("doc apply", bobs)
       == lines([`{"applied":2,"duplicates":0,"void":["bob:17"],"held":1}`])
     expect output_of("doc text") == "labels"
+  })
+}
+
+// Ann and Bob have each typed and deleted, and the tutor has acknowledged none of it.
+const fourth_build_journal: [u8] = embed "samples/fourth_build.journal"
+
+test "a tutor who only watches acknowledges by asking what's missing" with scenarios {
+  with_store(() => {
+    write_file("doc/journal", fourth_build_journal)
+    rest_of_erase = `{"type":"erase","id":"ann:14","prev":13,"from":"ann:9","to":"ann:8"}`
+    expect output_of("doc missing tutor --have ann:13 --ack") == lines([
+      rest_of_erase,
+      `{"type":"insert","id":"bob:16","prev":0,"after":"ann:7","text":"e"}`,
+      `{"type":"delete","id":"bob:17","prev":16,"chars":["ann:1-6"]}`,
+    ])
+    expect run_command("doc missing tutor --have ann:15 --have bob:18 --ack")
+      == failure(1, "bob:18 can't be acknowledged, since it hasn't been applied")
+    expect output_of("doc missing tutor --have ann:15 --have bob:17") == ""
+    expect output_of("doc missing tutor --ack --have ann:5 --have bob:17 --have bob:16")
+      == lines([rest_of_erase])
+    expect output_of("doc missing ann --have ann:15 --have bob:17 --ack") == ""
+    expect output_of("doc compact") == ""
+    expect output_of("doc status")
+      == `{"visible":2,"deleted":2,"runs":3,"held":0,"applied":["ann:15","bob:17"],"acked":{`
+        + `"ann":["ann:15","bob:17"],"bob":["ann:15","bob:17"],"tutor":["ann:13","bob:17"]}}`
+        + "\n"
+
+    next_edits = lines([
+      `{"type":"insert","id":"ann:16","prev":15,"text":"a"}`,
+      `{"type":"insert","id":"tutor:17","prev":0,"after":"bob:16","text":"d"}`,
+    ])
+    expect output_of("doc apply", next_edits)
+      == lines([`{"applied":2,"duplicates":0,"void":[],"held":0}`])
+  })
+}
+
+test "missing writes nothing without --ack, if it's refused, or if nothing is new" with scenarios {
+  own = each("", "--have bob:7")
+  with_store(() => {
+    _ = output_of("doc missing bob --have ann:5 {own} --ack")
+    before = journal_text()
+    expect output_of("doc missing bob --have ann:99 --have eve:1") == ""
+    expect run_command("doc missing bob --have ann:11 --have eve:1 --ack")
+      == failure(1, "eve:1 can't be acknowledged, since eve isn't enrolled")
+    expect run_command("doc missing eve --have ann:11 --ack") == failure(1, "eve isn't enrolled")
+    for call in ["bob", "bob --have ann:4", "bob --have ann:5 {own}", "ann --have ann:11"] {
+      expect output_of("doc missing {call} --ack") == output_of("doc missing {call}")
+    }
+
+    expect journal_text() == before
+  })
+}
+
+test "an acknowledgement waits for its browser's unsent typing, in the log or in a snapshot"
+    with scenarios {
+  with_store(() => {
+    _ = output_of("doc apply", trim)
+    before = output_of("doc status")
+    expect output_of("doc missing ann --have ann:12 --have bob:12 --ack") == ""
+    if each(false, true) { expect output_of("doc compact") == "" }
+    expect output_of("doc status") == before and output_of("doc missing ann") == ""
+
+    _ = output_of("doc apply", exclaim)
+    expect output_of("doc compact") == "" and output_of("doc text") == "hello!"
+    expect output_of("doc status").contains(`"deleted":0`)
+  })
+}
+
+test "an acknowledgement that causes a seal and a purge prints what it would without the flag"
+    with scenarios {
+  with_store(() => {
+    _ = output_of("doc apply", "{trim}\n{exclaim}")
+    _ = output_of("doc missing bob --have ann:12 --have bob:12 --ack")
+    expect output_of("doc compact") == "" and output_of("doc enroll cy") == ""
+    _ = output_of("doc apply", ann_acks)
+    fill_log()
+
+    snapshot = output_of("doc missing cy --have bob:12")
+    expect snapshot.contains("deleted_by")
+    expect output_of("doc missing cy --have bob:12 --ack") == snapshot
+    status = output_of("doc status")
+    expect status.contains(`"deleted":0`) and status.contains(`"cy":["bob:12"]`)
+  })
+}
+
+// Bob follows `trim` with a paste that leaves the log too full for another record.
+fn fill_log() {
+  paste = `{"type":"insert","id":"bob:13","prev":12,"text":"#"}`
+  logged = journal_text().size - journal_text().lines()[0].size
+  _ = output_of("doc apply", paste.replace("#", "#".repeat(64 * 1024 - logged - 100)))
+  expect journal_text().lines().size > 1
+}
+
+test "whatever fails, an acknowledgement is stored whole or not at all, and kept once it succeeds"
+    with scenarios {
+  set_time_limit(120s)
+  (own, is_log_full) = each(("bob:12", false), ("bob:99", false), ("bob:12", true))
+  with_store(() => {
+    _ = output_of("doc apply", trim)
+    if is_log_full { fill_log() }
+    check_all_or_nothing("doc missing bob --have ann:5 --have {own} --ack", reads: reads)
+  })
+}
+
+test "two acknowledgements at once are both kept" with scenarios {
+  with_store(() => {
+    _ = output_of("doc apply", trim)
+    check_concurrent(
+      "doc missing ann --have ann:11 --have bob:12 --ack",
+      "doc missing bob --have ann:11 --have bob:12 --ack",
+      reads: reads,
+    )
   })
 }

@@ -1,13 +1,19 @@
-// An engine that's kept in a folder. Each record in its log is one batch of edits, as it arrived.
+// An engine that's kept in a folder. Each record in its log is one batch of edits or one
+// acknowledgement, as it arrived.
 import io
 import json { Json }
 import ./edits { Edit }
 import ./engine { Engine, Receipt }
+import ./ids { Id, Name }
 import ./journal { Contents, Layout }
 
-data Batch { edits: List<Edit> }
+data Ack { browser: Name, have: List<Id> }
+data Batch { edits: List<Edit> = [], ack: Ack? = none }
 
-Batch is Json { is_saved = true }
+Batch is Json {
+  is_saved = true
+  omits_defaults = true
+}
 
 pub type Unusable = missing | unreadable(Text)
 
@@ -59,14 +65,39 @@ pub fn receive(folder: Path, take edits: List<Edit>) -> (Receipt, Int) {
   held = loaded.engine.held.size()
   if receipt.duplicates == edits.size { return (receipt, held) }
 
-  record = json.encode(Batch { edits })
+  save(folder, loaded, Batch { edits })
+  (receipt, held)
+}
+
+// Stores a browser's acknowledgement, unless it says nothing new. Returns a report on the engine
+// from before that, since a seal may purge.
+pub fn acknowledge<E>(
+  folder: Path,
+  browser: Name,
+  have: List<Id>,
+  report: fn(Engine) -> Text fails E,
+) -> Text {
+  _lock = lock(folder, shared: false)
+  journal.recover(folder)
+  var loaded = load(folder)
+  answer = report(loaded.engine)
+  reported = loaded.engine.reported_by(browser)
+  loaded.engine.acknowledge(browser, have)
+  if not have.all(id => reported.has(id)) {
+    save(folder, loaded, Batch { ack: Ack { browser, have } })
+  }
+
+  answer
+}
+
+// The engine has already taken the batch.
+fn save(folder: Path, take loaded: Loaded, batch: Batch) {
+  record = json.encode(batch)
   if is_seal_due(loaded.layout, record.size) {
     seal(folder, take loaded.engine)
   } else {
     journal.append(folder, loaded.layout, record)
   }
-
-  (receipt, held)
 }
 
 // Makes a change that the log has no record for, by sealing a snapshot that has it.
@@ -103,7 +134,9 @@ fn load(folder: Path) -> Loaded {
 fn replay(contents: Contents) -> Loaded {
   var engine = json.decode_saved<Engine>(contents.snapshot), receipt = Receipt {}
   for record in contents.records {
-    for op in json.decode_saved<Batch>(record).edits { engine.receive(op, edit receipt) }
+    batch = json.decode_saved<Batch>(record)
+    for op in batch.edits { engine.receive(op, edit receipt) }
+    if batch.ack is some(ack) { engine.acknowledge(ack.browser, ack.have) }
   }
 
   Loaded { engine, layout: contents.layout }
