@@ -18,16 +18,31 @@ fn last_tick(op: Edit) -> Int {
   }
 }
 
+// A `missing --ack`, which came after its browser had made edits through the tick `made`.
+data Call { name: Name, have: List<Id>, made: Int }
+
 // What the engine should make of the edits that have arrived. It isn't told who is enrolled, or of
 // compaction, so its text can't depend on those.
-data Model { applied: List<Edit> = [], held: List<Edit> = [], replica: Replica = Replica {} }
+data Model {
+  applied: List<Edit> = [],
+  held: List<Edit> = [],
+  calls: List<Call> = [],
+  replica: Replica = Replica {},
+}
 
 fn Model.reached(self, name: Str) -> Int {
   @applied.last_where(op => op.id.browser == name).map(last_tick) else 0
 }
 
-fn Model.has_acked(self, name: Str, id: Id) -> Bool {
-  id.browser == name or @applied.any(op => {
+// A call counts only if it was made before any edit of the browser's that's later than `through`.
+fn Model.has_acked(self, name: Str, id: Id, through: Int) -> Bool {
+  has_called = @calls.any(call => {
+    call.name == name
+      and call.have.any(last => last.browser == id.browser and last.tick >= id.tick)
+      and call.made <= through
+  })
+
+  id.browser == name or has_called or @applied.any(op => {
     op.id.browser == name
       and op.seen.any(seen => seen.browser == id.browser and seen.tick >= id.tick)
   })
@@ -50,7 +65,7 @@ fn Model.is_void(self, op: Edit) -> Bool {
   op.body.value is :insert(Insert { after: some(after), .. })
     and not @replica.letters.any(letter => {
       letter.id == after
-        and not letter.deleted_by.any(deletion => @has_acked(op.id.browser, deletion))
+        and not letter.deleted_by.any(deletion => @has_acked(op.id.browser, deletion, op.prev))
     })
 }
 
@@ -179,7 +194,18 @@ fn Checked.send(edit self, op: Edit, is_careless: Bool) {
   expect @deliver(op) or is_careless or @retired.has(op.id.browser)
 }
 
-fn Checked.is_settled(self, id: Id) -> Bool { @enrolled.all(name => @expected.has_acked(name, id)) }
+fn Checked.acknowledge(edit self, edit browser: Browser) {
+  (name, have) = (browser.name, browser.have())
+  @engine.acknowledge(name, have)
+  call = Call { name, have, made: browser.view.reached(name) }
+  @expected.calls.push(call)
+  browser.view.calls.push(call)
+  expect @engine.lacking(name, []) == @engine.lacking(name, have)
+}
+
+fn Checked.is_settled(self, id: Id) -> Bool {
+  @enrolled.all(name => @expected.has_acked(name, id, @expected.reached(name)))
+}
 
 fn Checked.compact(edit self) {
   @engine.compact()
@@ -215,7 +241,7 @@ fn Checked.join(edit self, name: Name) -> Browser {
 }
 
 // Returns the store, once all that was sent has arrived and each browser has its text.
-fn session(edit rng: random.Rng, is_careless: Bool) -> Checked {
+fn session(edit rng: random.Rng, is_careless: Bool, has_calls: Bool = false) -> Checked {
   var store = Checked {}, made = List<Edit>(), in_flight = List<Edit>()
   var absent = copy names[1 + rng.below(names.size)..]
   var browsers = names[..names.size - absent.size].map(name => store.join(name))
@@ -227,6 +253,7 @@ fn session(edit rng: random.Rng, is_careless: Bool) -> Checked {
     }
 
     edit browser = browsers[rng.below(browsers.size)]
+    if has_calls and rng.chance(0.3) { store.acknowledge(edit browser) }
     match rng.below(14) {
       0..=3 => {
         op = if rng.chance(0.2) {
@@ -288,6 +315,20 @@ test "order, repeats and compaction change nothing, and exactly the right charac
   if store.late.is_empty() or other.purged == store.purged {
     expect other.engine.document.to_runs() == store.engine.document.to_runs()
   }
+}
+
+test "acknowledging by missing purges exactly the right characters, and costs nobody their typing" {
+  set_time_limit(120s)
+  seed = each(800..1000)
+  var rng = random.new(seed)
+  is_careless = seed % 4 == 0
+  var store = session(edit rng, is_careless, has_calls: true)
+  store.compact()
+  if is_careless { return }
+
+  var without_calls = Model {}
+  for op in store.expected.applied { without_calls.receive(op) }
+  expect store.engine.document.text() == without_calls.replica.text()
 }
 
 test "the same edits give the same text, however late browsers enroll and however soon they retire" {

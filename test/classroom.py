@@ -2,7 +2,7 @@
 """Random lessons against the built program, with browsers that follow only what README.md says.
 
 Browsers join late, go offline even in the middle of catching up, and are retired, while the store
-is compacted at random.
+is compacted at random. In half of the lessons, they acknowledge each time that they catch up.
 """
 import json
 import os
@@ -34,8 +34,8 @@ def chars_of(first_id, text, is_deleted=False):
 
 
 class Browser:
-    def __init__(self, store, name, limit=None):
-        self.store, self.name = store, name
+    def __init__(self, store, name, flags, limit=None):
+        self.store, self.name, self.flags = store, name, flags
         self.chars, self.ticks, self.own_edits, self.outbox = [], {}, [], []
         run(store, "enroll", name)
         self.catch_up(limit)
@@ -87,7 +87,7 @@ class Browser:
 
     def catch_up(self, limit=None):
         have = [f"--have={id}" for id in self.have()]
-        for line in run(self.store, "missing", self.name, *have).splitlines()[:limit]:
+        for line in run(self.store, "missing", self.name, *have, *self.flags).splitlines()[:limit]:
             message = json.loads(line)
             (self.load if message["type"] == "snapshot" else self.apply)(message)
         assert limit or self.outbox or self.text() == run(self.store, "text")
@@ -127,14 +127,14 @@ class Browser:
         assert json.loads(run(self.store, "apply", edits=batch))["void"] == []
 
 
-def lesson(seed):
+def lesson(seed, flags):
     rng, store = random.Random(seed), f"lesson{seed}"
     run(store, "init")
-    browsers = [Browser(store, "tutor"), Browser(store, "student")]
+    browsers = [Browser(store, "tutor", flags), Browser(store, "student", flags)]
     for step in range(1, 400):
         browser, choice = rng.choice(browsers), rng.random()
         if step % 90 == 0:
-            browsers.append(Browser(store, f"late{step}", rng.choice([None, 1, 5])))
+            browsers.append(Browser(store, f"late{step}", flags, rng.choice([None, 1, 5])))
         elif step % 160 == 0:
             run(store, "retire", browser.name, "--drop-held")
             browsers.remove(browser)
@@ -153,8 +153,11 @@ def lesson(seed):
         browser.send(rng, len(browser.outbox))
     for browser in browsers:
         browser.catch_up()
-        browser.make("ack", [])
-        browser.send(rng, 1)
+        if flags:
+            browser.catch_up()
+        else:
+            browser.make("ack", [])
+            browser.send(rng, 1)
 
     run(store, "compact")
     status = json.loads(run(store, "status"))
@@ -163,4 +166,5 @@ def lesson(seed):
 
 
 for seed in range(8):
-    lesson(seed)
+    lesson(seed, [])
+    lesson(seed + 8, ["--ack"])

@@ -3,6 +3,7 @@
 import json
 import os
 import random
+import shutil
 import subprocess
 import time
 
@@ -69,7 +70,17 @@ run("doc", "apply", edits=acks)
 run("doc", "compact")
 assert json.loads(run("doc", "status"))["deleted"] == sum(edit["type"] == "delete" for edit in edits)
 
+# The absent browser needn't be retired, if it says what it has. Saying so again writes nothing.
+shutil.copytree("doc", "watched")
+have = [f"--have={id}" for id in seen]
+assert run("watched", "missing", "absent", *have, "--ack") == run("doc", "missing", "absent", *have)
+size = os.path.getsize("watched/journal")
+run("watched", "missing", "absent", *have, "--ack")
+assert os.path.getsize("watched/journal") == size
+run("watched", "compact")
+
 run("doc", "retire", "absent")
+assert run("watched", "snapshot") == run("doc", "snapshot")
 assert json.loads(run("doc", "status"))["deleted"] == 0
 assert run("doc", "text") == expected
 assert os.path.getsize("doc/journal") < 3 * len(expected)
