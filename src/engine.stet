@@ -4,7 +4,7 @@ import ./document { Document }
 import ./edits { Edit }
 import ./held { Held }
 import ./history { History }
-import ./ids { Id, Name, Version }
+import ./ids { Id, Name, Tick, Version, max_tick }
 import ./letters { edited, has_unique_ids, purged, unranked, visible }
 import ./roster { Roster }
 import ./runs { Run }
@@ -178,6 +178,53 @@ fn Engine.admit(edit self, op: Edit, edit receipt: Receipt) {
 // may follow a character whose deletion this acknowledges, so it doesn't count until they're
 // applied.
 pub fn Engine.acknowledge(edit self, name: Name, have: [Id]) {
+  claim succeeds
+    == ((old @roster).enrolled.has(name) and every id in have {
+      id.browser == name
+        or ((old @roster).has_ever_enrolled(id.browser) and (old @roster).applied.has(id))
+    })
+
+  claim if fails { identical(self, old self) }
+
+  // It isn't an edit, and is for this browser alone.
+  claim identical(@roster.applied, (old @roster).applied) and identical(@held, old @held)
+  claim every other: Name {
+    other == name or identical(@roster.enrolled.get(other), (old @roster).enrolled.get(other))
+  }
+
+  // It records exactly what `have` says, and takes nothing back.
+  claim if succeeds {
+    every id: Id {
+      @roster.acks_by(name, max_tick, id)
+        == ((old @roster).acks_by(name, max_tick, id) or any last in have { last.covers(id) })
+    }
+  }
+
+  claim every id: Id {
+    @roster.has_acked(name, id) or not (old @roster).has_acked(name, id)
+  }
+
+  // Nothing more will count while an edit that it says it has made, or that's held, isn't applied.
+  spec reached = (old @roster).applied.tick_of(name)
+  claim every tick: Tick {
+    if tick >= reached
+        and ((old @held).last_tick(name) > tick
+          or any own in have { own.browser == name and own.tick > tick }) {
+      every id: Id {
+        @roster.acks_by(name, tick, id) == (old @roster).acks_by(name, tick, id)
+      }
+    }
+  }
+
+  // With nothing to wait for, it counts at once.
+  spec is_due = (old @held).last_tick(name) <= reached
+    and (every id in have { (old @roster).applied.has(id) })
+    and (old @roster).enrolled.get(name) is some(browser)
+    and browser.early.is_empty()
+  claim if succeeds and is_due {
+    every id in have { @roster.has_acked(name, id) }
+  }
+
   if not @roster.enrolled.has(name) { fail @why_not_enrolled(name) }
   for id in have {
     if not @roster.has_ever_enrolled(id.browser) { fail Refusal.acks_stranger(id) }

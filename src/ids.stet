@@ -82,6 +82,11 @@ pub Version is StandIn {
 
 // Returns the least version that has all of these.
 pub fn Version.of(ids: [Id]) -> Version {
+  claim every name: Name {
+    result.tick_of(name) == 0
+      or any id in ids { id.covers(Id { tick: result.tick_of(name), browser: name }) }
+  }
+
   var version = Version {}
   version.include_all(ids)
   version

@@ -2,7 +2,7 @@
 // That decides when an edit may be applied, and when a deleted character may be purged.
 import json { Json }
 import ./edits { Edit }
-import ./ids { Id, Name, Tick, Version }
+import ./ids { Id, Name, Tick, Version, max_tick }
 
 // An acknowledgement that came ahead of its browser's edits through the tick `after`.
 pub data EarlyAck { after: Tick, have: Version }
@@ -17,9 +17,23 @@ pub Browser is Json { omits_defaults = true }
 
 // Returns all that it has said that it has, even if that doesn't count for a purge yet.
 pub fn Browser.reported(self) -> Version {
+  claim every id: Id { result.has(id) == @acks_by(max_tick, id) }
+
   var reported = copy @acked
-  for each in @early { reported.include_all(each.have.latest()) }
+  for at, each in @early {
+    invariant every id: Id {
+      reported.has(id) == (@acked.has(id) or any done in @early[..at] { done.have.has(id) })
+    }
+
+    reported.include_all(each.have.latest())
+  }
+
   reported
+}
+
+// Returns true if `id` may count as acknowledged once its own edits are applied through `tick`.
+pub spec fn Browser.acks_by(self, tick: Int, id: Id) -> Bool {
+  @acked.has(id) or any each in @early { each.after <= tick and each.have.has(id) }
 }
 
 pub type Roster {
@@ -69,6 +83,10 @@ pub fn Roster.has_acked(self, name: Name, id: Id) -> Bool {
   @enrolled.get(name) is some(browser) and browser.acked.has(id)
 }
 
+pub spec fn Roster.acks_by(self, name: Name, tick: Int, id: Id) -> Bool {
+  @enrolled.get(name) is some(browser) and browser.acks_by(tick, id)
+}
+
 // Returns true if all of the browser's edits from here on were made knowing of this one.
 pub fn Roster.knows(self, name: Name, id: Id) -> Bool {
   @has_acked(name, id) or (@enrolled.get(name) is some(browser) and browser.joined_at.has(id))
@@ -99,7 +117,11 @@ pub fn Roster.record(edit self, op: Edit) {
     }
   }
 
-  // A purge still waits for the same browsers.
+  // A purge still waits for the same browsers, and an early acknowledgement for the same edits.
+  claim every name: Name {
+    identical(@enrolled.get(name)?.early, (old @enrolled).get(name)?.early)
+  }
+
   claim every name: Name { @enrolled.has(name) == (old @enrolled).has(name) }
 
   @applied.include(op.last())
@@ -111,6 +133,8 @@ pub fn Roster.record(edit self, op: Edit) {
 // Takes an acknowledgement that isn't an edit. It counts once its browser's edits are applied
 // through the tick `made`, and never ahead of one that's already waiting.
 pub fn Roster.acknowledge(edit self, name: Name, have: [Id], made: Tick) {
+  proved require @enrolled.has(name)
+
   edit browser = @enrolled.get(name) else panic("an acknowledging browser is enrolled")
   if edit browser.early.last() is some(last) and made <= last.after {
     last.have.include_all(have)
@@ -123,8 +147,32 @@ pub fn Roster.acknowledge(edit self, name: Name, have: [Id], made: Tick) {
 
 // Counts the browser's early acknowledgements that have no edit left to wait for.
 pub fn Roster.release_acks(edit self, name: Name) {
+  spec reached = (old @applied).tick_of(name)
+  claim identical(@applied, old @applied)
+  claim every other: Name { @enrolled.has(other) == (old @enrolled).has(other) }
+  claim every other: Name {
+    other == name or identical(@enrolled.get(other), (old @enrolled).get(other))
+  }
+
+  // None is lost, made up or taken back, and none counts ahead of an edit that it waits for.
+  claim every tick: Tick {
+    every id: Id {
+      tick < reached or @acks_by(name, tick, id) == (old self).acks_by(name, tick, id)
+    }
+  }
+
+  claim every id: Id { @has_acked(name, id) or not (old self).has_acked(name, id) }
+
   edit browser = @enrolled.get(name) else panic("an applied edit's browser is enrolled")
   while browser.early.first() is some(first) and first.after <= @applied.tick_of(name) {
+    invariant every tick: Tick {
+      every id: Id {
+        tick < reached or browser.acks_by(tick, id) == (old self).acks_by(name, tick, id)
+      }
+    }
+
+    invariant every id: Id { browser.acked.has(id) or not (old self).has_acked(name, id) }
+
     due = browser.early.remove(0)
     browser.acked.include_all(due.have.latest())
   }

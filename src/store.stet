@@ -77,6 +77,13 @@ pub fn acknowledge<E>(
   have: List<Id>,
   report: fn(Engine) -> Text fails E,
 ) -> Text {
+  // Just this acknowledgement is logged, once the engine has taken it. If it was already in the
+  // journal, that's on the disk.
+  claim if succeeds { journal.recover returned _ }
+  claim before save(_, _, batch) {
+    batch == Batch { ack: Ack { browser, have } } and Engine.acknowledge returned _
+  }
+
   _lock = lock(folder, shared: false)
   journal.recover(folder)
   var loaded = load(folder)
@@ -92,6 +99,9 @@ pub fn acknowledge<E>(
 
 // The engine has already taken the batch.
 fn save(folder: Path, take loaded: Loaded, batch: Batch) {
+  claim if succeeds { journal.append returned _ or journal.seal returned _ }
+  claim before journal.append(_, _, logged) { logged == json.encode(batch).bytes }
+
   record = json.encode(batch)
   if is_seal_due(loaded.layout, record.size) {
     seal(folder, take loaded.engine)
