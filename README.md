@@ -28,12 +28,12 @@ A store for the edits that several browsers make to one text, online or off. It 
 | `retire NAME [--drop-held]` | Stops waiting for a browser that won't come back. If it has held edits, the flag is needed, and discards them. |
 | `apply` | Stores the edits on standard input, one to a line: all of them, or none. It's safe to send them again, however their keystrokes are packed. |
 | `text` | Prints the current text. |
-| `missing NAME [--have ID]…` | Prints the edits that the browser hasn't acknowledged, in causal order. `--have ann:7` leaves out Ann's up to there. One-character deletes are joined into erases, each as long as it can be, from the first that's lacking. A newcomer gets a snapshot instead, if the edits no longer go back far enough. |
+| `missing NAME [--have ID]… [--ack]` | Prints the edits that the browser hasn't acknowledged, in causal order. `--have ann:7` leaves out Ann's up to there. One-character deletes are joined into erases, each as long as it can be, from the first that's lacking. A newcomer gets a snapshot instead, if the edits no longer go back far enough. `--ack` prints the same, and also records each `--have` as acknowledged. |
 | `snapshot` | Prints the runs, and the last ID from each browser that they include. |
 | `status` | Prints counts of characters, runs and held edits, and what each browser has acknowledged. |
 | `compact` | Purges what it can, seals a snapshot and empties the log. |
 
-It exits with 1 for a refused edit or browser, 2 for a wrong command line, and 3 if the store is missing or damaged or the disk fails. After a disk failure or a crash, a batch may or may not be stored, so send it again. Commands can run at the same time.
+It exits with 1 for a refused edit, acknowledgement or browser, 2 for a wrong command line, and 3 if the store is missing or damaged or the disk fails. After a disk failure or a crash, a batch or an `--ack` may or may not be stored, so send it again. Commands can run at the same time.
 
 ## What a browser does
 An ID such as `ann:7` is a browser's name and a *tick*, from 1 to 2^53 − 1. IDs are compared by tick, and then by name. An insert uses one tick for each Unicode scalar value, starting at its `id`, and those are the characters' permanent IDs. An erase uses one for each ID from `from` through `to`. Any other edit uses one.
@@ -64,10 +64,21 @@ Each keystroke is a deletion of its own, so a `seen` or `--have` inside an erase
 - **To send keystrokes again,** pack them as you like. Those that are stored, applied or held, stand. Each unbroken stretch of new ones is taken and counted as an edit, and if none is new, the edit is one duplicate. If any differs from the stored one, it's a conflict. `seen` is never compared. Nor are the keystrokes that compaction has forgotten, which it does once everyone has acknowledged them: those are taken to agree, so a difference there goes unnoticed.
 - **To start,** enroll, and then ask what's `missing`. After loading a snapshot, apply again any of your own edits or keystrokes that it doesn't include. Text from before you enrolled may have characters that were purged since, and an insert after one is refused.
 
-## The files
-`DIR/journal` has a snapshot and then a line for each batch, all with checksums. `DIR/writing` marks an unfinished write, which the next one puts right, so don't remove it. Each command reads the whole journal. Applying 300,000 keystrokes from 30 browsers takes about a second, and a later command about a tenth of that. An insert walks past the concurrent runs at its own place, so two browsers that each put 30,000 separate runs at one place take 8 seconds. A delete or an erase visits each run in its ranges, even one that's already deleted. An edit that's sent again is compared with each held edit that it overlaps.
+### Acknowledging without an edit
+A browser that never acknowledges stops all purging. One that only watches should add `--ack` when it asks what's missing, and any enrolled browser may:
 
-After `compact`, 10,000 backspaces through one run add under 1 KB. Erased characters that a second browser deletes too take a run each until they're purged. An older store gives the packed answers at once, and shrinks at its next compaction. Don't use an older build on a store that this one has written to, since it can't read an erase, and ignores `step`.
+    editlog lesson missing tutor --have ann:15 --have bob:17 --ack
+
+- **Give the last ID that you've applied from each browser.** That acknowledges it and all that its browser did before, as a `seen` does, for purging, `status` and later `missing` calls. What the call prints isn't acknowledged until you name it in a later one.
+- **Give your own last ID too, even if you haven't sent that edit,** and take all of the IDs at one moment. If yours isn't applied yet, or you have held edits, the call succeeds and counts for `missing`, but for purging and `status` it waits for those edits. If you leave it out, an unsent insert after a character that someone deleted may be void.
+- **Nothing is taken back.** The highest `--have` for a browser counts, and a call with nothing new writes nothing. That goes for your own ID too, so later calls wait for it. If you drop an edit that you've named, as after a refusal, send an `ack` with at least that tick.
+- **It isn't an edit.** It uses no tick, and other browsers are never sent it.
+- **It's refused** if a `--have` names a browser that was never enrolled, or another browser's tick beyond its last applied one. Then no edit is printed and nothing is recorded, and the error gives that ID.
+
+## The files
+`DIR/journal` has a snapshot and then a line for each batch or `--ack`, all with checksums. `DIR/writing` marks an unfinished write, which the next one puts right, so don't remove it. Each command reads the whole journal. Applying 300,000 keystrokes from 30 browsers takes about a second, and a later command about a tenth of that. An insert walks past the concurrent runs at its own place, so two browsers that each put 30,000 separate runs at one place take 8 seconds. A delete or an erase visits each run in its ranges, even one that's already deleted. An edit that's sent again is compared with each held edit that it overlaps.
+
+After `compact`, 10,000 backspaces through one run add under 1 KB. Erased characters that a second browser deletes too take a run each until they're purged. An older store gives the packed answers at once, and shrinks at its next compaction. Don't use an older build on a store that this one has written to, since it may not be able to read an `--ack` or an erase, and may ignore `step`.
 
 ## What's proved, and what's tested
 src/letters.stet describes the text as a plain list of characters, and most claims are in its terms. `stet prove --list-claims` lists them. They're about calls that return, and the numbers here are those of the rules in NOTES.md.
@@ -81,13 +92,16 @@ src/letters.stet describes the text as a plain list of characters, and most clai
 - Only tested: that these rules give the same text in any order, and comparing an edit with the stored one. So are that an edit from a browser that enrolled after a purge either gives that text or is refused, and that nothing but that purge can keep it out for good. Random sessions, with late and retired browsers, are compared with a plain tree that never purges.
 - Only tested: that every new keystroke is taken and no held one is, that runs and erases are as long as they can be, and that packing changes neither the text, the snapshot nor what's `missing`. Random packings are compared with the same keystrokes sent one by one.
 
-**2, 3 and 8. Purging.**
+**2, 3, 8 and 10. Acknowledging and purging.**
 - Proved: a whole compaction in memory, including packing the runs and rebuilding the document, drops exactly the characters with a deletion of their own that every enrolled browser has acknowledged, even inside an erase, or none while a newcomer has yet to acknowledge an earlier purge. The rest keep their IDs, deletions and order, and the text, acknowledgements and held edits don't change.
-- Proved: an applied edit acknowledges exactly itself and its `seen`, for its own browser alone, and takes back no acknowledgement. Nothing else adds one, and a browser stays enrolled until it's the one that's retired.
+- Proved: an applied edit acknowledges exactly itself and its `seen`, for its own browser alone, and takes back no acknowledgement. Enrolling, retiring and compacting add none, and a browser stays enrolled until it's the one that's retired.
+- Proved: the engine refuses an `--ack` just when its browser isn't enrolled or a `--have` is one of those above, and is then unchanged. Otherwise it records exactly the `--have`s, for that browser alone, takes nothing back, and changes no character and no applied or held edit. With nothing to wait for, it counts at once.
+- Proved: an `--ack` is set to wait for the browser's own `--have`, and is neither released before that's applied nor lost as it's released.
+- Only tested: that it's released right after that edit, finding the last held edit for it to wait for, and that it waits for an earlier call's own `--have`.
 - Only tested: that the commands call for this, the record of earlier purges, and that writing a snapshot as JSON and reading it back loses nothing.
 
 **4. Waiting.**
-- Proved: an edit, and so an acknowledgement, counts as applied only after its browser's earlier edits, what it names and its `seen`. An accepted edit that overlaps nothing stored is applied at once if those are there. If they aren't, its arrival changes no character or acknowledgement. The same goes for each stretch that's taken from one that does overlap. A refused edit leaves the engine as it was.
+- Proved: an edit, and so its `seen`, counts as applied only after its browser's earlier edits, what it names and what it acknowledges. An accepted edit that overlaps nothing stored is applied at once if those are there. If they aren't, its arrival changes no character or acknowledgement. The same goes for each stretch that's taken from one that does overlap. A refused edit leaves the engine as it was.
 - Only tested: that a valid edit is accepted, and that a held one is kept and then released as soon as it can be.
 
 **5. Catching up.**
@@ -97,6 +111,7 @@ src/letters.stet describes the text as a plain list of characters, and most clai
 
 **6. Crashes.**
 - Proved: an append to the journal succeeds only after a sync, and a batch succeeds only after it's appended whole or there's a seal, unless all of it is reported as duplicates.
-- Only tested: that a seal includes the batch, that a batch survives kills, power cuts and disk failures whole or not at all, that concurrent commands take turns, and that damage is reported.
+- Proved: an `--ack` that's saved is the one that was given, and is appended or sealed in the same way.
+- Only tested: that an `--ack` is saved just when it has something new, that a seal includes the batch or the `--ack`, that either survives kills, power cuts and disk failures whole or not at all, that concurrent commands take turns, and that damage is reported.
 
 The form of each edit is checked as it's read. Browsers are trusted to use their own names.
