@@ -81,37 +81,42 @@ A browser that never acknowledges stops all purging. One that only watches shoul
 After `compact`, 10,000 backspaces through one run add under 1 KB. Erased characters that a second browser deletes too take a run each until they're purged. An older store gives the packed answers at once, and shrinks at its next compaction. Don't use an older build on a store that this one has written to, since it may not be able to read an `--ack` or an erase, and may ignore `step`.
 
 ## What's proved, and what's tested
-src/letters.stet describes the text as a plain list of characters, and most claims are in its terms. `stet prove --list-claims` lists them. They're about calls that return, and the numbers here are those of the rules in NOTES.md.
+The numbers here are those of the rules in NOTES.md. `stet prove --list-claims` lists the claims, and most are in terms of src/letters.stet, which describes the text as a plain list of characters. They're about calls that return.
+
+Apart from those under Crashes, the proofs are about the store in memory. It's only tested that each command reads its input, takes the proved steps and prints their answers, and that a snapshot is written and read back with nothing lost.
 
 **1 and 7. The same text.**
-- Proved: applying an edit does just what the rules above say, at any character, even inside a run, unless it's an insert that NOTES.md calls void, which changes no character. The text is the undeleted characters, in order. Enrolling and retiring change no character, and a newcomer is taken to know of no deletion.
-- Proved: a purge before an edit leaves the same characters and ranks as that purge would after it, if the edit's browser was enrolled at the purge.
-- Those proofs about edits need each character's ID to be unique and already applied. That's proved of a new engine and through each change to it, but isn't checked when a snapshot is read.
-- Proved: cutting an edit, or joining it to its browser's next, changes no keystroke. Whatever is taken from an edit that's sent again is a part of it, has no tick that was applied before it came, and has the `seen` only if it has the first keystroke.
-- Proved: an edit whose ticks have been applied counts as a duplicate, unless it's found to differ from the stored one.
-- Only tested: that these rules give the same text in any order, and comparing an edit with the stored one. So are that an edit from a browser that enrolled after a purge either gives that text or is refused, and that nothing but that purge can keep it out for good. Random sessions, with late and retired browsers, are compared with a plain tree that never purges.
+- Proved: applying an edit does just what "What a browser does" says, even inside a run. An insert that NOTES.md calls void changes no character. The text is the undeleted characters, in order.
+- Proved: purging before an edit leaves the same characters and ranks as purging after it, if the edit's browser was enrolled at the purge.
+- Those two need each character's ID to be unique and already applied. That's proved of a new store and through each change to it, but isn't checked when a snapshot is read.
+- Proved: enrolling and retiring change no character, apart from the compaction that follows. A newcomer is taken to know of no deletion.
+- Proved: cutting an edit, or joining it to its browser's next, changes no keystroke that types or deletes one character. That it leaves a delete of several characters alone is only tested.
+- Proved: when an edit is sent again, only parts of it that weren't yet applied are taken, and its `seen` goes only with its first keystroke. If all of its ticks were applied, it's a duplicate, unless it's found to differ from the stored one. That comparison is only tested.
+- Only tested: that any order of arrival gives the same text. An edit from a browser that enrolled after a purge gives that text too or is refused, and only that purge can keep it out for good. Random sessions, with late and retired browsers, are compared with a plain tree that never purges.
 - Only tested: that every new keystroke is taken and no held one is, that runs and erases are as long as they can be, and that packing changes neither the text, the snapshot nor what's `missing`. Random packings are compared with the same keystrokes sent one by one.
 
 **2, 3, 8 and 10. Acknowledging and purging.**
-- Proved: a whole compaction in memory, including packing the runs and rebuilding the document, drops exactly the characters with a deletion of their own that every enrolled browser has acknowledged, even inside an erase, or none while a newcomer has yet to acknowledge an earlier purge. The rest keep their IDs, deletions and order, and the text, acknowledgements and held edits don't change.
-- Proved: an applied edit acknowledges exactly itself and its `seen`, for its own browser alone, and takes back no acknowledgement. Enrolling, retiring and compacting add none, and a browser stays enrolled until it's the one that's retired.
-- Proved: the engine refuses an `--ack` just when its browser isn't enrolled or a `--have` is one of those above, and is then unchanged. Otherwise it records exactly the `--have`s, for that browser alone, takes nothing back, and changes no character and no applied or held edit. With nothing to wait for, it counts at once.
-- Proved: an `--ack` is set to wait for the browser's own `--have`, and is neither released before that's applied nor lost as it's released.
-- Only tested: that it's released right after that edit, finding the last held edit for it to wait for, and that it waits for an earlier call's own `--have`.
-- Only tested: that the commands call for this, the record of earlier purges, and that writing a snapshot as JSON and reading it back loses nothing.
+- Proved: compaction drops exactly the characters whose own deletion every enrolled browser has acknowledged, even inside an erase. The rest keep their IDs, deletions and order, and the text, acknowledgements and held edits don't change.
+- Proved: it drops none while a newcomer has yet to acknowledge a purge that's on record. That each purge is recorded is only tested.
+- Proved: recording an applied edit acknowledges exactly that edit and its `seen`, for its own browser alone, and takes nothing back. It's only tested that the rest of `apply` changes no acknowledgement, except by releasing an `--ack` that was waiting.
+- Proved: enrolling, retiring and compacting acknowledge nothing, and a browser stays enrolled until it's retired.
+- Proved: an `--ack` is refused just when its browser isn't enrolled, or a `--have` names a browser that never was, or another browser's tick that isn't applied. Nothing changes then. Otherwise it records exactly the `--have`s, for that browser alone, takes nothing back, and changes no character and no applied or held edit.
+- Proved: an `--ack` with nothing to wait for counts at once. One that names its browser's own unapplied edit is set to wait for it, and the step that releases it neither does so early nor loses it. This protects unsent typing only if the browser gives its own `--have`.
+- Only tested: that it's released right after that edit, and that it also waits for its browser's held edits and for an earlier call's own `--have`.
 
 **4. Waiting.**
-- Proved: an edit, and so its `seen`, counts as applied only after its browser's earlier edits, what it names and what it acknowledges. An accepted edit that overlaps nothing stored is applied at once if those are there. If they aren't, its arrival changes no character or acknowledgement. The same goes for each stretch that's taken from one that does overlap. A refused edit leaves the engine as it was.
-- Only tested: that a valid edit is accepted, and that a held one is kept and then released as soon as it can be.
+- Proved: an edit, and so its `seen`, is applied only after its browser's earlier edits, what it names and what it acknowledges.
+- Proved: an accepted edit is applied at once if those are there. If they aren't, it changes no character or acknowledgement yet. Where it overlaps stored edits, that goes for each stretch that's taken from it. A refused edit changes nothing.
+- Only tested: that a valid edit is accepted, finding the held edits that it overlaps, and that a held one is kept and then released as soon as it can be.
 
 **5. Catching up.**
-- Proved: each edit that's chosen for `missing` is its browser's next, and comes after each ID that it names, given what the returning browser has.
+- Proved: each edit that's chosen for `missing` is its browser's next, and comes after each ID that it names, starting from what the returning browser is taken to have.
 - Checked on every call: that putting them in that order leaves none waiting.
-- Only tested: that they're all that it lacks, that compaction forgets none of them, what's printed, and starting from a snapshot. test/classroom.py has a browser that follows the rules above.
+- Only tested: working out what it has, that the edits are all that it lacks and do what the applied ones did, that compaction forgets none of them, and starting from a snapshot. test/classroom.py has a browser that follows the rules above.
 
-**6. Crashes.**
-- Proved: an append to the journal succeeds only after a sync, and a batch succeeds only after it's appended whole or there's a seal, unless all of it is reported as duplicates.
-- Proved: an `--ack` that's saved is the one that was given, and is appended or sealed in the same way.
-- Only tested: that an `--ack` is saved just when it has something new, that a seal includes the batch or the `--ack`, that either survives kills, power cuts and disk failures whole or not at all, that concurrent commands take turns, and that damage is reported.
+**6 and 9. Crashes.**
+- Proved: `apply` succeeds only after it has passed the whole batch to the journal or sealed a snapshot, unless it reports all of the batch as duplicates. An `--ack` that's saved is the one that was given, and is saved in the same way. Each of those writes succeeds only after a sync.
+- Only tested: that the right bytes are written in the right place, that a sealed snapshot includes the batch or the `--ack`, and that an `--ack` is saved just when it has something new.
+- Only tested: that either survives kills, power cuts and disk failures whole or not at all, that two commands at once act as if one ran after the other, and that damage is reported.
 
 The form of each edit is checked as it's read. Browsers are trusted to use their own names.
