@@ -1,8 +1,7 @@
 # Notes
 
 ## Open questions about the spec
-- **What if `missing --ack` overtakes its browser's own edits?** Counting it at once could purge a character that one of them follows, and make that insert void, so rules 1 and 2 outrank the ticket. The call succeeds, is stored, and counts for later `missing` calls. For purging, void inserts and `status`'s `acked` it waits, as a held `ack` edit does. It waits until the browser's edits are applied through the highest own `--have` that it has given with the flag, and through any that were held when it called.
-- **What if a browser acknowledges a deletion by `--ack`, and then types after that character?** The insert is void, unless it overtakes the call, or the call has to wait for it. Then it stands, since a call has no tick to show which came first. So for such an insert, rule 1 holds only if it keeps its side of the call. A browser that types only after visible characters never meets this.
+None.
 
 ## Rules that must always hold
 1. The same edits give exactly the same text, whatever order they arrive in, however often they're sent, and whenever compaction happens. A late browser's insert may be refused instead, as below.
@@ -38,6 +37,8 @@
 - `missing` leaves out held edits, the browser's own, and each edit's `seen`. It joins consecutive typing into one insert.
 - If an erase that `missing` joined would wait for an edit that waits for it, it's cut where it has to wait. If several erases wait for each other, the one with the highest ID is cut.
 - A held erase's first keystrokes are duplicates if they're sent again by themselves, and stay held until the erase's `to` has come. So for keystrokes that are sent in several packings, rule 1 holds once they're all applied.
+- A `missing --ack` that overtakes its browser's own edits succeeds, is stored, and counts for later `missing` calls. For purging, void inserts and `status`'s `acked` it waits, as a held `ack` edit does. It waits until the browser's edits are applied through the highest own `--have` that it has given with the flag, and through any that were held when it called.
+- If a browser acknowledges a deletion by `--ack` and then types after that character, the insert is void, unless it overtakes the call, or the call has to wait for it. Then it stands, since a call has no tick to show which came first. So for such an insert, rule 1 holds only if it keeps its side of the call. A browser that types only after visible characters never meets this.
 - `missing --ack` may name a retired browser's applied edits. An acknowledgement that's waiting isn't counted in `held`, and retiring its browser discards it without `--drop-held`.
 - Held edits are kept and counted as they were taken, and are only packed once they're applied.
 - Compaction also happens at each `enroll` and `retire`, and when the log would outgrow both the snapshot and 64 KiB.
