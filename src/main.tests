@@ -1,4 +1,6 @@
 // These tests run the real main on a simulated machine.
+import io
+import sim
 import server/scenarios {
   CommandResult, check_all_or_nothing, check_concurrent, read_file, run_command, write_file,
 }
@@ -495,5 +497,47 @@ test "two acknowledgements at once are both kept" with scenarios {
       "doc missing bob --have ann:11 --have bob:12 --ack",
       reads: reads,
     )
+  })
+}
+
+const essay = `{"type":"insert","id":"cat:1","prev":0,"text":"essay"}`
+
+// No command takes this many file operations.
+const max_operations = 60
+
+// Pauses a command before one of its file operations while `meanwhile` runs. Returns none if it had
+// ended by then.
+fn interrupted(
+  arguments: Str,
+  input: Str,
+  operation: Int,
+  meanwhile: concurrent fn(),
+) -> CommandResult? {
+  (outcome, ran) = sim.pause_at_file_operation(
+    operation,
+    1m,
+    () => run_command(arguments, input: input),
+    _ => meanwhile(),
+  )
+  if operation == max_operations { expect ran is none }
+  if ran is none { none } else { outcome }
+}
+
+fn move(from: Path, to: Path) {
+  scenarios.main_host().run_function(() => io.rename(from, to) catch e { panic("{e}") })
+}
+
+test "archiving a lesson during its compaction doesn't cost the next lesson its text"
+    with scenarios {
+  operation = each(1..=max_operations)
+  with_store(() => {
+    expect output_of("next init") == "" and output_of("next enroll cat") == ""
+    _ = output_of("next apply", essay)
+    _ = interrupted("doc compact", "", operation, () => {
+      move("doc", "archive")
+      move("next", "doc")
+    }) else return
+
+    expect output_of("doc text") == "essay" and output_of("archive text") == "hello world"
   })
 }
