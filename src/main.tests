@@ -1,4 +1,5 @@
 // These tests run the real main on a simulated machine.
+import file_details
 import io
 import sim
 import server/scenarios {
@@ -22,7 +23,9 @@ fn failure(exit_code: u8, message: Str) -> CommandResult {
 
 fn lines(each_line: [Str]) -> Text { each_line.map(line => "{line}\n").join("") }
 
-fn journal_text() -> Text { read_file("doc/journal") else panic("there's a journal") }
+fn journal_text(store: Str = "doc") -> Text {
+  read_file("{store}/journal") else panic("there's a journal")
+}
 
 // Runs a test with a store named doc, in which Ann has typed "hello world", and Bob is enrolled.
 fn with_store(scene: fn()) {
@@ -539,5 +542,63 @@ test "archiving a lesson during its compaction doesn't cost the next lesson its 
     }) else return
 
     expect output_of("doc text") == "essay" and output_of("archive text") == "hello world"
+  })
+}
+
+fn link(target: Path, at: Path) {
+  scenarios.main_host().run_function(() => {
+    file_details.make_symlink(target, at) catch e { panic("{e}") }
+  })
+}
+
+// Each way to use the store in `with_store`.
+table Use | arguments: Str                   | input: Str {
+  init    | "init"                           | ""
+  enroll  | "enroll cy"                      | ""
+  retire  | "retire bob"                     | ""
+  compact | "compact"                        | ""
+  apply   | "apply"                          | exclaim
+  ack     | "missing bob --have ann:5 --ack" | ""
+  missing | "missing bob"                    | ""
+}
+
+test "whenever its folder is replaced, a command works wholly on one store and leaves the other"
+    with scenarios {
+  set_time_limit(120s)
+  (command, is_linked, was_killed) = (each(Use.all), each(false, true), each(false, true))
+  with_store(() => {
+    first = journal_text()
+    _ = output_of("doc apply", trim)
+    second = journal_text()
+
+    // The folders named alone show what the command does to each store if nothing disturbs it.
+    var printed = List<Text>()
+    for (name, saved) in [("first", first), ("second", second)] {
+      write_file("alone_{name}/journal", saved)
+      printed.push(output_of("alone_{name} {command.arguments}", command.input))
+    }
+
+    for operation in 1..=max_operations {
+      (lesson, one, other) = ("lesson{operation}", "first{operation}", "second{operation}")
+      write_file("{one}/journal", first)
+      write_file("{other}/journal", second)
+      if was_killed { write_file("{one}/writing", "") }
+      if is_linked { link("./{one}", "./{lesson}") } else { move("./{one}", "./{lesson}") }
+      outcome = interrupted("{lesson} {command.arguments}", command.input, operation, () => {
+        if is_linked {
+          link("./{other}", "link")
+          move("link", "./{lesson}")
+        } else {
+          move("./{lesson}", "./{one}")
+          move("./{other}", "./{lesson}")
+        }
+      }) else break
+
+      expect outcome.exit_code == 0
+      found = (outcome.stdout, journal_text(one), journal_text(lesson))
+      expect found == (printed[0], journal_text("alone_first"), second)
+        or found == (printed[1], first, journal_text("alone_second"))
+      expect read_file("{lesson}/writing") is none
+    }
   })
 }
