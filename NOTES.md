@@ -14,6 +14,7 @@ None.
 8. A character is never purged on the strength of a neighbouring keystroke: everyone must have acknowledged its own deletion.
 9. Once `missing --ack` has succeeded, no crash or power cut loses what it recorded.
 10. A call acknowledges for the asking browser alone, and never more than its `--have`s say.
+11. A command never changes a store other than the one that it read, and what it reports as stored is in that one.
 
 ## Other rules
 - An insert after a character whose deletion its browser has acknowledged is *void*, purged or not: it uses up its IDs, adds no text, and is reported.
@@ -43,4 +44,5 @@ None.
 - Held edits are kept and counted as they were taken, and are only packed once they're applied.
 - Compaction also happens at each `enroll` and `retire`, and when the log would outgrow both the snapshot and 64 KiB.
 - `init` checks a store that's already there, and refuses a folder whose `journal` or `writing` is some other file.
+- DIR may be a link, but its `journal` may not.
 - A damaged journal is never repaired or overwritten. One that has lost whole lines from its end can't be told from an older one.

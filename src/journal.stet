@@ -54,70 +54,70 @@ fn parse(bytes: [u8], torn_from: Size?) -> Contents {
   Contents { snapshot, records, layout: Layout { log_start: frame_size(snapshot), end } }
 }
 
-fn journal_in(folder: Path) -> Path { "{folder}/journal" }
-fn marker_in(folder: Path) -> Path { "{folder}/writing" }
+const journal_name = "journal"
+const marker_name = "writing"
 
-pub fn exists(folder: Path) -> Bool { io.exists(journal_in(folder)) }
+pub fn exists(folder: io.Folder) -> Bool { folder.exists(journal_name) }
 
-pub fn read<T: Owned, E>(folder: Path, replay: fn(Contents) -> T fails E) -> T {
-  bytes = io.read(journal_in(folder))
+pub fn read<T: Owned, E>(folder: io.Folder, replay: fn(Contents) -> T fails E) -> T {
+  bytes = folder.read(journal_name)
   replay(parse(bytes, unfinished_append(folder)))
 }
 
 // Puts right an interrupted write, so call it before any other. It copies the whole frames to a new
 // file, since bytes whose sync failed can still be read, but may never reach the disk.
-pub fn recover(folder: Path) {
-  if not io.exists(marker_in(folder)) { return }
-  bytes = io.read(journal_in(folder))
+pub fn recover(folder: io.Folder) {
+  if not folder.exists(marker_name) { return }
+  bytes = folder.read(journal_name)
   end = parse(bytes, unfinished_append(folder)).layout.end
-  io.save(journal_in(folder), bytes[..end])
-  io.remove(marker_in(folder))
+  folder.save(journal_name, bytes[..end])
+  folder.remove(marker_name)
 }
 
 // The folder may have other files, so a marker is only replaced if an interrupted seal left it.
-pub fn create(folder: Path, snapshot: [u8]) {
+pub fn create(folder: io.Folder, snapshot: [u8]) {
   if read_marker(folder) is some(marker) and not marker.is_empty() and marker != frame("") {
-    fail io.error(marker_in(folder), :exists)
+    fail folder.error(marker_name, :exists)
   }
 
   seal(folder, snapshot)
 }
 
 // Replaces the journal with one that has this snapshot and an empty log.
-pub fn seal(folder: Path, snapshot: [u8]) {
-  claim if succeeds { io.save(_, _, true) returned _ }
+pub fn seal(folder: io.Folder, snapshot: [u8]) {
+  claim if succeeds { io.Folder.save(_, _, _, _, true) returned _ }
 
-  while_marked(folder, "", () => io.save(journal_in(folder), frame(snapshot)))
+  while_marked(folder, "", () => folder.save(journal_name, frame(snapshot)))
 }
 
-pub fn append(folder: Path, layout: Layout, record: [u8]) {
+pub fn append(folder: io.Folder, layout: Layout, record: [u8]) {
   claim if succeeds { io.File.write_at returned _ }
   claim if succeeds {
     after io.File.write_at(_, _, _) returned _ { io.File.sync returned _ }
   }
 
-  file = io.open_to_write(journal_in(folder), create: false)
+  file = folder.open_to_write(journal_name, create: false)
   while_marked(folder, "{layout.end}", () => {
     file.write_at(layout.end, frame(record))
     file.sync()
   })
 }
 
-fn while_marked(folder: Path, marker: Str, write: fn() fails io.Error) {
-  io.save(marker_in(folder), frame(marker))
+fn while_marked(folder: io.Folder, marker: Str, write: fn() fails io.Error) {
+  folder.save(marker_name, frame(marker))
   write()
 
   // This is durable, or a power cut could make a stored record look like an unfinished one.
-  io.remove(marker_in(folder))
+  folder.remove(marker_name)
 }
 
-fn read_marker(folder: Path) -> List<u8>? {
-  io.read(marker_in(folder)) catch io.Error { reason: :missing, .. } { return none }
+fn read_marker(folder: io.Folder) -> List<u8>? {
+  folder.read(marker_name) catch io.Error { reason: :missing, .. } { return none }
 }
 
 // Returns where an interrupted append began. Earlier builds left the marker empty, so theirs may
 // have begun anywhere.
-fn unfinished_append(folder: Path) -> Size? {
+fn unfinished_append(folder: io.Folder) -> Size? {
   marker = try read_marker(folder)
   if marker.is_empty() { return 0 }
   digits = try first_payload(marker)

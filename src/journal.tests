@@ -10,16 +10,16 @@ fn records_in(bytes: [u8], may_be_torn: Bool) -> List<Text> {
 
 test "records are added after the snapshot, and a new snapshot empties the log"
     with Fs, Disk, FileInfo, FileControl = FakeDisk.new() {
-  io.make_folders("doc")
-  seal("doc", "snap")
+  folder = io.Folder.open_or_create("doc")
+  seal(folder, "snap")
   for record in ["one", "two"] {
-    append("doc", read("doc", contents => contents.layout), record)
+    append(folder, read(folder, contents => contents.layout), record)
   }
 
   expect io.read("doc/journal") == sample()
   expect records_in(sample(), may_be_torn: false) == ["one", "two"]
 
-  seal("doc", "123456789")
+  seal(folder, "123456789")
   expect io.read_text("doc/journal") == "\u{1e}e3069283123456789\n"
 }
 
@@ -46,15 +46,15 @@ test "any changed bit is damage, except in the last record after a crash" {
 
 test "wherever the power fails, later damage to what had been stored is reported and left alone"
     with Fs, Disk, FileInfo, FileControl = FakeDisk.new() {
-  io.make_folders("doc")
+  folder = io.Folder.open_or_create("doc")
   io.save("doc/journal", sample())
   var stored_size = 40
   Disk.power_loss_after = each(0..30)
   {
     if each(false, true) {
-      seal("doc", "snap")
+      seal(folder, "snap")
     } else {
-      append("doc", read("doc", contents => contents.layout), "six")
+      append(folder, read(folder, contents => contents.layout), "six")
       stored_size = 53
     }
   } catch _ {}
@@ -64,7 +64,8 @@ test "wherever the power fails, later damage to what had been stored is reported
   end = min(stored_size, bytes.size)
   for edit byte in bytes[end - each(1, 14)..end] { byte = 0 }
   io.save("doc/journal", bytes)
-  expect read("doc", contents => contents.layout) fails Damaged { .. }
-  _ = recover("doc") catch Damaged(_) {}
+  reopened = io.Folder.open_to_edit("doc")
+  expect read(reopened, contents => contents.layout) fails Damaged { .. }
+  _ = recover(reopened) catch Damaged(_) {}
   expect io.read("doc/journal") == bytes
 }

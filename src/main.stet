@@ -88,14 +88,18 @@ fn run(folder: Path, command: Command) -> Text {
 fn main() -> u8 {
   // DIR may come to name another store at any moment. So it's looked up just once, and each file is
   // reached through the folder that was opened then.
-  claim io.Folder.open_to_read.calls.size
-    + io.Folder.open_to_edit.calls.size
-    + io.Folder.open_or_create.calls.size
-    <= 1
+  claim io.Folder.open_to_edit.calls.size <= 1
   claim never uses files except [
-    io.Folder.open_to_read, io.Folder.open_to_edit, io.Folder.open_or_create, io.Folder.lock,
-    io.Folder.exists, io.Folder.read, io.Folder.save, io.Folder.remove, io.Folder.open_to_write,
-    io.File.write_at, io.File.sync,
+    io.make_folders,
+    io.Folder.open_to_edit,
+    io.Folder.lock,
+    io.Folder.exists,
+    io.Folder.read,
+    io.Folder.save,
+    io.Folder.remove,
+    io.Folder.open_to_write,
+    io.File.write_at,
+    io.File.sync,
   ]
 
   options = cli.read<Options>("editlog") catch e { return cli.report(e) }

@@ -545,9 +545,11 @@ test "archiving a lesson during its compaction doesn't cost the next lesson its 
   })
 }
 
-fn link(target: Path, at: Path) {
+fn link(target: Str, at: Str) {
   scenarios.main_host().run_function(() => {
-    file_details.make_symlink(target, at) catch e { panic("{e}") }
+    file_details.make_symlink_below(io.Folder.open_to_edit("."), at, target) catch e {
+      panic("{e}")
+    }
   })
 }
 
@@ -583,10 +585,10 @@ test "whenever its folder is replaced, a command works wholly on one store and l
       write_file("{one}/journal", first)
       write_file("{other}/journal", second)
       if was_killed { write_file("{one}/writing", "") }
-      if is_linked { link("./{one}", "./{lesson}") } else { move("./{one}", "./{lesson}") }
+      if is_linked { link(one, lesson) } else { move("./{one}", "./{lesson}") }
       outcome = interrupted("{lesson} {command.arguments}", command.input, operation, () => {
         if is_linked {
-          link("./{other}", "link")
+          link(other, "link")
           move("link", "./{lesson}")
         } else {
           move("./{lesson}", "./{one}")
@@ -595,10 +597,24 @@ test "whenever its folder is replaced, a command works wholly on one store and l
       }) else break
 
       expect outcome.exit_code == 0
-      found = (outcome.stdout, journal_text(one), journal_text(lesson))
+      replacement = if is_linked { other } else { lesson }
+      found = (outcome.stdout, journal_text(one), journal_text(replacement))
       expect found == (printed[0], journal_text("alone_first"), second)
         or found == (printed[1], first, journal_text("alone_second"))
-      expect read_file("{lesson}/writing") is none
+      expect read_file("{replacement}/writing") is none
     }
+  })
+}
+
+test "a store that can't be written to can still be read" with scenarios {
+  with_store(() => {
+    if each(false, true) { write_file("doc/writing", "") }
+    scenarios.main_host().run_function(() => {
+      file_details.chmod("doc/journal", 0x124) catch e { panic("{e}") }
+      file_details.chmod("doc", 0x16d) catch e { panic("{e}") }
+    })
+
+    expect output_of("doc text") == "hello world"
+    expect run_command("doc apply", input: exclaim).exit_code == 3
   })
 }

@@ -1,5 +1,5 @@
 // An engine that's kept in a folder. Each record in its log is one batch of edits or one
-// acknowledgement, as it arrived.
+// acknowledgement, as it arrived. Each call opens the folder once, and stays with it if it's moved.
 import io
 import json { Json }
 import ./edits { Edit }
@@ -29,9 +29,10 @@ pub Unusable is Shown {
 data Loaded { engine: Engine, layout: Layout }
 
 // A store that's already there is only checked.
-pub fn create(folder: Path) {
-  io.make_folders(folder)
-  _lock = io.lock("{folder}/")
+pub fn create(path: Path) {
+  io.make_folders(path)
+  folder = io.Folder.open_to_edit(path)
+  _lock = folder.lock()
   if journal.exists(folder) {
     journal.recover(folder)
     _ = load(folder)
@@ -40,14 +41,15 @@ pub fn create(folder: Path) {
   }
 }
 
-pub fn read(folder: Path) -> Engine {
-  _lock = lock(folder, shared: true)
+pub fn read(path: Path) -> Engine {
+  folder = open(path)
+  _lock = folder.lock(shared: true)
   load(folder).engine
 }
 
 // Stores all of the edits, or none if one is refused. Returns how many edits are now held back,
 // too.
-pub fn receive(folder: Path, take edits: List<Edit>) -> (Receipt, Int) {
+pub fn receive(path: Path, take edits: List<Edit>) -> (Receipt, Int) {
   // Nothing is reported as stored until it's on the disk, even if it was already in the journal.
   claim if succeeds { journal.recover returned _ }
   claim if succeeds and result.0.duplicates != old edits.size {
@@ -58,7 +60,8 @@ pub fn receive(folder: Path, take edits: List<Edit>) -> (Receipt, Int) {
     logged == json.encode(Batch { edits: old edits }).bytes
   }
 
-  _lock = lock(folder, shared: false)
+  folder = open(path)
+  _lock = folder.lock()
   journal.recover(folder)
   var loaded = load(folder), receipt = Receipt {}
   for op in edits { loaded.engine.receive(op, edit receipt) }
@@ -72,7 +75,7 @@ pub fn receive(folder: Path, take edits: List<Edit>) -> (Receipt, Int) {
 // Stores a browser's acknowledgement, unless it says nothing new. Returns a report on the engine
 // from before that, since a seal may purge.
 pub fn acknowledge<E>(
-  folder: Path,
+  path: Path,
   browser: Name,
   have: List<Id>,
   report: fn(Engine) -> Text fails E,
@@ -84,7 +87,8 @@ pub fn acknowledge<E>(
     batch == Batch { ack: Ack { browser, have } } and Engine.acknowledge returned _
   }
 
-  _lock = lock(folder, shared: false)
+  folder = open(path)
+  _lock = folder.lock()
   journal.recover(folder)
   var loaded = load(folder)
   answer = report(loaded.engine)
@@ -98,7 +102,7 @@ pub fn acknowledge<E>(
 }
 
 // The engine has already taken the batch.
-fn save(folder: Path, take loaded: Loaded, batch: Batch) {
+fn save(folder: io.Folder, take loaded: Loaded, batch: Batch) {
   claim if succeeds { journal.append returned _ or journal.seal returned _ }
   claim before journal.append(_, _, logged) { logged == json.encode(batch).bytes }
 
@@ -111,8 +115,9 @@ fn save(folder: Path, take loaded: Loaded, batch: Batch) {
 }
 
 // Makes a change that the log has no record for, by sealing a snapshot that has it.
-pub fn reseal<E>(folder: Path, change: fn(edit Engine) fails E) {
-  _lock = lock(folder, shared: false)
+pub fn reseal<E>(path: Path, change: fn(edit Engine) fails E) {
+  folder = open(path)
+  _lock = folder.lock()
   journal.recover(folder)
   var loaded = load(folder)
   change(edit loaded.engine)
@@ -127,17 +132,21 @@ fn is_seal_due(layout: Layout, record_size: Size) -> Bool {
   layout.end - layout.log_start + record_size > max(layout.log_start, min_log_to_seal)
 }
 
-fn seal(folder: Path, take engine: Engine) {
+fn seal(folder: io.Folder, take engine: Engine) {
   engine.compact()
   journal.seal(folder, json.encode(engine))
 }
 
-fn lock(folder: Path, shared: Bool) -> io.Lock {
+fn open(path: Path) -> io.Folder {
+  folder = io.Folder.open_to_edit(path) catch io.Error { reason: :missing | :not_folder, .. } {
+    fail Unusable.missing
+  }
+
   if not journal.exists(folder) { fail Unusable.missing }
-  io.lock("{folder}/", shared: shared)
+  folder
 }
 
-fn load(folder: Path) -> Loaded {
+fn load(folder: io.Folder) -> Loaded {
   journal.read(folder, contents => replay(contents) catch e { fail Unusable.unreadable("{e}") })
 }
 
