@@ -618,3 +618,11 @@ test "a store that can't be written to can still be read" with scenarios {
     expect run_command("doc apply", input: exclaim).exit_code == 3
   })
 }
+
+test "somebody's file named writing isn't removed from a store" with scenarios {
+  with_store(() => {
+    write_file("doc/writing", "My holidays\n")
+    expect run_command("doc init") == failure(3, `"doc/writing": it already exists`)
+    expect read_file("doc/writing") == "My holidays\n"
+  })
+}
