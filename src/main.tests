@@ -2,6 +2,7 @@
 import file_details
 import io
 import sim
+import system
 import server/scenarios {
   CommandResult, check_all_or_nothing, check_concurrent, read_file, run_command, write_file,
 }
@@ -554,14 +555,16 @@ fn link(target: Str, at: Str) {
 }
 
 // Each way to use the store in `with_store`.
-table Use | arguments: Str                   | input: Str {
-  init    | "init"                           | ""
-  enroll  | "enroll cy"                      | ""
-  retire  | "retire bob"                     | ""
-  compact | "compact"                        | ""
-  apply   | "apply"                          | exclaim
-  ack     | "missing bob --have ann:5 --ack" | ""
-  missing | "missing bob"                    | ""
+table Use | writes: Bool | arguments: Str                   | input: Str {
+  init    | true         | "init"                           | ""
+  enroll  | true         | "enroll cy"                      | ""
+  retire  | true         | "retire bob"                     | ""
+  compact | true         | "compact"                        | ""
+  apply   | true         | "apply"                          | exclaim
+  resend  | true         | "apply"                          | hello
+  ack     | true         | "missing bob --have ann:5 --ack" | ""
+  old_ack | true         | "missing ann --have ann:5 --ack" | ""
+  missing | false        | "missing bob"                    | ""
 }
 
 test "whenever its folder is replaced, a command works wholly on one store and leaves the other"
@@ -624,5 +627,59 @@ test "somebody's file named writing isn't removed from a store" with scenarios {
     write_file("doc/writing", "My holidays\n")
     expect run_command("doc init") == failure(3, `"doc/writing": it already exists`)
     expect read_file("doc/writing") == "My holidays\n"
+  })
+}
+
+// An append that began at byte 0 left this.
+const marker = "\u{1e}629e1ae00\n"
+
+test "whatever else is named writing stops each write and no read, and nothing changes"
+    with scenarios {
+  command = each(Use.all)
+  with_store(() => {
+    before = journal_text()
+    write_file("alone/journal", before)
+    write_file("alone/writing", marker)
+    printed = output_of("alone {command.arguments}", command.input)
+
+    write_file("doc/empty", "")
+    contents = each("My holidays\n", "14", "\n", before, marker + "!", marker.replace("0\n", "1\n"))
+    kind = each(system.FileKind.file, :folder, :link)
+    path = if kind == :folder { "doc/writing/essay" } else { "doc/writing" }
+    if kind == :link { link(each("empty", "nowhere"), path) } else { write_file(path, contents) }
+
+    expect run_command("doc {command.arguments}", input: command.input)
+      == if command.writes {
+        failure(3, `"doc/writing": it already exists`)
+      } else {
+        CommandResult { exit_code: 0, stdout: printed }
+      }
+
+    expect journal_text() == before and (kind == :link or read_file(path) == contents)
+    expect scenarios.main_host().run_function(() => io.exists("doc/writing") catch _ { false })
+  })
+}
+
+test "a file named writing is kept, whenever it's saved during a command" with scenarios {
+  set_time_limit(120s)
+  command = each(Use.all)
+  with_store(() => {
+    before = journal_text()
+    for operation in 1..=max_operations {
+      lesson = "lesson{operation}"
+      write_file("{lesson}/journal", before)
+      outcome = interrupted("{lesson} {command.arguments}", command.input, operation, () => {
+        if read_file("{lesson}/writing") is none {
+          write_file("{lesson}/writing", "My holidays")
+          write_file("{lesson}/copy", "My holidays")
+        }
+      }) else break
+
+      expect read_file("{lesson}/writing") == read_file("{lesson}/copy")
+      if outcome.exit_code != 0 {
+        expect command.writes and outcome == failure(3, "\"{lesson}/writing\": it already exists")
+        expect journal_text(lesson) == before
+      }
+    }
   })
 }
