@@ -43,6 +43,7 @@ None.
 - `missing --ack` may name a retired browser's applied edits. An acknowledgement that's waiting isn't counted in `held`, and retiring its browser discards it without `--drop-held`.
 - Held edits are kept and counted as they were taken, and are only packed once they're applied.
 - Compaction also happens at each `enroll` and `retire`, and when the log would outgrow both the snapshot and 64 KiB.
-- `init` checks a store that's already there, and refuses a folder whose `journal` or `writing` is some other file.
+- `init` checks a store that's already there, and refuses a folder whose `journal` is some other file.
+- An empty file named `writing` is taken for an earlier build's unfinished write, and is removed.
 - DIR may be a link, but its `journal` may not.
 - A damaged journal is never repaired or overwritten. One that has lost whole lines from its end can't be told from an older one.

@@ -6,7 +6,8 @@
 //
 // The file `writing` is beside the journal from before each write until its sync has succeeded. So
 // if it isn't there, all of the journal is on the disk. Its one frame says where an append began,
-// and a bad frame anywhere before that is damage and not a crash. Callers lock the folder.
+// and a bad frame anywhere before that is damage and not a crash. Anything else with that name is
+// somebody's own, and stops all writing. Callers lock the folder.
 import crc
 import io
 
@@ -61,25 +62,25 @@ pub fn exists(folder: io.Folder) -> Bool { folder.exists(journal_name) }
 
 pub fn read<T: Owned, E>(folder: io.Folder, replay: fn(Contents) -> T fails E) -> T {
   bytes = folder.read(journal_name)
-  replay(parse(bytes, unfinished_append(folder)))
+  replay(parse(bytes, read_marker(folder).torn_from()))
 }
 
 // Puts right an interrupted write, so call it before any other. It copies the whole frames to a new
 // file, since bytes whose sync failed can still be read, but may never reach the disk.
 pub fn recover(folder: io.Folder) {
-  if not folder.exists(marker_name) { return }
+  marker = read_marker(folder)
+  if marker is :absent { return }
+  if marker is :foreign { fail folder.error(marker_name, :exists) }
+
   bytes = folder.read(journal_name)
-  end = parse(bytes, unfinished_append(folder)).layout.end
+  end = parse(bytes, marker.torn_from()).layout.end
   folder.save(journal_name, bytes[..end])
-  folder.remove(marker_name)
+  unmark(folder)
 }
 
-// The folder may have other files, so a marker is only replaced if an interrupted seal left it.
+// With no journal yet, only an interrupted seal can have left a marker.
 pub fn create(folder: io.Folder, snapshot: [u8]) {
-  if read_marker(folder) is some(marker) and not marker.is_empty() and marker != frame("") {
-    fail folder.error(marker_name, :exists)
-  }
-
+  if read_marker(folder) is :sealing | :empty { unmark(folder) }
   seal(folder, snapshot)
 }
 
@@ -104,22 +105,42 @@ pub fn append(folder: io.Folder, layout: Layout, record: [u8]) {
 }
 
 fn while_marked(folder: io.Folder, marker: Str, write: fn() fails io.Error) {
-  folder.save(marker_name, frame(marker))
+  folder.save_new(marker_name, frame(marker))
   write()
-
-  // This is durable, or a power cut could make a stored record look like an unfinished one.
-  folder.remove(marker_name)
+  unmark(folder)
 }
 
-fn read_marker(folder: io.Folder) -> List<u8>? {
-  folder.read(marker_name) catch io.Error { reason: :missing, .. } { return none }
+// Somebody may have saved a file over the marker. Removing it is durable, or a power cut could make
+// a stored record look like an unfinished one.
+fn unmark(folder: io.Folder) {
+  if read_marker(folder) is not :foreign { folder.remove(marker_name) }
 }
 
-// Returns where an interrupted append began. Earlier builds left the marker empty, so theirs may
-// have begun anywhere.
-fn unfinished_append(folder: io.Folder) -> Size? {
-  marker = try read_marker(folder)
-  if marker.is_empty() { return 0 }
-  digits = try first_payload(marker)
-  Size.of(try digits.parse_digits(10))
+// Earlier builds left the marker empty, so their append may have begun anywhere.
+type Marker = absent | appending(from: Size) | sealing | empty | foreign
+
+fn Marker.torn_from(self) -> Size? {
+  match self {
+    :appending(from) => from
+    :empty => 0
+    :absent | :sealing | :foreign => none
+  }
+}
+
+// A frame with any file's size in it is shorter than this.
+const max_marker_size = 32
+
+fn read_marker(folder: io.Folder) -> Marker {
+  bytes = folder.read(marker_name, max_marker_size) catch e {
+    if e.reason is :missing { return :absent }
+    if e.reason is :too_large | :is_folder | :link | :not_file { return :foreign }
+    fail e
+  }
+
+  if bytes.is_empty() { return :empty }
+  payload = first_payload(bytes) else return :foreign
+  if frame_size(payload) != bytes.size { return :foreign }
+  if payload.is_empty() { return :sealing }
+  from = payload.parse_digits(10) else return :foreign
+  :appending(Size.of(from) else return :foreign)
 }

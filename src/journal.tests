@@ -69,3 +69,9 @@ test "wherever the power fails, later damage to what had been stored is reported
   _ = recover(reopened) catch Damaged(_) {}
   expect io.read("doc/journal") == bytes
 }
+
+test "a file that's saved over the marker during a write is kept"
+    with Fs, Disk, FileInfo, FileControl = FakeDisk.new() {
+  while_marked(io.Folder.open_or_create("doc"), "", () => io.save("doc/writing", "My holidays"))
+  expect io.read_text("doc/writing") == "My holidays"
+}

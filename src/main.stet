@@ -96,6 +96,7 @@ fn main() -> u8 {
     io.Folder.exists,
     io.Folder.read,
     io.Folder.save,
+    io.Folder.save_new,
     io.Folder.remove,
     io.Folder.open_to_write,
     io.File.write_at,
