@@ -1,0 +1,85 @@
+#!/usr/bin/env python3
+"""Readers that never pause mustn't keep a write waiting, nor writers a read."""
+import contextlib
+import json
+import os
+import subprocess
+import threading
+import time
+
+COUNT = 40_000
+
+# A command should take about a second at most. The rest is for a machine that's busy with more.
+LIMIT = 10
+
+
+def run(*arguments, edits=(), timeout=None):
+    lines = "".join(json.dumps(edit) + "\n" for edit in edits).encode()
+    command = [os.environ["PROGRAM"], "lesson", *arguments]
+    return subprocess.run(
+        command, input=lines, stdout=subprocess.PIPE, check=True, timeout=timeout
+    ).stdout.decode()
+
+
+def timed(*arguments, edits=()):
+    start = time.monotonic()
+    output = run(*arguments, edits=edits, timeout=LIMIT)
+    print(f"  {' '.join(arguments)}: {time.monotonic() - start:.2f} s")
+    return output
+
+
+def keystroke(name, prev):
+    return {"type": "insert", "id": f"{name}:{prev + 1}", "prev": prev, "text": "x"}
+
+
+@contextlib.contextmanager
+def eight_loops(step):
+    """Each calls `step` with its own number and how many calls it has made."""
+    stop, failures = threading.Event(), []
+
+    def loop(number):
+        calls = 0
+        try:
+            while not stop.is_set():
+                step(number, calls)
+                calls += 1
+        except Exception as failure:
+            failures.append(failure)
+
+    threads = [threading.Thread(target=loop, args=[number]) for number in range(8)]
+    for thread in threads:
+        thread.start()
+    try:
+        time.sleep(0.5)
+        yield
+    finally:
+        stop.set()
+        for thread in threads:
+            thread.join()
+    assert not failures, failures
+
+
+run("init")
+run("enroll", "ann", "bob", *(f"typist{number}" for number in range(8)))
+run("apply", edits=[keystroke("ann", prev) for prev in range(COUNT)])
+
+for name, flags in [("cy", []), ("dee", ["--ack"])]:
+    print("while eight loops run missing", *flags)
+    with eight_loops(lambda *_: run("missing", "bob", f"--have=ann:{COUNT}", *flags)):
+        timed("enroll", name)
+        assert json.loads(timed("apply", edits=[keystroke(name, 0)]))["applied"] == 1
+        timed("missing", name, f"--have=ann:{COUNT}", "--ack")
+        for command in [["compact"], ["retire", name], ["init"]]:
+            timed(*command)
+
+
+def type_or_compact(number, calls):
+    run("apply", edits=[keystroke(f"typist{number}", calls)])
+    if number == 0:
+        run("compact")
+
+
+print("while eight loops write")
+with eight_loops(type_or_compact):
+    sizes = [len(timed("text")) for _ in range(10)]
+assert sizes == sorted(sizes) and sizes[0] > COUNT, sizes
