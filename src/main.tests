@@ -683,3 +683,49 @@ test "a file named writing is kept, whenever it's saved during a command" with s
     }
   })
 }
+
+test "a reader that stalls at any step holds nobody up, and then gives a true answer"
+    with scenarios {
+  set_time_limit(120s)
+  reader = each(Use.missing, Use.old_ack)
+  other = each(Use.apply, Use.compact, Use.ack, Use.missing)
+  was_killed = reader == :missing and each(false, true)
+  with_store(() => {
+    _ = output_of("doc apply", trim)
+    saved = journal_text()
+    before = output_of("doc {reader.arguments}")
+    _ = output_of("doc {other.arguments}", other.input)
+    after = output_of("doc {reader.arguments}")
+
+    for operation in 1..=max_operations {
+      lesson = "lesson{operation}"
+      write_file("{lesson}/journal", if was_killed { saved + "\u{1e}torn" } else { saved })
+      if was_killed { write_file("{lesson}/writing", marker) }
+      outcome = interrupted("{lesson} {reader.arguments}", "", operation, () => {
+        start = Clock.monotonic()
+        _ = output_of("{lesson} {other.arguments}", other.input)
+        expect Clock.monotonic() - start < 1s
+      }) else break
+
+      expect outcome.exit_code == 0 and [before, after].has(outcome.stdout)
+    }
+  })
+}
+
+test "a writer holds up a reader only while it writes, and what the reader sees outlasts a power cut"
+    with scenarios {
+  set_time_limit(120s)
+  (operation, text) = (each(1..=max_operations), each("!", "!".repeat(70_000)))
+  with_store(() => {
+    _ = interrupted("doc apply", exclaim.replace("!", text), operation, () => {
+      reader = scenarios.main_host().start_command("doc text")
+      exit_code = reader.wait_for_exit(1s)
+      if exit_code is none {
+        expect read_file("doc/writing") is not none
+      } else {
+        scenarios.main_host().power_loss()
+        expect exit_code == 0 and output_of("doc text") == reader.stdout()
+      }
+    })
+  })
+}
