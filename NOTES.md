@@ -15,6 +15,7 @@ None.
 9. Once `missing --ack` has succeeded, no crash or power cut loses what it recorded.
 10. A call acknowledges for the asking browser alone, and never more than its `--have`s say.
 11. A command never changes a store other than the one that it read, and what it reports as stored is in that one.
+12. Readers can't keep my typing from being stored.
 
 ## Other rules
 - An insert after a character whose deletion its browser has acknowledged is *void*, purged or not: it uses up its IDs, adds no text, and is reported.

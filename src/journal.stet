@@ -7,9 +7,13 @@
 // The file `writing` is beside the journal from before each write until its sync has succeeded. So
 // if it isn't there, all of the journal is on the disk. Its one frame says where an append began,
 // and a bad frame anywhere before that is damage and not a crash. Anything else with that name is
-// somebody's own, and stops all writing. Callers lock the folder.
+// somebody's own, and stops all writing.
+//
+// Writers lock the folder, and readers don't. A write only adds to the file or puts another in its
+// place, so a reader that has opened it between two writes can take its time.
 import crc
 import io
+import tasks
 
 const frame_start: u8 = 0x1e
 const checksum_size = 8
@@ -60,9 +64,45 @@ const marker_name = "writing"
 
 pub fn exists(folder: io.Folder) -> Bool { folder.exists(journal_name) }
 
-pub fn read<T: Owned, E>(folder: io.Folder, replay: fn(Contents) -> T fails E) -> T {
-  bytes = folder.read(journal_name)
-  replay(parse(bytes, read_marker(folder).torn_from()))
+// The journal as it was at one moment.
+pub type View { file: io.File, stat: io.Stat, marker: Marker }
+
+// This is for the holder of the lock.
+pub fn view(folder: io.Folder) -> View {
+  file = folder.open(journal_name)
+  stat = file.stat()
+  View { file, stat, marker: read_marker(folder) }
+}
+
+// Waits only for a write that's under way, since a power cut could still undo that.
+pub fn view_between_writes(folder: io.Folder) -> View {
+  loop {
+    seen = view(folder)
+    if seen.marker is not :absent | :foreign and has_writer(folder) {
+      _ = tasks.sleep(1ms)
+    } else if seen.is_current(folder) {
+      return seen
+    }
+  }
+}
+
+// Tells a write that's under way from one that was interrupted. It lets go of the lock at once.
+fn has_writer(folder: io.Folder) -> Bool {
+  _lock = folder.lock(wait: 0s, shared: true) catch io.Error { reason: :busy, .. } { return true }
+  false
+}
+
+// The view keeps its file open, so no later journal can have the same identity.
+pub fn View.is_current(self, folder: io.Folder) -> Bool {
+  folder.open(journal_name).stat() == @stat
+}
+
+// Returns true if `recover` would have had nothing to put right or refuse.
+pub fn View.is_unmarked(self) -> Bool { @marker is :absent }
+
+pub fn View.read<T: Owned, E>(self, replay: fn(Contents) -> T fails E) -> T {
+  bytes = @file.read_exact(0, @stat.size) else fail @file.error(:changed)
+  replay(parse(bytes, @marker.torn_from()))
 }
 
 // Puts right an interrupted write, so call it before any other. It copies the whole frames to a new

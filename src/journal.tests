@@ -13,7 +13,7 @@ test "records are added after the snapshot, and a new snapshot empties the log"
   folder = io.Folder.open_or_create("doc")
   seal(folder, "snap")
   for record in ["one", "two"] {
-    append(folder, read(folder, contents => contents.layout), record)
+    append(folder, view(folder).read(contents => contents.layout), record)
   }
 
   expect io.read("doc/journal") == sample()
@@ -54,7 +54,7 @@ test "wherever the power fails, later damage to what had been stored is reported
     if each(false, true) {
       seal(folder, "snap")
     } else {
-      append(folder, read(folder, contents => contents.layout), "six")
+      append(folder, view(folder).read(contents => contents.layout), "six")
       stored_size = 53
     }
   } catch _ {}
@@ -65,7 +65,7 @@ test "wherever the power fails, later damage to what had been stored is reported
   for edit byte in bytes[end - each(1, 14)..end] { byte = 0 }
   io.save("doc/journal", bytes)
   reopened = io.Folder.open_to_edit("doc")
-  expect read(reopened, contents => contents.layout) fails Damaged { .. }
+  expect view(reopened).read(contents => contents.layout) fails Damaged { .. }
   _ = recover(reopened) catch Damaged(_) {}
   expect io.read("doc/journal") == bytes
 }

@@ -98,7 +98,10 @@ fn main() -> u8 {
     io.Folder.save,
     io.Folder.save_new,
     io.Folder.remove,
+    io.Folder.open,
     io.Folder.open_to_write,
+    io.File.stat,
+    io.File.read_exact,
     io.File.write_at,
     io.File.sync,
   ]

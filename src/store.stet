@@ -5,7 +5,7 @@ import json { Json }
 import ./edits { Edit }
 import ./engine { Engine, Receipt }
 import ./ids { Id, Name }
-import ./journal { Contents, Layout }
+import ./journal { Contents, Layout, View }
 
 data Ack { browser: Name, have: List<Id> }
 data Batch { edits: List<Edit> = [], ack: Ack? = none }
@@ -26,7 +26,7 @@ pub Unusable is Shown {
   }
 }
 
-data Loaded { engine: Engine, layout: Layout }
+data Loaded { engine: Engine, layout: Layout, view: View }
 
 // A store that's already there is only checked.
 pub fn create(path: Path) {
@@ -35,17 +35,13 @@ pub fn create(path: Path) {
   _lock = folder.lock()
   if journal.exists(folder) {
     journal.recover(folder)
-    _ = load(folder)
+    _ = load(journal.view(folder))
   } else {
     journal.create(folder, json.encode(Engine()))
   }
 }
 
-pub fn read(path: Path) -> Engine {
-  folder = open(path)
-  _lock = folder.lock(shared: true)
-  load(folder).engine
-}
+pub fn read(path: Path) -> Engine { load(journal.view_between_writes(open(path))).engine }
 
 // Stores all of the edits, or none if one is refused. Returns how many edits are now held back,
 // too.
@@ -63,7 +59,7 @@ pub fn receive(path: Path, take edits: List<Edit>) -> (Receipt, Int) {
   folder = open(path)
   _lock = folder.lock()
   journal.recover(folder)
-  var loaded = load(folder), receipt = Receipt {}
+  var loaded = load(journal.view(folder)), receipt = Receipt {}
   for op in edits { loaded.engine.receive(op, edit receipt) }
   held = loaded.engine.held.size()
   if receipt.duplicates == edits.size { return (receipt, held) }
@@ -82,23 +78,31 @@ pub fn acknowledge<E>(
 ) -> Text {
   // Just this acknowledgement is logged, once the engine has taken it. If it was already in the
   // journal, that's on the disk.
-  claim if succeeds { journal.recover returned _ }
+  claim if succeeds { journal.recover returned _ or View.is_unmarked returned true }
   claim before save(_, _, batch) {
     batch == Batch { ack: Ack { browser, have } } and Engine.acknowledge returned _
   }
 
+  // A browser that keeps asking with nothing new to say is just a reader.
   folder = open(path)
-  _lock = folder.lock()
-  journal.recover(folder)
-  var loaded = load(folder)
-  answer = report(loaded.engine)
-  reported = loaded.engine.reported_by(browser)
-  loaded.engine.acknowledge(browser, have)
-  if not have.all(id => reported.has(id)) {
-    save(folder, loaded, Batch { ack: Ack { browser, have } })
+  var loaded = load(journal.view_between_writes(folder))
+  if loaded.view.is_unmarked() and not is_news(loaded.engine, browser, have) {
+    return report(loaded.engine)
   }
 
+  _lock = folder.lock()
+  journal.recover(folder)
+  if not loaded.view.is_current(folder) { loaded = load(journal.view(folder)) }
+  answer = report(loaded.engine)
+  is_new = is_news(loaded.engine, browser, have)
+  loaded.engine.acknowledge(browser, have)
+  if is_new { save(folder, loaded, Batch { ack: Ack { browser, have } }) }
   answer
+}
+
+fn is_news(engine: Engine, browser: Name, have: [Id]) -> Bool {
+  reported = engine.reported_by(browser)
+  not have.all(id => reported.has(id))
 }
 
 // The engine has already taken the batch.
@@ -119,7 +123,7 @@ pub fn reseal<E>(path: Path, change: fn(edit Engine) fails E) {
   folder = open(path)
   _lock = folder.lock()
   journal.recover(folder)
-  var loaded = load(folder)
+  var loaded = load(journal.view(folder))
   change(edit loaded.engine)
   seal(folder, take loaded.engine)
 }
@@ -146,11 +150,15 @@ fn open(path: Path) -> io.Folder {
   folder
 }
 
-fn load(folder: io.Folder) -> Loaded {
-  journal.read(folder, contents => replay(contents) catch e { fail Unusable.unreadable("{e}") })
+fn load(take view: View) -> Loaded {
+  (engine, layout) = view.read(contents => {
+    (replay(contents) catch e { fail Unusable.unreadable("{e}") }, contents.layout)
+  })
+
+  Loaded { engine, layout, view }
 }
 
-fn replay(contents: Contents) -> Loaded {
+fn replay(contents: Contents) -> Engine {
   var engine = json.decode_saved<Engine>(contents.snapshot), receipt = Receipt {}
   for record in contents.records {
     batch = json.decode_saved<Batch>(record)
@@ -158,5 +166,5 @@ fn replay(contents: Contents) -> Loaded {
     if batch.ack is some(ack) { engine.acknowledge(ack.browser, ack.have) }
   }
 
-  Loaded { engine, layout: contents.layout }
+  engine
 }
