@@ -65,7 +65,7 @@ const marker_name = "writing"
 pub fn exists(folder: io.Folder) -> Bool { folder.exists(journal_name) }
 
 // The journal as it was at one moment.
-pub type View { file: io.File, stat: io.Stat, marker: Marker }
+pub type View { file: io.File, pub readonly stat: io.Stat, marker: Marker }
 
 // This is for the holder of the lock.
 pub fn view(folder: io.Folder) -> View {
@@ -103,6 +103,21 @@ pub fn View.is_unmarked(self) -> Bool { @marker is :absent }
 pub fn View.read<T: Owned, E>(self, replay: fn(Contents) -> T fails E) -> T {
   bytes = @file.read_exact(0, @stat.size) else fail @file.error(:changed)
   replay(parse(bytes, @marker.torn_from()))
+}
+
+// Returns the records from byte `start` on, if an earlier view of the same file was read that far
+// and only whole ones have been added since.
+pub fn View.added_since(self, earlier: View, start: Size) -> List<List<u8>>? {
+  if not @stat.is_same_file(earlier.stat) { return none }
+  bytes = try @file.read_exact(start, try Size.of(@stat.size - start))
+  var records = List<List<u8>>(), end = 0
+  while end < bytes.size {
+    record = try first_payload(bytes[end..])
+    records.push(record)
+    end += frame_size(record)
+  }
+
+  records
 }
 
 // Puts right an interrupted write, so call it before any other. It copies the whole frames to a new

@@ -476,10 +476,14 @@ test "an acknowledgement that causes a seal and a purge prints what it would wit
 
 // Bob follows `trim` with a paste that leaves the log too full for another record.
 fn fill_log() {
+  _ = output_of("doc apply", filling_paste())
+  expect journal_text().lines().size > 1
+}
+
+fn filling_paste() -> Text {
   paste = `{"type":"insert","id":"bob:13","prev":12,"text":"#"}`
   logged = journal_text().size - journal_text().lines()[0].size
-  _ = output_of("doc apply", paste.replace("#", "#".repeat(64 * 1024 - logged - 100)))
-  expect journal_text().lines().size > 1
+  paste.replace("#", "#".repeat(64 * 1024 - logged - 100))
 }
 
 test "whatever fails, an acknowledgement is stored whole or not at all, and kept once it succeeds"
@@ -727,5 +731,18 @@ test "a writer holds up a reader only while it writes, and what the reader sees 
         expect exit_code == 0 and output_of("doc text") == reader.stdout()
       }
     })
+  })
+}
+
+test "an acknowledgement that causes a seal keeps what was stored after it first read the journal"
+    with scenarios {
+  with_store(() => {
+    _ = output_of("doc apply", trim)
+    check_concurrent(
+      "doc missing ann --have ann:11 --have bob:12 --ack",
+      "doc apply",
+      reads: reads,
+      second_input: filling_paste(),
+    )
   })
 }

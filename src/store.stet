@@ -92,7 +92,7 @@ pub fn acknowledge<E>(
 
   _lock = folder.lock()
   journal.recover(folder)
-  if not loaded.view.is_current(folder) { loaded = load(journal.view(folder)) }
+  loaded = catch_up(loaded, journal.view(folder))
   answer = report(loaded.engine)
   is_new = is_news(loaded.engine, browser, have)
   loaded.engine.acknowledge(browser, have)
@@ -152,19 +152,34 @@ fn open(path: Path) -> io.Folder {
 
 fn load(take view: View) -> Loaded {
   (engine, layout) = view.read(contents => {
-    (replay(contents) catch e { fail Unusable.unreadable("{e}") }, contents.layout)
+    var engine = json.decode_saved<Engine>(contents.snapshot) catch e {
+      fail Unusable.unreadable("{e}")
+    }
+
+    for record in contents.records { replay(edit engine, record) }
+    (engine, contents.layout)
   })
 
   Loaded { engine, layout, view }
 }
 
-fn replay(contents: Contents) -> Engine {
-  var engine = json.decode_saved<Engine>(contents.snapshot), receipt = Receipt {}
-  for record in contents.records {
+// Replays just what's new, so that a class that's acknowledging a keystroke doesn't hold up the
+// next.
+fn catch_up(take loaded: Loaded, take view: View) -> Loaded {
+  records = view.added_since(loaded.view, loaded.layout.end) else return load(view)
+  for record in records { replay(edit loaded.engine, record) }
+  loaded.layout.end = view.stat.size
+  loaded.view = view
+  loaded
+}
+
+fn replay(edit engine: Engine, record: [u8]) {
+  var receipt = Receipt {}
+  {
     batch = json.decode_saved<Batch>(record)
     for op in batch.edits { engine.receive(op, edit receipt) }
     if batch.ack is some(ack) { engine.acknowledge(ack.browser, ack.have) }
+  } catch e {
+    fail Unusable.unreadable("{e}")
   }
-
-  engine
 }

@@ -60,7 +60,7 @@ def eight_loops(step):
 
 
 run("init")
-run("enroll", "ann", "bob", *(f"typist{number}" for number in range(8)))
+run("enroll", "ann", "bob", *(f"student{number}" for number in range(8)))
 run("apply", edits=[keystroke("ann", prev) for prev in range(COUNT)])
 
 for name, flags in [("cy", []), ("dee", ["--ack"])]:
@@ -73,8 +73,20 @@ for name, flags in [("cy", []), ("dee", ["--ack"])]:
             timed(*command)
 
 
+def watch(number, _):
+    run("missing", f"student{number}", f"--have=ann:{typed}", "--ack")
+
+
+print("while eight loops acknowledge each keystroke")
+typed = COUNT
+with eight_loops(watch):
+    while typed < COUNT + 10:
+        timed("apply", edits=[keystroke("ann", typed)])
+        typed += 1
+
+
 def type_or_compact(number, calls):
-    run("apply", edits=[keystroke(f"typist{number}", calls)])
+    run("apply", edits=[keystroke(f"student{number}", calls)])
     if number == 0:
         run("compact")
 
