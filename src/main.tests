@@ -746,3 +746,33 @@ test "an acknowledgement that causes a seal keeps what was stored after it first
     )
   })
 }
+
+test "a journal that's restored by itself isn't added to, or sealed over while it's being read"
+    with scenarios {
+  command = each(Use.apply, Use.ack, Use.compact)
+  with_store(() => {
+    backup = journal_text()
+    _ = output_of("doc apply", trim)
+    write_file("alone/journal", backup)
+    _ = output_of("alone {command.arguments}", command.input)
+
+    var refusals = 0
+    for operation in 1..=max_operations {
+      lesson = "lesson{operation}"
+      write_file("{lesson}/journal", journal_text())
+      write_file("backup", backup)
+      outcome = interrupted("{lesson} {command.arguments}", command.input, operation, () => {
+        move("backup", "./{lesson}/journal")
+      }) else break
+
+      if outcome.exit_code != 0 {
+        expect outcome.exit_code == 3 and journal_text(lesson) == backup
+        refusals += 1
+      } else if command != :compact {  // A seal can't rule out a restore just before its rename.
+        expect [backup, journal_text("alone")].has(journal_text(lesson))
+      }
+    }
+
+    expect refusals > 0
+  })
+}
