@@ -35,7 +35,7 @@ A store for the edits that several browsers make to one text, online or off. It 
 
 It exits with 1 for a refused edit, acknowledgement or browser, 2 for a wrong command line, and 3 if the store is missing or damaged or the disk fails. After a disk failure or a crash, a batch or an `--ack` may or may not be stored, so send it again.
 
-Commands can run at the same time. Those that write take turns. Those that read, which includes an `--ack` with nothing new, hold nobody up, and only wait while a write is being put on the disk. If DIR is moved or replaced during a command, that command finishes in the folder that it opened.
+Commands can run at the same time. Those that write take turns. Those that read, which includes an `--ack` with nothing new, hold nobody up, and only wait while a write is being put on the disk. If DIR is moved or replaced during a command, that command finishes in the folder that it opened. So restore a backup as a whole folder. If just `journal` is replaced, a command that has read the old one exits with 3, but one that has already begun to save a snapshot overwrites it.
 
 ## What a browser does
 An ID such as `ann:7` is a browser's name and a *tick*, from 1 to 2^53 − 1. IDs are compared by tick, and then by name. An insert uses one tick for each Unicode scalar value, starting at its `id`, and those are the characters' permanent IDs. An erase uses one for each ID from `from` through `to`. Any other edit uses one.

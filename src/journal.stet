@@ -93,16 +93,23 @@ fn has_writer(folder: io.Folder) -> Bool {
 }
 
 // The view keeps its file open, so no later journal can have the same identity.
-pub fn View.is_current(self, folder: io.Folder) -> Bool {
-  folder.open(journal_name).stat() == @stat
+fn View.is_current(self, folder: io.Folder) -> Bool { folder.open(journal_name).stat() == @stat }
+
+// The lock doesn't stop somebody from putting a backup in the journal's place.
+pub fn View.check_current(self, folder: io.Folder) {
+  if not @is_current(folder) { fail @file.error(:changed) }
 }
 
 // Returns true if `recover` would have had nothing to put right or refuse.
 pub fn View.is_unmarked(self) -> Bool { @marker is :absent }
 
 pub fn View.read<T: Owned, E>(self, replay: fn(Contents) -> T fails E) -> T {
-  bytes = @file.read_exact(0, @stat.size) else fail @file.error(:changed)
+  bytes = @bytes()
   replay(parse(bytes, @marker.torn_from()))
+}
+
+fn View.bytes(self) -> List<u8> {
+  @file.read_exact(0, @stat.size) else fail @file.error(:changed)
 }
 
 // Returns the records from byte `start` on, if an earlier view of the same file was read that far
@@ -123,12 +130,13 @@ pub fn View.added_since(self, earlier: View, start: Size) -> List<List<u8>>? {
 // Puts right an interrupted write, so call it before any other. It copies the whole frames to a new
 // file, since bytes whose sync failed can still be read, but may never reach the disk.
 pub fn recover(folder: io.Folder) {
-  marker = read_marker(folder)
-  if marker is :absent { return }
-  if marker is :foreign { fail folder.error(marker_name, :exists) }
+  seen = view(folder)
+  if seen.marker is :absent { return }
+  if seen.marker is :foreign { fail folder.error(marker_name, :exists) }
 
-  bytes = folder.read(journal_name)
-  end = parse(bytes, marker.torn_from()).layout.end
+  bytes = seen.bytes()
+  end = parse(bytes, seen.marker.torn_from()).layout.end
+  seen.check_current(folder)
   folder.save(journal_name, bytes[..end])
   unmark(folder)
 }
@@ -146,13 +154,14 @@ pub fn seal(folder: io.Folder, snapshot: [u8]) {
   while_marked(folder, "", () => folder.save(journal_name, frame(snapshot)))
 }
 
-pub fn append(folder: io.Folder, layout: Layout, record: [u8]) {
+pub fn append(folder: io.Folder, seen: View, layout: Layout, record: [u8]) {
   claim if succeeds { io.File.write_at returned _ }
   claim if succeeds {
     after io.File.write_at(_, _, _) returned _ { io.File.sync returned _ }
   }
 
   file = folder.open_to_write(journal_name, create: false)
+  if file.stat() != seen.stat { fail file.error(:changed) }
   while_marked(folder, "{layout.end}", () => {
     file.write_at(layout.end, frame(record))
     file.sync()

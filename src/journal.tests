@@ -13,7 +13,7 @@ test "records are added after the snapshot, and a new snapshot empties the log"
   folder = io.Folder.open_or_create("doc")
   seal(folder, "snap")
   for record in ["one", "two"] {
-    append(folder, view(folder).read(contents => contents.layout), record)
+    append(folder, view(folder), view(folder).read(contents => contents.layout), record)
   }
 
   expect io.read("doc/journal") == sample()
@@ -54,7 +54,7 @@ test "wherever the power fails, later damage to what had been stored is reported
     if each(false, true) {
       seal(folder, "snap")
     } else {
-      append(folder, view(folder).read(contents => contents.layout), "six")
+      append(folder, view(folder), view(folder).read(contents => contents.layout), "six")
       stored_size = 53
     }
   } catch _ {}

@@ -511,7 +511,7 @@ test "two acknowledgements at once are both kept" with scenarios {
 const essay = `{"type":"insert","id":"cat:1","prev":0,"text":"essay"}`
 
 // No command takes this many file operations.
-const max_operations = 60
+const max_operations = 80
 
 // Pauses a command before one of its file operations while `meanwhile` runs. Returns none if it had
 // ended by then.

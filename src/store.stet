@@ -52,7 +52,7 @@ pub fn receive(path: Path, take edits: List<Edit>) -> (Receipt, Int) {
     journal.append returned _ or journal.seal returned _
   }
 
-  claim before journal.append(_, _, logged) {
+  claim before journal.append(_, _, _, logged) {
     logged == json.encode(Batch { edits: old edits }).bytes
   }
 
@@ -108,13 +108,13 @@ fn is_news(engine: Engine, browser: Name, have: [Id]) -> Bool {
 // The engine has already taken the batch.
 fn save(folder: io.Folder, take loaded: Loaded, batch: Batch) {
   claim if succeeds { journal.append returned _ or journal.seal returned _ }
-  claim before journal.append(_, _, logged) { logged == json.encode(batch).bytes }
+  claim before journal.append(_, _, _, logged) { logged == json.encode(batch).bytes }
 
   record = json.encode(batch)
   if is_seal_due(loaded.layout, record.size) {
-    seal(folder, take loaded.engine)
+    seal(folder, loaded)
   } else {
-    journal.append(folder, loaded.layout, record)
+    journal.append(folder, loaded.view, loaded.layout, record)
   }
 }
 
@@ -125,7 +125,7 @@ pub fn reseal<E>(path: Path, change: fn(edit Engine) fails E) {
   journal.recover(folder)
   var loaded = load(journal.view(folder))
   change(edit loaded.engine)
-  seal(folder, take loaded.engine)
+  seal(folder, loaded)
 }
 
 // A shorter log is quicker to replay than to seal.
@@ -136,9 +136,11 @@ fn is_seal_due(layout: Layout, record_size: Size) -> Bool {
   layout.end - layout.log_start + record_size > max(layout.log_start, min_log_to_seal)
 }
 
-fn seal(folder: io.Folder, take engine: Engine) {
-  engine.compact()
-  journal.seal(folder, json.encode(engine))
+fn seal(folder: io.Folder, take loaded: Loaded) {
+  loaded.engine.compact()
+  snapshot = json.encode(loaded.engine)
+  loaded.view.check_current(folder)
+  journal.seal(folder, snapshot)
 }
 
 fn open(path: Path) -> io.Folder {
