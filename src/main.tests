@@ -776,3 +776,42 @@ test "a journal that's restored by itself isn't added to, or sealed over while i
     expect refusals > 0
   })
 }
+
+// Compaction has forgotten how Ann typed "hello", and since then Bob has deleted the o.
+const fifth_build_journal: [u8] = embed "samples/fifth_build.journal"
+
+test "a reused tick is a conflict after compaction too, and a true resend isn't" with scenarios {
+  bobs = `{"type":"insert","id":"bob:7","prev":6,"text":">"}`
+  with_store(() => {
+    write_file("doc/journal", fifth_build_journal)
+    for (id, reused) in [
+      ("ann:1", `{"type":"insert","id":"ann:1","prev":0,"text":"goodbye"}`),
+      ("ann:1", `{"type":"insert","id":"ann:1","prev":0,"text":"bye"}`),
+      ("ann:5", `{"type":"insert","id":"ann:5","prev":4,"after":"ann:4","text":"p"}`),
+      ("ann:2", `{"type":"ack","id":"ann:2","prev":1}`),
+    ] {
+      expect run_command("doc apply", input: lines([bobs, reused]))
+        == failure(1, "{id} conflicts with another edit from that browser")
+    }
+
+    resent = lines([
+      bobs,
+      `{"type":"insert","id":"ann:2","prev":1,"after":"ann:1","text":"ell"}`,
+      `{"type":"insert","id":"ann:1","prev":0,"text":"hello!"}`,
+    ])
+    expect output_of("doc apply", resent)
+      == lines([`{"applied":2,"duplicates":1,"void":[],"held":0}`])
+    expect output_of("doc text") == ">hell!"
+  })
+}
+
+// That build logged "goodbye" as ann:1, once it had forgotten "hello".
+const fifth_build_reused_journal: [u8] = embed "samples/fifth_build_reused.journal"
+
+test "a store that has taken a reused tick keeps its text" with scenarios {
+  with_store(() => {
+    write_file("doc/journal", fifth_build_reused_journal)
+    expect output_of("doc text") == "helloye"
+    expect output_of("doc compact") == "" and output_of("doc text") == "helloye"
+  })
+}
