@@ -120,8 +120,14 @@ pub fn Engine.receive(edit self, op: Edit, edit receipt: Receipt) {
     identical(@document, old @document) and identical(@roster, old @roster)
   }
 
+  // No keystroke is accepted in the place of a character that it doesn't type, deleted or not.
+  spec differs = any letter in (old @document).letters() { letter.is_contradicted_by(op) }
+  claim if differs and (old self).is_sound() { fails Refusal.conflict(op.id) }
+
   // Sending an applied edit again is safe, whatever has happened since.
-  claim if (old @roster).applied.has(op.last()) and not (old @history).contradicts(op) {
+  claim if (old @roster).applied.has(op.last())
+      and not (old @history).contradicts(op)
+      and not differs {
     succeeds and receipt.duplicates == old receipt.duplicates + 1
   }
 

@@ -75,6 +75,13 @@ pub spec fn find(text: [Letter], char: Id) -> Letter? {
   text.first_where(letter => letter.id == mark(char))
 }
 
+// One of the edit's keystrokes has this character's ID, and does anything but type it.
+pub spec fn Letter.is_contradicted_by(self, op: Edit) -> Bool {
+  @id.browser == op.id.browser
+    and op.id.tick <= @id.tick <= op.last().tick
+    and not (op.keystroke_at(@id.tick) is some(:types(char, _)) and char == @char)
+}
+
 // The rule for inserts: start after `after`, pass all that ranks above `id`, and put `chars` there.
 pub spec fn inserted(text: [Letter], id: Id, after: Id?, chars: [Char]) -> List<Letter> {
   letter = text.first() else return spelled(id, chars, [], 0, id)

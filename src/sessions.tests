@@ -574,3 +574,47 @@ test "however keystrokes are packed, split or sent again, the text, runs and mis
   expect mixed.engine.document.to_runs() == singly.engine.document.to_runs()
   expect mixed.check_missing(keys, count) == sent
 }
+
+// Returns an edit of each kind that does something else at this character's ID, and one that begins
+// with the keystrokes before it.
+fn impostors(letter: model.Letter, typed: Edit) -> List<Edit> {
+  id = letter.id
+  other = Chars { list: ['é'] }
+  var changes: List<Change> = [:ack, :insert(Insert { after: letter.after, text: other })]
+  if id.tick > 2 {
+    (first, second) = (Id { ..id, tick: 1 }, Id { ..id, tick: 2 })
+    changes.push(:delete(Delete { chars: [Span { first, through: 1 }] }))
+    changes.push(:erase(Erase { from: first, to: second }))
+  }
+
+  :insert(insert) = typed.change() else panic("an insert typed it")
+  var text = copy insert.text
+  text.list[id.tick - typed.id.tick] = 'é'
+  text.list.push('!')
+  changes.map(change => Edit(id, id.tick - 1, change))
+    + [Edit(typed.id, typed.prev, :insert(Insert { after: insert.after, text }))]
+}
+
+test "nothing else is taken at a stored character's ID, and every true resend is a duplicate" {
+  set_time_limit(120s)
+  seed = each(1000..1060)
+  var rng = random.new(seed), receipt = Receipt {}
+  var store = session(edit rng, is_careless: seed % 4 == 0)
+  store.compact()
+  store.reload()
+  for letter in store.expected.replica.letters.filter(each => not store.purged.has(each.id)) {
+    typed =
+      store.expected.applied.last_where(op => letter.id.covers(op.id)) else panic("it was typed")
+    for op in impostors(letter, typed) {
+      expect store.engine.receive(op, edit receipt) fails Refusal.conflict(op.id)
+    }
+  }
+
+  for name in names {
+    sent = store.expected.applied.filter(op => op.id.browser == name)
+    keys = sent.flat_map(keystrokes)
+    for op in sent + keys + packed(keys) { store.engine.receive(op, edit receipt) }
+  }
+
+  expect receipt.applied == 0 and store.engine.document.text() == store.expected.replica.text()
+}
