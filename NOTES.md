@@ -16,6 +16,7 @@ None.
 10. A call acknowledges for the asking browser alone, and never more than its `--have`s say.
 11. A command never changes a store other than the one that it read, and what it reports as stored is in that one.
 12. Readers can't keep my typing from being stored.
+13. A keystroke that differs from the character that the store has under its ID is always refused, and a true resend of stored keystrokes never is.
 
 ## Other rules
 - An insert after a character whose deletion its browser has acknowledged is *void*, purged or not: it uses up its IDs, adds no text, and is reported.
@@ -30,7 +31,8 @@ None.
 - In a store from an earlier build, any character from that time may have been purged, so a newcomer has to acknowledge all that had been compacted.
 - A browser that the first build enrolled is still taken to know of the deletions that were applied before it came, so that old journals keep their text.
 - An edit is refused if it comes from or names a browser that was never enrolled.
-- A different edit in the place of a stored one is refused. Once everyone has acknowledged the first and compaction has forgotten it, the second counts as a duplicate. Either way the first one stands, so a browser that has lost its ticks should enroll under a new name.
+- A different edit in the place of a stored one is refused. Once compaction has forgotten the first, the second counts as a duplicate, unless it differs from a character that's still stored. Either way the first one stands.
+- An edit that an earlier build logged keeps its effect, even if it differs from a stored character. Sent again, it's a conflict.
 - An insert's `seen` belongs to its first keystroke, as an erase's does. If that one is stored already, applied or held, the `seen` that's sent with it again acknowledges nothing.
 - An edit with new or held keystrokes is a conflict if its `prev` doesn't fit what's stored. One that's wholly applied is still a duplicate if its `prev` is a tick that the stored one skipped.
 - A one-character delete has just one ID in `chars`, which may be written as a range of one.

@@ -63,8 +63,9 @@ Each keystroke is a deletion of its own, so a `seen` or `--have` inside an erase
 - **To apply a delete,** hide those of its characters that you have, and keep them in place. A run with `deleted_by` is hidden too.
 - **To send an erase,** join deletes that have consecutive ticks and go one way through consecutive IDs. Both ends have to be below the erase's own tick, and no later than `prev` if they're yours. Start a new edit where they wouldn't be, or to acknowledge something more. A keystroke that's alone is a delete.
 - **To apply an erase,** hide the characters that you have from `from` through `to`, as for a range. You then have its browser's edits through its last tick, which is its `id` plus the distance between those two.
-- **To send keystrokes again,** pack them as you like. Those that are stored, applied or held, stand. Each unbroken stretch of new ones is taken and counted as an edit, and if none is new, the edit is one duplicate. If any differs from the stored one, it's a conflict. `seen` is never compared. Nor are the keystrokes that compaction has forgotten, which it does once everyone has acknowledged them: those are taken to agree, so a difference there goes unnoticed.
+- **To send keystrokes again,** pack them as you like. Those that are stored, applied or held, stand. Each unbroken stretch of new ones is taken and counted as an edit, and if none is new, the edit is one duplicate. If any differs from the stored one, it's a conflict. `seen` is never compared. Compaction forgets keystrokes once everyone has acknowledged them, and then only the characters are compared: if the store still has one with a keystroke's ID, deleted or not, anything but typing that character is a conflict. Other differences from forgotten keystrokes go unnoticed, such as another `after`, or anything in the place of a delete, an `ack` or a purged character.
 - **To start,** enroll, and then ask what's `missing`. After loading a snapshot, apply again any of your own edits or keystrokes that it doesn't include. Text from before you enrolled may have characters that were purged since, and an insert after one is refused.
+- **To start again** after losing your copy, as on a reload, load `snapshot`, and give its `applied` as your `--have`s from then on. `missing` alone won't do, since it leaves out your own edits and all that you once acknowledged. If you've ever sent an edit, first enroll under a new name, since the snapshot doesn't show the ticks of edits that are held or on their way, and reusing one may go unnoticed. Have the old name retired, or it stops all purging.
 
 ### Acknowledging without an edit
 A browser that never acknowledges stops all purging. One that only watches should add `--ack` when it asks what's missing, and any enrolled browser may:

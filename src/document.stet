@@ -6,7 +6,7 @@
 part proofs/document
 
 import sorted { SortedMap }
-import ./edits { Chars }
+import ./edits { Chars, Edit }
 import ./ids { Id, Name, Span, Step, Tick }
 import ./letters { Letter, Mark, deleted, has_unique_ids, inserted, mark, spelled, visible }
 import ./runs { Run, deletions_at, letters_of }
@@ -162,6 +162,63 @@ pub fn Document.deletions_of(self, char: Id) -> List<Id>? {
   proof if has_unique_ids(@letters()) { piece_gives_letter(self, char, slot) }
   piece = @pieces[try slot]
   deletions_at(piece.deleted_by, piece.step, char.tick - piece.id.tick)
+}
+
+// Returns true if one of the edit's keystrokes has the ID of a character here, and doesn't type it.
+pub fn Document.contradicts(self, op: Edit) -> Bool {
+  claim if has_unique_ids(@letters()) {
+    result == any letter in @letters() { letter.is_contradicted_by(op) }
+  }
+
+  proof pieces_are_disjoint(self)
+  proof contradicted_in_pieces(self, op)
+  if @find(op.id) is some(slot) and @differs_from(@pieces[slot], op) { return true }
+
+  later = @slots.iter().greater_than(key_of(op.id)).at_most(key_of(op.last()))
+  prove every piece in @pieces {
+    piece.begins_inside(op) == any each in later.entries() { each.key == key_of(piece.id) }
+  } by {
+    prove any each in @slots.entries() { each.key == key_of(piece.id) }
+  }
+
+  for entry in later {
+    invariant every left in _rest.entries() {
+      @pieces.get(left.value) is some(piece)
+        and left.key == key_of(piece.id)
+        and piece.begins_inside(op)
+    }
+
+    invariant if @is_disjoint() {
+      every piece in @pieces {
+        not piece.is_contradicted_by(@chars, op)
+          or any left in _rest.entries() { left.key == key_of(piece.id) }
+      }
+    }
+
+    if @differs_from(@pieces[entry.value], op) { return true }
+  }
+
+  false
+}
+
+fn Document.differs_from(self, piece: Piece, op: Edit) -> Bool {
+  proved require piece.size > 0 and piece.offset + piece.size <= @chars.size
+  proved require piece.holds(mark(op.id)) or piece.begins_inside(op)
+  claim result == piece.is_contradicted_by(@chars, op)
+
+  from = max(piece.id.tick, op.id.tick)
+  end = min(piece.id.tick + piece.size, op.last().tick + 1)
+  spec spelled_out = piece.letters(@chars)
+  prove spelled_out.get(from - piece.id.tick) is some(first)
+    and first.id == Mark { tick: from, browser: op.id.browser }
+  :insert(insert) = op.change() else return true
+  prove every tick in from..end {
+    spelled_out[tick - piece.id.tick].is_contradicted_by(op)
+      == (@chars[piece.offset + tick - piece.id.tick] != insert.text.list[tick - op.id.tick])
+  }
+
+  @chars_of(piece)[from - piece.id.tick..end - piece.id.tick]
+    != insert.text.list[from - op.id.tick..end - op.id.tick]
 }
 
 // Adds characters with new IDs, starting at `id`. `after` has to be here, and below `id`.

@@ -104,8 +104,9 @@ pub fn Engine.retire(edit self, name: Name, drop_held: Bool) {
 }
 
 // Takes each stretch of an edit that isn't stored yet as an edit of its own. If there's none, it's
-// a duplicate.
-pub fn Engine.receive(edit self, op: Edit, edit receipt: Receipt) {
+// a duplicate. One from the log isn't compared with the characters, since earlier builds took edits
+// that differed.
+pub fn Engine.receive(edit self, op: Edit, edit receipt: Receipt, is_logged: Bool = false) {
   claim if fails { identical(self, old self) }
 
   // An edit that has nothing to wait for is applied at once, and any other has no effect yet. If
@@ -122,13 +123,17 @@ pub fn Engine.receive(edit self, op: Edit, edit receipt: Receipt) {
 
   // No keystroke is accepted in the place of a character that it doesn't type, deleted or not.
   spec differs = any letter in (old @document).letters() { letter.is_contradicted_by(op) }
-  claim if differs and (old self).is_sound() { fails Refusal.conflict(op.id) }
+  claim if differs and not is_logged and (old self).is_sound() { fails Refusal.conflict(op.id) }
 
   // Sending an applied edit again is safe, whatever has happened since.
   claim if (old @roster).applied.has(op.last())
       and not (old @history).contradicts(op)
-      and not differs {
+      and (is_logged or ((old self).is_sound() and not differs)) {
     succeeds and receipt.duplicates == old receipt.duplicates + 1
+  }
+
+  if not is_logged and @roster.applied.has(op.id) and @document.contradicts(op) {
+    fail Refusal.conflict(op.id)
   }
 
   stretches = @new_stretches(op)

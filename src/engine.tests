@@ -344,13 +344,38 @@ test "seen is never compared, and counts only if the first keystroke is new" {
     and not engine.roster.has_acked("ann", id("cy:2"))
 }
 
-test "forgotten keystrokes are taken to agree, and the others are still compared" {
+test "forgotten keystrokes are compared with the characters, and taken to agree once those are purged" {
   var engine = classroom()
   engine.send([typing("ann:1", 0, "", "abc"), ack("bob:1", 0, "ann:2"), ack("cy:1", 0, "ann:3")])
   engine.compact()
-  expect engine.send([typing("ann:1", 0, "", "abCd")]) fails Refusal.conflict(id("ann:1"))
+  for text in ["abCd", "ABcd"] {
+    expect engine.send([typing("ann:1", 0, "", text)]) fails Refusal.conflict(id("ann:1"))
+  }
+
+  engine.send([deletion("bob:3", 1, "ann:1-2")])
+  for name in ["ann", "cy"] { engine.acknowledge(name, [id("bob:3")]) }
+  expect engine.send([typing("ann:1", 0, "", "ABcd")]) fails Refusal.conflict(id("ann:1"))
+
+  engine.compact()
   expect engine.receipt_for([typing("ann:1", 0, "", "ABcd")]) == Receipt { applied: 1 }
-  expect engine.document.text() == "abcd"
+  expect engine.document.text() == "cd"
+}
+
+test "an edit is compared with each character at its ticks, however far in, and with no other" {
+  var engine = classroom()
+  far = 1 << 51
+  engine.send([
+    ack("bob:{far}", 0),
+    ack("ann:{far + 1}", 0),
+    typing("ann:{far + 5}", far + 1, "", "a"),
+  ])
+  for name in ["bob", "cy"] { engine.acknowledge(name, [id("ann:{far + 5}")]) }
+  engine.compact()
+  reused =
+    each(erasure("ann:{far + 1}", 0, "bob:1", "bob:{far}"), typing("ann:{far + 4}", 0, "", "ab"))
+  expect engine.send([reused]) fails Refusal.conflict(reused.id)
+  expect engine.receipt_for([ack("ann:{far + 1}", 0), ack("bob:{far}", 0)])
+    == Receipt { duplicates: 2 }
 }
 
 test "more of a void insert is void, and a retired browser can't add to one of its edits" {

@@ -815,3 +815,19 @@ test "a store that has taken a reused tick keeps its text" with scenarios {
     expect output_of("doc compact") == "" and output_of("doc text") == "helloye"
   })
 }
+
+test "a browser that has lost its copy starts again from a snapshot" with scenarios {
+  with_store(() => {
+    _ = output_of("doc missing bob --have ann:11 --ack")
+    expect output_of("doc missing bob") == ""
+    expect output_of("doc enroll ann2") == "" and output_of("doc retire ann --drop-held") == ""
+    expect output_of("doc snapshot") == lines([
+      `{"type":"snapshot","applied":["ann:11"],"runs":[{"id":"ann:1","text":"hello world"}]}`,
+    ])
+
+    typed = exclaim.replace(`"ann:12","prev":11`, `"ann2:12","prev":0`)
+    _ = output_of("doc apply", typed)
+    expect output_of("doc missing bob --have ann:11") == lines([typed])
+    expect output_of("doc text") == "hello world!"
+  })
+}

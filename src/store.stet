@@ -179,7 +179,7 @@ fn replay(edit engine: Engine, record: [u8]) {
   var receipt = Receipt {}
   {
     batch = json.decode_saved<Batch>(record)
-    for op in batch.edits { engine.receive(op, edit receipt) }
+    for op in batch.edits { engine.receive(op, edit receipt, is_logged: true) }
     if batch.ack is some(ack) { engine.acknowledge(ack.browser, ack.have) }
   } catch e {
     fail Unusable.unreadable("{e}")

@@ -293,3 +293,29 @@ proof fn piece_gives_letter(document: Document, char: Id, found: Slot?) {
     prove every letter in document.letters() { letter.id != mark(char) }
   }
 }
+
+spec fn Piece.begins_inside(self, op: Edit) -> Bool {
+  @id.browser == op.id.browser and op.id.tick < @id.tick <= op.last().tick
+}
+
+spec fn Piece.is_contradicted_by(self, chars: [Char], op: Edit) -> Bool {
+  opaque
+
+  claim if result { @holds(mark(op.id)) or @begins_inside(op) }
+
+  any letter in @letters(chars) { letter.is_contradicted_by(op) }
+}
+
+proof fn contradicted_in_pieces(document: Document, op: Edit) {
+  claim (any letter in document.letters() { letter.is_contradicted_by(op) })
+    == any piece in document.pieces { piece.is_contradicted_by(document.chars, op) }
+
+  spec parts = document.parts()
+  prove (any letter in joined(parts) { letter.is_contradicted_by(op) }) == any part in parts {
+    any letter in part { letter.is_contradicted_by(op) }
+  }
+
+  prove every slot, piece in document.pieces {
+    parts.get(document.place_after(slot) - 1) == piece.letters(document.chars)
+  }
+}
