@@ -831,3 +831,29 @@ test "a browser that has lost its copy starts again from a snapshot" with scenar
     expect output_of("doc text") == "hello world!"
   })
 }
+
+test "an unknown member is named, with just the input's line number" with scenarios {
+  with_store(() => {
+    misspelled = ann_acks.replace("seen", "sen")
+    expect run_command("doc apply", input: lines([trim, exclaim, misspelled]))
+      == failure(1, `line 3: "sen" isn't allowed here. Did you mean seen?`)
+    colored = `{"type":"ack","id":"bob:13","prev":12,"colour":"red"}`
+    expect run_command("doc apply", input: lines([trim, colored]))
+      == failure(1, `line 2: "colour" isn't allowed here`)
+  })
+}
+
+// Cy enrolled after the c of Ann's "abc" was purged.
+const fifth_build_purged_journal: [u8] = embed "samples/fifth_build_purged.journal"
+
+test "the refusal of an insert after a purged character gives that insert's ID" with scenarios {
+  with_store(() => {
+    write_file("doc/journal", fifth_build_purged_journal)
+    batch = lines([
+      `{"type":"insert","id":"bob:5","prev":0,"after":"ann:2","text":"x"}`,
+      `{"type":"insert","id":"cy:4","prev":0,"after":"ann:3","text":"d"}`,
+    ])
+    expect run_command("doc apply", input: batch)
+      == failure(1, "an insert follows ann:3, which isn't in the snapshot, so cy:4 is refused")
+  })
+}
