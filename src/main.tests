@@ -1,6 +1,7 @@
 // These tests run the real main on a simulated machine.
 import file_details
 import io
+import json
 import sim
 import system
 import server/scenarios {
@@ -855,5 +856,24 @@ test "the refusal of an insert after a purged character gives that insert's ID" 
     ])
     expect run_command("doc apply", input: batch)
       == failure(1, "an insert follows ann:3, which isn't in the snapshot, so cy:4 is refused")
+  })
+}
+
+test "any unknown member is named as it was written, in any kind of edit and on any line"
+    with scenarios {
+  erase = `{"type":"erase","id":"bob:12","prev":0,"from":"ann:2","to":"ann:1"}`
+  (op, stranger) = each((exclaim, "chars"), (trim, "text"), (erase, "after"), (ann_acks, "from"))
+  with_store(() => {
+    names = [stranger, "colour", "ID", "prv", "body", "", "a b", "a.b[0]", "größe", "x".repeat(300)]
+    for blanks, name in names {
+      member = "{json.quote(name)}:[1]"
+      for line in ["\{{member},{op[1..]}", "{op[..op.size - 1]},\r{member}\}"] {
+        outcome = run_command("doc apply", input: "\n".repeat(blanks) + line)
+        expect outcome.exit_code == 1 and outcome.stderr.count("line") == 1
+        expect outcome.stderr.starts_with(
+          "editlog: line {blanks + 1}: {json.quote(name)} isn't allowed"
+        )
+      }
+    }
   })
 }

@@ -177,6 +177,7 @@ fn Checked.deliver(edit self, op: Edit) -> Bool {
   }
 
   @engine.receive(op, edit receipt) catch :gone(char) {
+    expect "{Refusal.gone(char)}".contains("{op.id}")
     expect not is_stored
     expect @late.has(op.id.browser) and op.body.value is :insert(insert) and insert.after == char
     expect @purged.has(char) or not @expected.replica.letters.any(letter => letter.id == char)
