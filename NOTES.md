@@ -35,6 +35,7 @@ None.
 - An edit that an earlier build logged keeps its effect, even if it differs from a stored character. Sent again, it's a conflict.
 - An insert's `seen` belongs to its first keystroke, as an erase's does. If that one is stored already, applied or held, the `seen` that's sent with it again acknowledges nothing.
 - An edit with new or held keystrokes is a conflict if its `prev` doesn't fit what's stored. One that's wholly applied is still a duplicate if its `prev` is a tick that the stored one skipped.
+- An unknown member is named as it's spelled in the input, cut short after 100 bytes. If a line has several faults, just one is reported.
 - A one-character delete has just one ID in `chars`, which may be written as a range of one.
 - A retired browser's applied edits stay, and count as duplicates if they're sent again. Its later ones are refused, and its name can't be enrolled again.
 - In `apply`'s answer, `applied` includes void edits and held ones that the batch released, and `held` counts all that are held in the store.

@@ -54,7 +54,7 @@ pub type Refusal =
   | retired(Name)
   | has_held_edits(Name)
   | conflict(Id)
-  | gone(Id)
+  | gone(id: Id, after: Id)
   | acks_stranger(Id)
   | acks_unapplied(Id)
 
@@ -65,7 +65,8 @@ pub Refusal is Shown {
       :retired(name) => "{name} has been retired"
       :has_held_edits(name) => "{name} has held edits, which --drop-held would discard"
       :conflict(id) => "{id} conflicts with another edit from that browser"
-      :gone(char) => "an insert follows {char}, which isn't in the snapshot"
+      :gone(id, after) =>
+        "an insert follows {after}, which isn't in the snapshot, so {id} is refused"
       :acks_stranger(id) => "{id} can't be acknowledged, since {id.browser} isn't enrolled"
       :acks_unapplied(id) => "{id} can't be acknowledged, since it hasn't been applied"
     }
@@ -140,7 +141,7 @@ pub fn Engine.receive(edit self, op: Edit, edit receipt: Receipt, is_logged: Boo
   if stretches.is_empty() { receipt.duplicates += 1 }
   for stretch in stretches {
     @check_names(stretch)
-    @check_place(stretch)
+    @check_place(stretch, sent_as: op.id)
   }
 
   prove if is_ready and not is_split { stretches.size == 1 and identical(stretches[0], op) }
@@ -342,14 +343,14 @@ fn Engine.check_names(self, op: Edit) {
 
 // A character may have been purged before a browser enrolled, and so without its acknowledgement.
 // An insert after it can't be placed, and making it void would let compaction change the text.
-fn Engine.check_place(self, op: Edit) {
+fn Engine.check_place(self, op: Edit, sent_as: Id) {
   :insert(insert) = op.change() else return
   after = insert.after else return
   if not @may_be_purged().has(after) or @document.deletions_of(after) is not none { return }
 
   seen = Version.of(op.seen)
   if not @purged_by.latest().all(id => @roster.knows(op.id.browser, id) or seen.has(id)) {
-    fail Refusal.gone(after)
+    fail Refusal.gone(sent_as, after)
   }
 }
 

@@ -172,7 +172,7 @@ test "an insert after what was purged before its browser enrolled is refused, an
   engine.enroll("cy")
   engine.compact()
   late = typing("cy:4", each(0, 1), "ann:3", "my work")  // With a prev of 1, it would be held.
-  expect engine.send([late]) fails Refusal.gone(id("ann:3"))
+  expect engine.send([late]) fails Refusal.gone(late.id, id("ann:3"))
 
   engine.send([typing("cy:4", 0, "ann:2", "my work")])
   expect engine.document.text() == "abmy work"

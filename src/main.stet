@@ -49,12 +49,19 @@ BadLine is Shown {
   fn text(self) -> Text { "line {@number}: {@why}" }
 }
 
+// The library places an unknown member by a line and column of its own, and may leave out its name.
+fn explain(error: json.Error) -> Text {
+  reason = "{error.reason}"
+  (_, some(hint)) = reason.cut_text(" isn't allowed here") else return "{error}"
+  "\"{error.path}\" isn't allowed here{hint}"
+}
+
 fn read_edits() -> List<Edit> {
   var ops = List<Edit>(), number = 0
   io.each_stdin_line(line => {
     number += 1
     if not line.trim().is_empty() {
-      ops.push(json.decode_strict<Edit>(line) catch e { fail BadLine { number, why: "{e}" } })
+      ops.push(json.decode_strict<Edit>(line) catch e { fail BadLine { number, why: explain(e) } })
     }
   })
 

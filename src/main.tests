@@ -286,7 +286,7 @@ test "a newcomer can type after a deleted character, unless it was purged before
     late = `{"type":"insert","id":"cy:12","prev":0,"after":"ann:6","text":"?"}`
     if is_purged {
       expect run_command("doc apply", input: late)
-        == failure(1, "an insert follows ann:6, which isn't in the snapshot")
+        == failure(1, "an insert follows ann:6, which isn't in the snapshot, so cy:12 is refused")
     } else {
       _ = output_of("doc apply", late)
       expect output_of("doc text") == "hello?!"
@@ -316,7 +316,7 @@ test "an insert after what the first build purged is refused, and not lost" with
     expect output_of("doc enroll cy") == ""
     late = `{"type":"insert","id":"cy:4","prev":0,"after":"ann:3","text":"my work"}`
     expect run_command("doc apply", input: late)
-      == failure(1, "an insert follows ann:3, which isn't in the snapshot")
+      == failure(1, "an insert follows ann:3, which isn't in the snapshot, so cy:4 is refused")
   })
 }
 
@@ -867,11 +867,12 @@ test "any unknown member is named as it was written, in any kind of edit and on 
     names = [stranger, "colour", "ID", "prv", "body", "", "a b", "a.b[0]", "größe", "x".repeat(300)]
     for blanks, name in names {
       member = "{json.quote(name)}:[1]"
+      shown = if name.size > 100 { "{name[..100]}..." } else { name }
       for line in ["\{{member},{op[1..]}", "{op[..op.size - 1]},\r{member}\}"] {
         outcome = run_command("doc apply", input: "\n".repeat(blanks) + line)
         expect outcome.exit_code == 1 and outcome.stderr.count("line") == 1
         expect outcome.stderr.starts_with(
-          "editlog: line {blanks + 1}: {json.quote(name)} isn't allowed"
+          "editlog: line {blanks + 1}: {json.quote(shown)} isn't allowed"
         )
       }
     }

@@ -176,9 +176,8 @@ fn Checked.deliver(edit self, op: Edit) -> Bool {
     return false
   }
 
-  @engine.receive(op, edit receipt) catch :gone(char) {
-    expect "{Refusal.gone(char)}".contains("{op.id}")
-    expect not is_stored
+  @engine.receive(op, edit receipt) catch :gone(id, char) {
+    expect id == op.id and not is_stored
     expect @late.has(op.id.browser) and op.body.value is :insert(insert) and insert.after == char
     expect @purged.has(char) or not @expected.replica.letters.any(letter => letter.id == char)
     return false
@@ -423,7 +422,7 @@ test "no newcomer's insert is lost to a purge, whichever build wrote the snapsho
     id = Id { browser: "eve", tick: max(prev, letter.id.tick) + 1 }
     op = Edit(id, prev, :insert(Insert { after: letter.id, text: Chars { list: ['!'] } }))
     if engine.document.deletions_of(letter.id) is none {
-      expect engine.receive(op, edit receipt) fails Refusal.gone(letter.id)
+      expect engine.receive(op, edit receipt) fails Refusal.gone(id, letter.id)
     } else {
       engine.receive(op, edit receipt)
       expect engine.document.deletions_of(id) is some([])
