@@ -86,7 +86,7 @@ After `compact`, 10,000 backspaces through one run add under 1 KB. Erased charac
 ## What's proved, and what's tested
 The numbers here are those of the rules in NOTES.md. `stet prove --list-claims` lists the claims, and most are in terms of src/letters.stet, which describes the text as a plain list of characters. They're about calls that return.
 
-Apart from those under Crashes, the proofs are about the store in memory. It's only tested that each command reads its input, takes the proved steps and prints their answers, and that a snapshot is written and read back with nothing lost.
+Apart from those under Crashes and Other commands, the proofs are about the store in memory. It's only tested that each command reads its input, takes the proved steps and prints their answers, and that a snapshot is written and read back with nothing lost.
 
 **1 and 7. The same text.**
 - Proved: applying an edit does just what "What a browser does" says, even inside a run. An insert that NOTES.md calls void changes no character. The text is the undeleted characters, in order.
@@ -94,7 +94,7 @@ Apart from those under Crashes, the proofs are about the store in memory. It's o
 - Those two need each character's ID to be unique and already applied. That's proved of a new store and through each change to it, but isn't checked when a snapshot is read.
 - Proved: enrolling and retiring change no character, apart from the compaction that follows. A newcomer is taken to know of no deletion.
 - Proved: cutting an edit, or joining it to its browser's next, changes no keystroke that types or deletes one character. That it leaves a delete of several characters alone is only tested.
-- Proved: when an edit is sent again, only parts of it that weren't yet applied are taken, and its `seen` goes only with its first keystroke. If all of its ticks were applied, it's a duplicate, unless it's found to differ from the stored one. That comparison is only tested.
+- Proved: when an edit is sent again, only parts of it that weren't yet applied are taken, and its `seen` goes only with its first keystroke. If all of its ticks were applied, it's a duplicate, unless it's found to differ from what's stored. Comparing it with the remembered edits is only tested.
 - Only tested: that any order of arrival gives the same text. An edit from a browser that enrolled after a purge gives that text too or is refused, and only that purge can keep it out for good. Random sessions, with late and retired browsers, are compared with a plain tree that never purges.
 - Only tested: that every new keystroke is taken and no held one is, that runs and erases are as long as they can be, and that packing changes neither the text, the snapshot nor what's `missing`. Random packings are compared with the same keystrokes sent one by one.
 
@@ -121,5 +121,14 @@ Apart from those under Crashes, the proofs are about the store in memory. It's o
 - Proved: `apply` succeeds only after it has passed the whole batch to the journal or sealed a snapshot, unless it reports all of the batch as duplicates. An `--ack` that's saved is the one that was given, and is saved in the same way. Each of those writes succeeds only after a sync.
 - Only tested: that the right bytes are written in the right place, that a sealed snapshot includes the batch or the `--ack`, and that an `--ack` is saved just when it has something new.
 - Only tested: that either survives kills, power cuts and disk failures whole or not at all, that two commands at once act as if one ran after the other, and that damage is reported.
+
+**11 and 12. Other commands and files.**
+- Proved: a command opens DIR at most once. Apart from making that folder, it reaches files only through the open one.
+- Only tested: that it then works wholly on one store, whenever the folder is replaced, and that a replaced `journal` or somebody's `writing` is noticed. A file that's saved over the store's own `writing` in the instant before that's removed is still lost.
+- Only tested: that readers and writers don't shut each other out, and that a reader sees no write that's still under way. A reader that finds an interrupted write takes the lock for an instant, and otherwise never does.
+
+**13. Reused ticks.**
+- Proved: an edit is refused as a conflict if one of its keystrokes has a stored character's ID, deleted or not, and doesn't type that character. This check refuses no other edit. Both need unique IDs, as above.
+- Only tested: that `apply` makes that check, which replaying the log skips, and that a true resend passes it and the others.
 
 The form of each edit is checked as it's read. Browsers are trusted to use their own names.
