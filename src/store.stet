@@ -5,7 +5,7 @@ import json { Json }
 import ./edits { Edit }
 import ./engine { Engine, Receipt }
 import ./ids { Id, Name }
-import ./journal { Contents, Layout, View }
+import ./journal { Layout, View }
 
 data Ack { browser: Name, have: List<Id> }
 data Batch { edits: List<Edit> = [], ack: Ack? = none }
