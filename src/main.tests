@@ -178,6 +178,31 @@ test "a newcomer gets a snapshot once the first edits have been forgotten" with 
   })
 }
 
+test "a lesson from a new store, past a retired browser, to a newcomer's snapshot" with scenarios {
+  scenarios.run(main, autostart: false, () => {
+    expect output_of("lesson init") == "" and output_of("lesson enroll ann bob") == ""
+    batch = lines([
+      `{"type":"insert","id":"bob:50","prev":0,"after":"ann:3","text":"Z"}`,
+      `{"type":"insert","id":"ann:1","prev":0,"text":"é😀b"}`,
+      `{"type":"delete","id":"ann:4","prev":3,"chars":["ann:3"]}`,
+      `{"type":"insert","id":"bob:52","prev":51,"after":"bob:51","text":"?"}`,
+    ])
+    expect output_of("lesson apply", batch)
+      == lines([`{"applied":3,"duplicates":0,"void":[],"held":1}`])
+
+    expect run_command("lesson retire bob")
+      == failure(1, "bob has held edits, which --drop-held would discard")
+    expect output_of("lesson retire bob --drop-held") == ""
+    expect run_command("lesson enroll bob") == failure(1, "bob has been retired")
+
+    expect output_of("lesson enroll cy") == ""
+    expect output_of("lesson missing cy")
+      == `{"type":"snapshot","applied":["ann:4","bob:50"],"runs":[{"id":"ann:1","text":"é😀"},`
+        + `{"id":"bob:50","text":"Z","ranks_as":"ann:3"}]}`
+        + "\n"
+  })
+}
+
 test "status shows who is holding up a purge" with scenarios {
   with_store(() => {
     _ = output_of("doc apply", "{trim}\n{ann_acks}")
