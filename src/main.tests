@@ -319,25 +319,34 @@ test "a newcomer can type after a deleted character, unless it was purged before
   })
 }
 
-// Cy enrolled after Ann had deleted the c of "abc". The log has Cy's insert after it, which that
-// build reported as void.
-const first_build_journal: [u8] = embed "samples/first_build.journal"
-
-test "a journal from the first build still has the text that its browsers were given"
-    with scenarios {
+// Runs a test with a store named doc that has this journal.
+fn with_journal(saved: [u8], scene: fn()) {
   with_store(() => {
-    write_file("doc/journal", first_build_journal)
-    expect output_of("doc text") == "ab"
-    expect output_of("doc compact") == "" and output_of("doc text") == "ab"
+    write_file("doc/journal", saved)
+    scene()
   })
 }
 
-// Ann typed "abc" and deleted the c, which the first build purged.
-const first_build_purged_journal: [u8] = embed "samples/first_build_purged.journal"
+fn check_keeps_text(saved: [u8], text: Str) {
+  with_journal(saved, () => {
+    expect output_of("doc text") == text
+    expect output_of("doc compact") == "" and output_of("doc text") == text
+  })
+}
 
-test "an insert after what the first build purged is refused, and not lost" with scenarios {
-  with_store(() => {
-    write_file("doc/journal", first_build_purged_journal)
+// Cy enrolled after Ann had deleted the c of "abc", and was taken to know of that. The log has Cy's
+// insert after the c, which was reported as void.
+const newcomer_knew_deletion: [u8] = embed "samples/newcomer_knew_deletion.journal"
+
+test "a store whose newcomer was taken to know of earlier deletions keeps its text" with scenarios {
+  check_keeps_text(newcomer_knew_deletion, "ab")
+}
+
+// Ann typed "abc" and deleted the c, which was purged. The snapshot has no record of that.
+const unrecorded_purge: [u8] = embed "samples/unrecorded_purge.journal"
+
+test "an insert after what was purged with no record is refused, and not lost" with scenarios {
+  with_journal(unrecorded_purge, () => {
     expect output_of("doc enroll cy") == ""
     late = `{"type":"insert","id":"cy:4","prev":0,"after":"ann:3","text":"my work"}`
     expect run_command("doc apply", input: late)
@@ -345,25 +354,20 @@ test "an insert after what the first build purged is refused, and not lost" with
   })
 }
 
-// The second build enrolled Cy in that store, and logged her insert as void.
-const second_build_journal: [u8] = embed "samples/second_build.journal"
+// Cy then enrolled in that store. The log has her insert after the c, which was reported as void.
+const void_after_purge: [u8] = embed "samples/void_after_purge.journal"
 
 test "a log still replays if it has an edit that would now be refused" with scenarios {
-  with_store(() => {
-    write_file("doc/journal", second_build_journal)
-    expect output_of("doc text") == "ab"
-    expect output_of("doc compact") == "" and output_of("doc text") == "ab"
-  })
+  check_keeps_text(void_after_purge, "ab")
 }
 
-// Ann typed "hello world" and four backspaces, each of which that build kept by itself.
-const third_build_journal: [u8] = embed "samples/third_build.journal"
+// Ann typed "hello world" and four backspaces, each of which has a run and an edit of its own.
+const unpacked_backspaces: [u8] = embed "samples/unpacked_backspaces.journal"
 
 test "an older store gives packed answers at once, and shrinks when it's compacted" with scenarios {
-  with_store(() => {
-    write_file("doc/journal", third_build_journal)
+  with_journal(unpacked_backspaces, () => {
     if each(false, true) {
-      expect output_of("doc compact") == "" and journal_text().size < third_build_journal.size - 300
+      expect output_of("doc compact") == "" and journal_text().size < unpacked_backspaces.size - 300
     }
 
     expect output_of("doc status").contains(`"deleted":4,"runs":2`)
@@ -378,8 +382,7 @@ test "an older store gives packed answers at once, and shrinks when it's compact
 
 test "a lesson with erases that overlap, are partly acknowledged, conflict and wait"
     with scenarios {
-  with_store(() => {
-    write_file("doc/journal", third_build_journal)
+  with_journal(unpacked_backspaces, () => {
     overlapping = lines([
       `{"type":"erase","id":"bob:14","prev":0,"from":"ann:1","to":"ann:3","seen":["ann:13"]}`,
       `{"type":"delete","id":"ann:17","prev":16,"chars":["ann:6"]}`,
@@ -419,11 +422,10 @@ test "a lesson with erases that overlap, are partly acknowledged, conflict and w
 }
 
 // Ann and Bob have each typed and deleted, and the tutor has acknowledged none of it.
-const fourth_build_journal: [u8] = embed "samples/fourth_build.journal"
+const watching_tutor: [u8] = embed "samples/watching_tutor.journal"
 
 test "a tutor who only watches acknowledges by asking what's missing" with scenarios {
-  with_store(() => {
-    write_file("doc/journal", fourth_build_journal)
+  with_journal(watching_tutor, () => {
     rest_of_erase = `{"type":"erase","id":"ann:14","prev":13,"from":"ann:9","to":"ann:8"}`
     expect output_of("doc missing tutor --have ann:13 --ack") == lines([
       rest_of_erase,
@@ -804,12 +806,11 @@ test "a journal that's restored by itself isn't added to, or sealed over while i
 }
 
 // Compaction has forgotten how Ann typed "hello", and since then Bob has deleted the o.
-const fifth_build_journal: [u8] = embed "samples/fifth_build.journal"
+const forgotten_typing: [u8] = embed "samples/forgotten_typing.journal"
 
 test "a reused tick is a conflict after compaction too, and a true resend isn't" with scenarios {
   bobs = `{"type":"insert","id":"bob:7","prev":6,"text":">"}`
-  with_store(() => {
-    write_file("doc/journal", fifth_build_journal)
+  with_journal(forgotten_typing, () => {
     for (id, reused) in [
       ("ann:1", `{"type":"insert","id":"ann:1","prev":0,"text":"goodbye"}`),
       ("ann:1", `{"type":"insert","id":"ann:1","prev":0,"text":"bye"}`),
@@ -831,15 +832,11 @@ test "a reused tick is a conflict after compaction too, and a true resend isn't"
   })
 }
 
-// That build logged "goodbye" as ann:1, once it had forgotten "hello".
-const fifth_build_reused_journal: [u8] = embed "samples/fifth_build_reused.journal"
+// The log has "goodbye" as ann:1, which was taken once the typing of "hello" had been forgotten.
+const reused_ticks: [u8] = embed "samples/reused_ticks.journal"
 
 test "a store that has taken a reused tick keeps its text" with scenarios {
-  with_store(() => {
-    write_file("doc/journal", fifth_build_reused_journal)
-    expect output_of("doc text") == "helloye"
-    expect output_of("doc compact") == "" and output_of("doc text") == "helloye"
-  })
+  check_keeps_text(reused_ticks, "helloye")
 }
 
 test "a browser that has lost its copy starts again from a snapshot" with scenarios {
@@ -870,11 +867,10 @@ test "an unknown member is named, with just the input's line number" with scenar
 }
 
 // Cy enrolled after the c of Ann's "abc" was purged.
-const fifth_build_purged_journal: [u8] = embed "samples/fifth_build_purged.journal"
+const enrolled_after_purge: [u8] = embed "samples/enrolled_after_purge.journal"
 
 test "the refusal of an insert after a purged character gives that insert's ID" with scenarios {
-  with_store(() => {
-    write_file("doc/journal", fifth_build_purged_journal)
+  with_journal(enrolled_after_purge, () => {
     batch = lines([
       `{"type":"insert","id":"bob:5","prev":0,"after":"ann:2","text":"x"}`,
       `{"type":"insert","id":"cy:4","prev":0,"after":"ann:3","text":"d"}`,
