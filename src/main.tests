@@ -239,23 +239,14 @@ test "whatever fails, init makes a whole store or none" with scenarios {
   ]))
 }
 
-table Concurrent | arguments: Str                       | input: Str {
-  ann            | "doc apply"                          | exclaim
-  bob            | "doc apply"                          | trim
-  enroll         | "doc enroll cy"                      | ""
-  retire         | "doc retire bob"                     | ""
-  compact        | "doc compact"                        | ""
-  text           | "doc text"                           | ""
-  ack            | "doc missing bob --have ann:5 --ack" | ""
-}
-
 test "two commands at once act as if one ran after the other" with scenarios {
   set_time_limit(120s)
-  (first, second) = (each(Concurrent.all), each(Concurrent.all))
+  commands = [Use.insert, :delete, :enroll, :retire, :compact, :text, :ack]
+  (first, second) = (each(commands), each(commands))
   with_store(
     () => check_concurrent(
-      first.arguments,
-      second.arguments,
+      "doc {first.arguments}",
+      "doc {second.arguments}",
       reads: reads,
       first_input: first.input,
       second_input: second.input,
@@ -592,12 +583,37 @@ table Use | writes: Bool | arguments: Str                   | input: Str {
   enroll  | true         | "enroll cy"                      | ""
   retire  | true         | "retire bob"                     | ""
   compact | true         | "compact"                        | ""
-  apply   | true         | "apply"                          | exclaim
+  insert  | true         | "apply"                          | exclaim
+  delete  | true         | "apply"                          | trim
   resend  | true         | "apply"                          | hello
   ack     | true         | "missing bob --have ann:5 --ack" | ""
   old_ack | true         | "missing ann --have ann:5 --ack" | ""
   missing | false        | "missing bob"                    | ""
+  text    | false        | "text"                           | ""
 }
+
+fn Use.output_in(self, store: Str) -> Text { output_of("{store} {@arguments}", @input) }
+
+// Runs the command once for each of its file operations, on a new store whose journal is `saved`.
+// `prepare` runs first, `meanwhile` just before that operation, and `check` once the command has
+// ended. Each is given the store's name.
+fn Use.interrupt_each_step(
+  self,
+  saved: Str,
+  prepare: fn(Str) = leave_as_it_is,
+  meanwhile: concurrent fn(Str),
+  check: fn(Str, CommandResult),
+) {
+  for operation in 1..=max_operations {
+    lesson = "lesson{operation}"
+    write_file("{lesson}/journal", saved)
+    prepare(lesson)
+    outcome = interrupted("{lesson} {@arguments}", @input, operation, () => meanwhile(lesson))
+    check(lesson, outcome else break)
+  }
+}
+
+fn leave_as_it_is(_store: Str) {}
 
 test "whenever its folder is replaced, a command works wholly on one store and leaves the other"
     with scenarios {
@@ -612,32 +628,35 @@ test "whenever its folder is replaced, a command works wholly on one store and l
     var printed = List<Text>()
     for (name, saved) in [("first", first), ("second", second)] {
       write_file("alone_{name}/journal", saved)
-      printed.push(output_of("alone_{name} {command.arguments}", command.input))
+      printed.push(command.output_in("alone_{name}"))
     }
 
-    for operation in 1..=max_operations {
-      (lesson, one, other) = ("lesson{operation}", "first{operation}", "second{operation}")
-      write_file("{one}/journal", first)
-      write_file("{other}/journal", second)
-      if was_killed { write_file("{one}/writing", "") }
-      if is_linked { link(one, lesson) } else { move("./{one}", "./{lesson}") }
-      outcome = interrupted("{lesson} {command.arguments}", command.input, operation, () => {
+    command.interrupt_each_step(
+      first,
+      prepare: lesson => {
+        write_file("second_{lesson}/journal", second)
+        if was_killed { write_file("{lesson}/writing", "") }
         if is_linked {
-          link(other, "link")
-          move("link", "./{lesson}")
-        } else {
-          move("./{lesson}", "./{one}")
-          move("./{other}", "./{lesson}")
+          move("./{lesson}", "./first_{lesson}")
+          link("first_{lesson}", lesson)
         }
-      }) else break
-
-      expect outcome.exit_code == 0
-      replacement = if is_linked { other } else { lesson }
-      found = (outcome.stdout, journal_text(one), journal_text(replacement))
-      expect found == (printed[0], journal_text("alone_first"), second)
-        or found == (printed[1], first, journal_text("alone_second"))
-      expect read_file("{replacement}/writing") is none
-    }
+      },
+      meanwhile: lesson => if is_linked {
+        link("second_{lesson}", "link")
+        move("link", "./{lesson}")
+      } else {
+        move("./{lesson}", "./first_{lesson}")
+        move("./second_{lesson}", "./{lesson}")
+      },
+      check: (lesson, outcome) => {
+        expect outcome.exit_code == 0
+        replacement = if is_linked { "second_{lesson}" } else { lesson }
+        found = (outcome.stdout, journal_text("first_{lesson}"), journal_text(replacement))
+        expect found == (printed[0], journal_text("alone_first"), second)
+          or found == (printed[1], first, journal_text("alone_second"))
+        expect read_file("{replacement}/writing") is none
+      },
+    )
   })
 }
 
@@ -672,7 +691,7 @@ test "whatever else is named writing stops each write and no read, and nothing c
     before = journal_text()
     write_file("alone/journal", before)
     write_file("alone/writing", marker)
-    printed = output_of("alone {command.arguments}", command.input)
+    printed = command.output_in("alone")
 
     write_file("doc/empty", "")
     contents = each("My holidays\n", "14", "\n", before, marker + "!", marker.replace("0\n", "1\n"))
@@ -697,22 +716,20 @@ test "a file named writing is kept, whenever it's saved during a command" with s
   command = each(Use.all)
   with_store(() => {
     before = journal_text()
-    for operation in 1..=max_operations {
-      lesson = "lesson{operation}"
-      write_file("{lesson}/journal", before)
-      outcome = interrupted("{lesson} {command.arguments}", command.input, operation, () => {
-        if read_file("{lesson}/writing") is none {
-          write_file("{lesson}/writing", "My holidays")
-          write_file("{lesson}/copy", "My holidays")
+    command.interrupt_each_step(
+      before,
+      meanwhile: lesson => if read_file("{lesson}/writing") is none {
+        write_file("{lesson}/writing", "My holidays")
+        write_file("{lesson}/copy", "My holidays")
+      },
+      check: (lesson, outcome) => {
+        expect read_file("{lesson}/writing") == read_file("{lesson}/copy")
+        if outcome.exit_code != 0 {
+          expect command.writes and outcome == failure(3, "\"{lesson}/writing\": it already exists")
+          expect journal_text(lesson) == before
         }
-      }) else break
-
-      expect read_file("{lesson}/writing") == read_file("{lesson}/copy")
-      if outcome.exit_code != 0 {
-        expect command.writes and outcome == failure(3, "\"{lesson}/writing\": it already exists")
-        expect journal_text(lesson) == before
-      }
-    }
+      },
+    )
   })
 }
 
@@ -720,27 +737,27 @@ test "a reader that stalls at any step holds nobody up, and then gives a true an
     with scenarios {
   set_time_limit(120s)
   reader = each(Use.missing, Use.old_ack)
-  other = each(Use.apply, Use.compact, Use.ack, Use.missing)
+  other = each(Use.insert, Use.compact, Use.ack, Use.missing)
   was_killed = reader == :missing and each(false, true)
   with_store(() => {
     _ = output_of("doc apply", trim)
     saved = journal_text()
-    before = output_of("doc {reader.arguments}")
-    _ = output_of("doc {other.arguments}", other.input)
-    after = output_of("doc {reader.arguments}")
+    before = reader.output_in("doc")
+    _ = other.output_in("doc")
+    after = reader.output_in("doc")
 
-    for operation in 1..=max_operations {
-      lesson = "lesson{operation}"
-      write_file("{lesson}/journal", if was_killed { saved + "\u{1e}torn" } else { saved })
-      if was_killed { write_file("{lesson}/writing", marker) }
-      outcome = interrupted("{lesson} {reader.arguments}", "", operation, () => {
+    reader.interrupt_each_step(
+      if was_killed { saved + "\u{1e}torn" } else { saved },
+      prepare: lesson => if was_killed { write_file("{lesson}/writing", marker) },
+      meanwhile: lesson => {
         start = Clock.monotonic()
-        _ = output_of("{lesson} {other.arguments}", other.input)
+        _ = other.output_in(lesson)
         expect Clock.monotonic() - start < 1s
-      }) else break
-
-      expect outcome.exit_code == 0 and [before, after].has(outcome.stdout)
-    }
+      },
+      check: (_, outcome) => {
+        expect outcome.exit_code == 0 and [before, after].has(outcome.stdout)
+      },
+    )
   })
 }
 
@@ -777,29 +794,25 @@ test "an acknowledgement that causes a seal keeps what was stored after it first
 
 test "a journal that's restored by itself isn't added to, or sealed over while it's being read"
     with scenarios {
-  command = each(Use.apply, Use.ack, Use.compact)
+  command = each(Use.insert, Use.ack, Use.compact)
   with_store(() => {
     backup = journal_text()
     _ = output_of("doc apply", trim)
     write_file("alone/journal", backup)
-    _ = output_of("alone {command.arguments}", command.input)
+    _ = command.output_in("alone")
 
     var refusals = 0
-    for operation in 1..=max_operations {
-      lesson = "lesson{operation}"
-      write_file("{lesson}/journal", journal_text())
-      write_file("backup", backup)
-      outcome = interrupted("{lesson} {command.arguments}", command.input, operation, () => {
-        move("backup", "./{lesson}/journal")
-      }) else break
-
-      if outcome.exit_code != 0 {
+    command.interrupt_each_step(
+      journal_text(),
+      prepare: _ => write_file("backup", backup),
+      meanwhile: lesson => move("backup", "./{lesson}/journal"),
+      check: (lesson, outcome) => if outcome.exit_code != 0 {
         expect outcome.exit_code == 3 and journal_text(lesson) == backup
         refusals += 1
       } else if command != :compact {  // A seal can't rule out a restore just before its rename.
         expect [backup, journal_text("alone")].has(journal_text(lesson))
-      }
-    }
+      },
+    )
 
     expect refusals > 0
   })
