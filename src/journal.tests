@@ -8,19 +8,49 @@ fn records_in(bytes: [u8], may_be_torn: Bool) -> List<Text> {
     .map(record => record.utf8_lossy())
 }
 
+fn writer() -> Writer {
+  begin_write(io.Folder.open_to_edit("doc"), _ => {})
+}
+
 test "records are added after the snapshot, and a new snapshot empties the log"
     with Fs, Disk, FileInfo, FileControl = FakeDisk.new() {
-  folder = io.Folder.open_or_create("doc")
-  seal(folder, "snap")
-  for record in ["one", "two"] {
-    append(folder, view(folder), view(folder).read(contents => contents.layout), record)
-  }
-
+  create(io.Folder.open_or_create("doc"), "snap", _ => {})
+  for record in ["one", "two"] { writer().append(record) }
   expect io.read("doc/journal") == sample()
   expect records_in(sample(), may_be_torn: false) == ["one", "two"]
 
-  seal(folder, "123456789")
+  writer().seal("123456789")
   expect io.read_text("doc/journal") == "\u{1e}e3069283123456789\n"
+}
+
+test "a bookmark skips what was read, but only if the journal has just been added to"
+    with Fs, Disk, FileInfo, FileControl = FakeDisk.new() {
+  folder = io.Folder.open_or_create("doc")
+  io.save("doc/journal", sample())
+  bookmark = read(folder, _ => {})
+  expected = match each(0..3) {
+    0 => {
+      writer().append("six")
+      "+six"
+    }
+    1 => {
+      io.save("doc/journal", sample())
+      "=snap+one+two"
+    }
+    else => {
+      io.open_to_write("doc/journal").write_at(0, frame("other") + sample())
+      "=other+snap+one+two"
+    }
+  }
+
+  var replayed = ""
+  turn = begin_write(folder, since: bookmark, payload => match payload {
+    :snapshot(bytes) => replayed.add("={bytes.utf8_lossy()}")
+    :record(bytes) => replayed.add("+{bytes.utf8_lossy()}")
+  })
+
+  expect replayed == expected
+  expect turn.snapshot_size() + turn.log_size() == io.read("doc/journal").size
 }
 
 test "a log that a crash has cut anywhere keeps its whole records" {
@@ -46,15 +76,16 @@ test "any changed bit is damage, except in the last record after a crash" {
 
 test "wherever the power fails, later damage to what had been stored is reported and left alone"
     with Fs, Disk, FileInfo, FileControl = FakeDisk.new() {
-  folder = io.Folder.open_or_create("doc")
+  io.make_folders("doc")
   io.save("doc/journal", sample())
+  turn = writer()
   var stored_size = 40
   Disk.power_loss_after = each(0..30)
   {
     if each(false, true) {
-      seal(folder, "snap")
+      turn.seal("snap")
     } else {
-      append(folder, view(folder), view(folder).read(contents => contents.layout), "six")
+      turn.append("six")
       stored_size = 53
     }
   } catch _ {}
@@ -65,7 +96,7 @@ test "wherever the power fails, later damage to what had been stored is reported
   for edit byte in bytes[end - each(1, 14)..end] { byte = 0 }
   io.save("doc/journal", bytes)
   reopened = io.Folder.open_to_edit("doc")
-  expect view(reopened).read(contents => contents.layout) fails Damaged { .. }
+  expect read(reopened, _ => {}) fails Damaged { .. }
   _ = recover(reopened) catch Damaged(_) {}
   expect io.read("doc/journal") == bytes
 }

@@ -5,7 +5,7 @@ import json { Json }
 import ./edits { Edit }
 import ./engine { Engine, Receipt }
 import ./ids { Id, Name }
-import ./journal { Layout, View }
+import ./journal { Bookmark, Payload, Writer }
 
 data Ack { browser: Name, have: List<Id> }
 data Batch { edits: List<Edit> = [], ack: Ack? = none }
@@ -26,22 +26,19 @@ pub Unusable is Shown {
   }
 }
 
-data Loaded { engine: Engine, layout: Layout, view: View }
-
 // A store that's already there is only checked.
 pub fn create(path: Path) {
   io.make_folders(path)
-  folder = io.Folder.open_to_edit(path)
-  _lock = folder.lock()
-  if journal.exists(folder) {
-    journal.recover(folder)
-    _ = load(journal.view(folder))
-  } else {
-    journal.create(folder, json.encode(Engine()))
-  }
+  var engine = Engine()
+  empty = json.encode(engine)
+  journal.create(io.Folder.open_to_edit(path), empty, payload => replay(edit engine, payload))
 }
 
-pub fn read(path: Path) -> Engine { load(journal.view_between_writes(open(path))).engine }
+pub fn read(path: Path) -> Engine {
+  var engine = Engine()
+  _ = journal.read(open(path), payload => replay(edit engine, payload))
+  engine
+}
 
 // Stores all of the edits, or none if one is refused. Returns how many edits are now held back,
 // too.
@@ -49,22 +46,16 @@ pub fn receive(path: Path, take edits: List<Edit>) -> (Receipt, Int) {
   // Nothing is reported as stored until it's on the disk, even if it was already in the journal.
   claim if succeeds { journal.recover returned _ }
   claim if succeeds and result.0.duplicates != old edits.size {
-    journal.append returned _ or journal.seal returned _
+    Writer.append returned _ or Writer.seal returned _
   }
 
-  claim before journal.append(_, _, _, logged) {
-    logged == json.encode(Batch { edits: old edits }).bytes
-  }
+  claim before Writer.append(_, logged) { logged == json.encode(Batch { edits: old edits }).bytes }
 
-  folder = open(path)
-  _lock = folder.lock()
-  journal.recover(folder)
-  var loaded = load(journal.view(folder)), receipt = Receipt {}
-  for op in edits { loaded.engine.receive(op, edit receipt) }
-  held = loaded.engine.held.size()
-  if receipt.duplicates == edits.size { return (receipt, held) }
-
-  save(folder, loaded, Batch { edits })
+  var engine = Engine(), receipt = Receipt {}
+  writer = journal.begin_write(open(path), payload => replay(edit engine, payload))
+  for op in edits { engine.receive(op, edit receipt) }
+  held = engine.held.size()
+  if receipt.duplicates != edits.size { save(writer, engine, Batch { edits }) }
   (receipt, held)
 }
 
@@ -78,25 +69,27 @@ pub fn acknowledge<E>(
 ) -> Text {
   // Just this acknowledgement is logged, once the engine has taken it. If it was already in the
   // journal, that's on the disk.
-  claim if succeeds { journal.recover returned _ or View.is_unmarked returned true }
+  claim if succeeds {
+    journal.recover returned _ or Bookmark.is_unmarked returned true
+  }
+
   claim before save(_, _, batch) {
     batch == Batch { ack: Ack { browser, have } } and Engine.acknowledge returned _
   }
 
   // A browser that keeps asking with nothing new to say is just a reader.
   folder = open(path)
-  var loaded = load(journal.view_between_writes(folder))
-  if loaded.view.is_unmarked() and not is_news(loaded.engine, browser, have) {
-    return report(loaded.engine)
-  }
+  var engine = Engine()
+  bookmark = journal.read(folder, payload => replay(edit engine, payload))
+  if bookmark.is_unmarked() and not is_news(engine, browser, have) { return report(engine) }
 
-  _lock = folder.lock()
-  journal.recover(folder)
-  loaded = catch_up(loaded, journal.view(folder))
-  answer = report(loaded.engine)
-  is_new = is_news(loaded.engine, browser, have)
-  loaded.engine.acknowledge(browser, have)
-  if is_new { save(folder, loaded, Batch { ack: Ack { browser, have } }) }
+  // Just what's new is replayed under the lock, so that a class that's acknowledging a keystroke
+  // doesn't hold up the next.
+  writer = journal.begin_write(folder, since: bookmark, payload => replay(edit engine, payload))
+  answer = report(engine)
+  is_new = is_news(engine, browser, have)
+  engine.acknowledge(browser, have)
+  if is_new { save(writer, engine, Batch { ack: Ack { browser, have } }) }
   answer
 }
 
@@ -105,42 +98,34 @@ fn is_news(engine: Engine, browser: Name, have: [Id]) -> Bool {
   not have.all(id => reported.has(id))
 }
 
-// The engine has already taken the batch.
-fn save(folder: io.Folder, take loaded: Loaded, batch: Batch) {
-  claim if succeeds { journal.append returned _ or journal.seal returned _ }
-  claim before journal.append(_, _, _, logged) { logged == json.encode(batch).bytes }
-
-  record = json.encode(batch)
-  if is_seal_due(loaded.layout, record.size) {
-    seal(folder, loaded)
-  } else {
-    journal.append(folder, loaded.view, loaded.layout, record)
-  }
-}
-
 // Makes a change that the log has no record for, by sealing a snapshot that has it.
 pub fn reseal<E>(path: Path, change: fn(edit Engine) fails E) {
-  folder = open(path)
-  _lock = folder.lock()
-  journal.recover(folder)
-  var loaded = load(journal.view(folder))
-  change(edit loaded.engine)
-  seal(folder, loaded)
+  var engine = Engine()
+  writer = journal.begin_write(open(path), payload => replay(edit engine, payload))
+  change(edit engine)
+  seal(writer, engine)
+}
+
+// The engine has already taken the batch.
+fn save(take writer: Writer, take engine: Engine, batch: Batch) {
+  claim if succeeds { Writer.append returned _ or Writer.seal returned _ }
+  claim before Writer.append(_, logged) { logged == json.encode(batch).bytes }
+
+  encoded = json.encode(batch)
+  if is_seal_due(writer, encoded.size) { seal(writer, engine) } else { writer.append(encoded) }
 }
 
 // A shorter log is quicker to replay than to seal.
 const min_log_to_seal = 64 * 1024
 
 // Waiting until the log outgrows the snapshot keeps the cost of sealing in proportion to the edits.
-fn is_seal_due(layout: Layout, record_size: Size) -> Bool {
-  layout.end - layout.log_start + record_size > max(layout.log_start, min_log_to_seal)
+fn is_seal_due(writer: Writer, record_size: Size) -> Bool {
+  writer.log_size() + record_size > max(writer.snapshot_size(), min_log_to_seal)
 }
 
-fn seal(folder: io.Folder, take loaded: Loaded) {
-  loaded.engine.compact()
-  snapshot = json.encode(loaded.engine)
-  loaded.view.check_current(folder)
-  journal.seal(folder, snapshot)
+fn seal(take writer: Writer, take engine: Engine) {
+  engine.compact()
+  writer.seal(json.encode(engine))
 }
 
 fn open(path: Path) -> io.Folder {
@@ -152,36 +137,19 @@ fn open(path: Path) -> io.Folder {
   folder
 }
 
-fn load(take view: View) -> Loaded {
-  (engine, layout) = view.read(contents => {
-    var engine = json.decode_saved<Engine>(contents.snapshot) catch e {
-      fail Unusable.unreadable("{e}")
-    }
-
-    for record in contents.records { replay(edit engine, record) }
-    (engine, contents.layout)
-  })
-
-  Loaded { engine, layout, view }
-}
-
-// Replays just what's new, so that a class that's acknowledging a keystroke doesn't hold up the
-// next.
-fn catch_up(take loaded: Loaded, take view: View) -> Loaded {
-  records = view.added_since(loaded.view, loaded.layout.end) else return load(view)
-  for record in records { replay(edit loaded.engine, record) }
-  loaded.layout.end = view.stat.size
-  loaded.view = view
-  loaded
-}
-
-fn replay(edit engine: Engine, record: [u8]) {
-  var receipt = Receipt {}
+fn replay(edit engine: Engine, payload: Payload) {
   {
-    batch = json.decode_saved<Batch>(record)
-    for op in batch.edits { engine.receive(op, edit receipt, is_logged: true) }
-    if batch.ack is some(ack) { engine.acknowledge(ack.browser, ack.have) }
+    match payload {
+      :snapshot(saved) => engine = json.decode_saved<Engine>(saved)
+      :record(logged) => replay_record(edit engine, json.decode_saved<Batch>(logged))
+    }
   } catch e {
     fail Unusable.unreadable("{e}")
   }
+}
+
+fn replay_record(edit engine: Engine, batch: Batch) {
+  var receipt = Receipt {}
+  for op in batch.edits { engine.receive(op, edit receipt, is_logged: true) }
+  if batch.ack is some(ack) { engine.acknowledge(ack.browser, ack.have) }
 }
