@@ -1,5 +1,5 @@
-// An engine that's kept in a folder. Each record in its log is one batch of edits or one
-// acknowledgement, as it arrived. Each call opens the folder once, and stays with it if it's moved.
+// An engine that's kept in a folder. Each call opens the folder once, and stays with it if it's
+// moved.
 import io
 import json { Json }
 import ./edits { Edit }
@@ -8,9 +8,11 @@ import ./ids { Id, Name }
 import ./journal { Bookmark, Payload, Writer }
 
 data Ack { browser: Name, have: List<Id> }
-data Batch { edits: List<Edit> = [], ack: Ack? = none }
 
-Batch is Json {
+// A record in the log has either one batch of edits or one acknowledgement, as it arrived.
+data Record { edits: List<Edit> = [], ack: Ack? = none }
+
+Record is Json {
   is_saved = true
   omits_defaults = true
 }
@@ -49,13 +51,13 @@ pub fn receive(path: Path, take edits: List<Edit>) -> (Receipt, Int) {
     Writer.append returned _ or Writer.seal returned _
   }
 
-  claim before Writer.append(_, logged) { logged == json.encode(Batch { edits: old edits }).bytes }
+  claim before Writer.append(_, logged) { logged == json.encode(Record { edits: old edits }).bytes }
 
   var engine = Engine(), receipt = Receipt {}
   writer = journal.begin_write(open(path), payload => replay(edit engine, payload))
   for op in edits { engine.receive(op, edit receipt) }
   held = engine.held.size()
-  if receipt.duplicates != edits.size { save(writer, engine, Batch { edits }) }
+  if receipt.duplicates != edits.size { save(writer, engine, Record { edits }) }
   (receipt, held)
 }
 
@@ -73,8 +75,8 @@ pub fn acknowledge<E>(
     journal.recover returned _ or Bookmark.is_unmarked returned true
   }
 
-  claim before save(_, _, batch) {
-    batch == Batch { ack: Ack { browser, have } } and Engine.acknowledge returned _
+  claim before save(_, _, record) {
+    record == Record { ack: Ack { browser, have } } and Engine.acknowledge returned _
   }
 
   // A browser that keeps asking with nothing new to say is just a reader.
@@ -89,7 +91,7 @@ pub fn acknowledge<E>(
   answer = report(engine)
   is_new = is_news(engine, browser, have)
   engine.acknowledge(browser, have)
-  if is_new { save(writer, engine, Batch { ack: Ack { browser, have } }) }
+  if is_new { save(writer, engine, Record { ack: Ack { browser, have } }) }
   answer
 }
 
@@ -106,12 +108,12 @@ pub fn reseal<E>(path: Path, change: fn(edit Engine) fails E) {
   seal(writer, engine)
 }
 
-// The engine has already taken the batch.
-fn save(take writer: Writer, take engine: Engine, batch: Batch) {
+// The engine has already taken the record.
+fn save(take writer: Writer, take engine: Engine, record: Record) {
   claim if succeeds { Writer.append returned _ or Writer.seal returned _ }
-  claim before Writer.append(_, logged) { logged == json.encode(batch).bytes }
+  claim before Writer.append(_, logged) { logged == json.encode(record).bytes }
 
-  encoded = json.encode(batch)
+  encoded = json.encode(record)
   if is_seal_due(writer, encoded.size) { seal(writer, engine) } else { writer.append(encoded) }
 }
 
@@ -141,15 +143,15 @@ fn replay(edit engine: Engine, payload: Payload) {
   {
     match payload {
       :snapshot(saved) => engine = json.decode_saved<Engine>(saved)
-      :record(logged) => replay_record(edit engine, json.decode_saved<Batch>(logged))
+      :record(logged) => replay_record(edit engine, json.decode_saved<Record>(logged))
     }
   } catch e {
     fail Unusable.unreadable("{e}")
   }
 }
 
-fn replay_record(edit engine: Engine, batch: Batch) {
+fn replay_record(edit engine: Engine, record: Record) {
   var receipt = Receipt {}
-  for op in batch.edits { engine.receive(op, edit receipt, is_logged: true) }
-  if batch.ack is some(ack) { engine.acknowledge(ack.browser, ack.have) }
+  for op in record.edits { engine.receive(op, edit receipt, is_logged: true) }
+  if record.ack is some(ack) { engine.acknowledge(ack.browser, ack.have) }
 }
