@@ -6,18 +6,16 @@ import ./held { Held }
 import ./history { History }
 import ./ids { Id, Name, Tick, Version, max_tick }
 import ./letters { edited, has_unique_ids, purged, unranked, visible }
+import ./purges { Purges }
 import ./roster { Roster }
-import ./runs { Run }
+import ./runs
 
-// - `purged_by` has a deletion of each character that was purged.
-// - `purged_through` has each of those characters. It's none in an earlier build's snapshot.
 pub type Engine {
   pub readonly roster: Roster = Roster(),
   pub readonly document: Document = Document.of([]),
   pub readonly held: Held = Held(),
   history: History = History(),
-  purged_by: Version = Version.of([]),
-  purged_through: Version? = none,
+  purges: Purges = Purges(),
 }
   claim every pub method {
     if (old self).is_sound() { @is_sound() }
@@ -43,10 +41,38 @@ pub spec fn Engine.is_sound(self) -> Bool {
   has_unique_ids(@document.letters()) and letters.is_within(@document.letters(), @roster.applied)
 }
 
-// This is the form of a sealed snapshot.
-pub Engine is Json {
-  is_saved = true
-  purged_by as "compacted"
+// An engine in the form that the journal's snapshot has. The last two fields are its `purges`,
+// which earlier builds left out.
+pub type Sealed {
+  roster: Roster = Roster(),
+  document: Document = Document.of([]),
+  held: Held = Held(),
+  history: History = History(),
+  compacted: Version = Version.of([]),
+  purged_through: Version? = none,
+}
+
+pub Sealed is Json { is_saved = true }
+
+pub fn Sealed.of(take engine: Engine) -> Sealed {
+  Sealed {
+    roster: engine.roster,
+    document: engine.document,
+    held: engine.held,
+    history: engine.history,
+    compacted: engine.purges.deletions,
+    purged_through: engine.purges.chars,
+  }
+}
+
+pub fn Sealed.into_engine(take self) -> Engine {
+  Engine {
+    roster: @roster,
+    document: @document,
+    held: @held,
+    history: @history,
+    purges: Purges.of(@compacted, @purged_through),
+  }
 }
 
 pub type Refusal =
@@ -82,7 +108,7 @@ pub Receipt is Json
 pub fn Engine.new() -> Engine {
   claim result.is_sound()
 
-  Engine { purged_through: Version.of([]) }
+  Engine {}
 }
 
 // A retired name isn't given out again, since edits that were made under it may still be on their
@@ -246,17 +272,14 @@ pub fn Engine.acknowledge(edit self, name: Name, have: [Id]) {
   @roster.acknowledge(name, have, max(Version.of(have).tick_of(name), @held.last_tick(name)))
 }
 
-// Forgets what no browser can still refer to. Nothing is purged while a browser has missed a purge,
-// since that would change which of its edits `check_place` refuses.
+// Forgets what no browser can still refer to. Nothing is purged while a browser has missed a purge.
 pub fn Engine.compact(edit self) {
   spec had = (old @document).letters()
-  claim @document.letters() == if @has_settled_purges() { purged(had, @roster, none) } else { had }
-  claim if (old @purged_through) is not none {
-    @has_settled_purges() == (old self).has_settled_purges()
-  }
+  claim @document.letters() == if @may_purge() { purged(had, @roster, none) } else { had }
+  claim if (old @purges).is_complete() { @may_purge() == (old self).may_purge() }
 
   // Just the characters whose deletion everyone has acknowledged go. The rest keep their order.
-  claim if @has_settled_purges() {
+  claim if @may_purge() {
     @document.letters().map(unranked)
       == had.filter(letter => not letter.can_purge(@roster)).map(unranked)
   }
@@ -265,56 +288,18 @@ pub fn Engine.compact(edit self) {
   claim visible(@document.letters()) == visible(had)
   claim identical(@roster, old @roster) and identical(@held, old @held)
 
-  @note_earlier_purges()
+  @purges.complete(@roster.applied, @history)
   @history.forget_settled(@roster)
-  if not @has_settled_purges() { return }
+  if not @may_purge() { return }
 
   proof if @is_sound() { letters.purge_keeps_ids_unique(had, @roster, none) }
   proof letters.purge_keeps_the_rest(had, @roster, none)
   all = runs.cut_at_settled(@document.to_runs(), @roster)
-  @note_purged(all)
+  @purges.record(all, @roster)
   @document = Document.of(runs.purge(all, @roster))
 }
 
-// An earlier build may have purged any character, by any deletion that it forgot. This can't be
-// noted as its snapshot is read, or an edit that it accepted might be refused as the log replays.
-fn Engine.note_earlier_purges(edit self) {
-  if @purged_through is not none { return }
-  @purged_through = @roster.applied
-  @purged_by.include_all(@history.forgotten(@roster.applied))
-}
-
-fn Engine.note_purged(edit self, all: [Run]) {
-  proved require every run in all { run.purges_as_one(@roster) }
-  claim every id: Id {
-    @roster.is_settled(id) or @purged_by.has(id) == (old @purged_by).has(id)
-  }
-
-  var through = copy @may_be_purged()
-  for run in all {
-    invariant every id: Id {
-      @roster.is_settled(id) or @purged_by.has(id) == (old @purged_by).has(id)
-    }
-
-    deletion = run.deleted_by.first_where(each => @roster.is_settled(each)) else continue
-    last = run.text.list.size - 1
-    @purged_by.include(if run.step > 0 { deletion.plus(last) } else { deletion })
-    through.include(run.id.plus(last))
-  }
-
-  @purged_through = through
-}
-
-fn Engine.may_be_purged(self) -> read Version {
-  if @purged_through is some(through) { through } else { @roster.applied }
-}
-
-// Returns false until each newcomer has acknowledged the deletions that were purged before it came.
-fn Engine.has_settled_purges(self) -> Bool {
-  claim result == every id: Id { @roster.is_settled(id) or not @purged_by.has(id) }
-
-  @purged_by.latest().all(id => @roster.is_settled(id))
-}
+fn Engine.may_purge(self) -> Bool { @purges.are_settled(@roster) }
 
 // Returns the edits that a browser lacks, if it has what it has acknowledged and all up to `have`.
 // Returns none if some were forgotten before it enrolled.
@@ -346,10 +331,9 @@ fn Engine.check_names(self, op: Edit) {
 fn Engine.check_place(self, op: Edit, sent_as: Id) {
   :insert(insert) = op.change() else return
   after = insert.after else return
-  if not @may_be_purged().has(after) or @document.deletions_of(after) is not none { return }
-
-  seen = Version.of(op.seen)
-  if not @purged_by.latest().all(id => @roster.knows(op.id.browser, id) or seen.has(id)) {
+  if @purges.may_include(after, @roster.applied)
+      and @document.deletions_of(after) is none
+      and not @purges.are_known_to(op, @roster) {
     fail Refusal.gone(sent_as, after)
   }
 }

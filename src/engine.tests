@@ -117,7 +117,7 @@ test "clearing the text again and again doesn't make the snapshot outgrow the ed
 
   var engine = classroom()
   engine.send(ops)
-  expect json.encode(engine).size < 3 * json.encode(ops).size
+  expect json.encode(Sealed.of(engine)).size < 3 * json.encode(ops).size
 }
 
 // The X ranks above the b, and below the Z that follows the b. If the b left no trace, it'd pass

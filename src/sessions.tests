@@ -4,7 +4,7 @@
 import json
 import random
 import ./edits { Change, Chars, Delete, Edit, Erase, Insert }
-import ./engine { Engine, Receipt, Refusal }
+import ./engine { Engine, Receipt, Refusal, Sealed }
 import ./ids { Id, Name, Span }
 import ./model { Replica, keystrokes, packed }
 
@@ -230,7 +230,9 @@ fn Checked.compact(edit self) {
   }
 }
 
-fn Checked.reload(edit self) { @engine = json.decode_saved<Engine>(json.encode(@engine)) }
+fn Checked.reload(edit self) {
+  @engine = json.decode_saved<Sealed>(json.encode(Sealed.of(@engine))).into_engine()
+}
 
 // The model stands in for a snapshot here. test/classroom.py loads real ones.
 fn Checked.join(edit self, name: Name) -> Browser {
@@ -408,12 +410,12 @@ test "no newcomer's insert is lost to a purge, whichever build wrote the snapsho
   store = session(edit rng, is_careless: false)
 
   // Earlier builds left out the first of these, or both.
-  var snapshot = json.parse(json.encode(store.engine)).tree()
+  var snapshot = json.parse(json.encode(Sealed.of(store.engine))).tree()
   for member in ["purged_through", "compacted"].first_items(each(0..=2)) {
     expect snapshot.remove(member) is not none
   }
 
-  var engine = json.decode_saved<Engine>(snapshot.json()), receipt = Receipt {}
+  var engine = json.decode_saved<Sealed>(snapshot.json()).into_engine(), receipt = Receipt {}
   if each(false, true) { engine.compact() }
   engine.enroll("eve")
   engine.compact()

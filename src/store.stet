@@ -3,7 +3,7 @@
 import io
 import json { Json }
 import ./edits { Edit }
-import ./engine { Engine, Receipt }
+import ./engine { Engine, Receipt, Sealed }
 import ./ids { Id, Name }
 import ./journal { Bookmark, Payload, Writer }
 
@@ -32,7 +32,7 @@ pub Unusable is Shown {
 pub fn create(path: Path) {
   io.make_folders(path)
   var engine = Engine()
-  empty = json.encode(engine)
+  empty = json.encode(Sealed.of(engine))
   journal.create(io.Folder.open_to_edit(path), empty, payload => replay(edit engine, payload))
 }
 
@@ -127,7 +127,7 @@ fn is_seal_due(writer: Writer, record_size: Size) -> Bool {
 
 fn seal(take writer: Writer, take engine: Engine) {
   engine.compact()
-  writer.seal(json.encode(engine))
+  writer.seal(json.encode(Sealed.of(engine)))
 }
 
 fn open(path: Path) -> io.Folder {
@@ -142,7 +142,7 @@ fn open(path: Path) -> io.Folder {
 fn replay(edit engine: Engine, payload: Payload) {
   {
     match payload {
-      :snapshot(saved) => engine = json.decode_saved<Engine>(saved)
+      :snapshot(saved) => engine = json.decode_saved<Sealed>(saved).into_engine()
       :record(logged) => replay_record(edit engine, json.decode_saved<Record>(logged))
     }
   } catch e {
