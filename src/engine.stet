@@ -1,4 +1,6 @@
 // One shared file's state, and what each event does to it. It uses no ports.
+part resends
+
 import json { Json }
 import ./document { Document }
 import ./edits { Edit }
@@ -131,8 +133,7 @@ pub fn Engine.retire(edit self, name: Name, drop_held: Bool) {
 }
 
 // Takes each stretch of an edit that isn't stored yet as an edit of its own. If there's none, it's
-// a duplicate. One from the log isn't compared with the characters, since earlier builds took edits
-// that differed.
+// a duplicate.
 pub fn Engine.receive(edit self, op: Edit, edit receipt: Receipt, is_logged: Bool = false) {
   claim if fails { identical(self, old self) }
 
@@ -159,11 +160,10 @@ pub fn Engine.receive(edit self, op: Edit, edit receipt: Receipt, is_logged: Boo
     succeeds and receipt.duplicates == old receipt.duplicates + 1
   }
 
-  if not is_logged and @roster.applied.has(op.id) and @document.contradicts(op) {
-    fail Refusal.conflict(op.id)
-  }
+  overlapping = @held.overlapping(op)
+  if @is_conflict(op, overlapping, is_logged) { fail Refusal.conflict(op.id) }
 
-  stretches = @new_stretches(op)
+  stretches = new_stretches(op, @roster.applied.tick_of(op.id.browser), overlapping)
   if stretches.is_empty() { receipt.duplicates += 1 }
   for stretch in stretches {
     @check_names(stretch)
@@ -336,49 +336,6 @@ fn Engine.check_place(self, op: Edit, sent_as: Id) {
       and not @purges.are_known_to(op, @roster) {
     fail Refusal.gone(sent_as, after)
   }
-}
-
-// Returns the unbroken parts of an edit that are neither applied nor held. Fails if the rest
-// differs from what's stored.
-fn Engine.new_stretches(self, op: Edit) -> List<Edit> {
-  // Each is a part of the edit, and only the one with its first keystroke acknowledges anything.
-  claim if succeeds {
-    every stretch in result { stretch.is_part_of(op) }
-  }
-
-  // None has an applied tick, and an edit that overlaps nothing is taken as it is.
-  spec reached = @roster.applied.tick_of(op.id.browser)
-  claim if succeeds {
-    every stretch in result { stretch.prev >= reached and op.can_cut_at(stretch.prev) }
-  }
-
-  claim if op.last().tick <= reached and not @history.contradicts(op) {
-    succeeds and result.is_empty()
-  }
-
-  claim if op.prev >= reached and @held.overlapping(op).is_empty() { succeeds and result == [op] }
-
-  var from = max(op.prev, @roster.applied.tick_of(op.id.browser))
-  if from > op.prev and @history.contradicts(op) { fail Refusal.conflict(op.id) }
-  if from >= op.last().tick { return [] }
-  if not op.can_cut_at(from) { fail Refusal.conflict(op.id) }
-
-  overlapping = @held.overlapping(op)
-  if from == op.prev and overlapping.is_empty() { return [op] }
-
-  var stretches = List<Edit>()
-  for waiting in overlapping {
-    invariant every stretch in stretches { stretch.is_part_of(op) }
-    invariant every stretch in stretches { stretch.prev >= reached and op.can_cut_at(stretch.prev) }
-    invariant from >= reached and (from == op.prev or from >= op.id.tick)
-
-    if not waiting.agrees_with(op) { fail Refusal.conflict(op.id) }
-    if op.stretch(from, waiting.prev) is some(stretch) { stretches.push(stretch) }
-    from = max(from, waiting.last().tick)
-  }
-
-  if op.stretch(from, op.last().tick) is some(rest) { stretches.push(rest) }
-  stretches
 }
 
 fn Engine.apply(edit self, op: Edit, edit receipt: Receipt) {
