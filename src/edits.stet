@@ -140,6 +140,10 @@ pub fn Edit.can_follow(self, applied: Version) -> Bool {
   @prev == applied.tick_of(@id.browser) and @predecessors().all(id => applied.has(id))
 }
 
+pub fn Edit.highest_lacking(self, applied: Version) -> Id? {
+  @predecessors().filter(id => not applied.has(id)).max()
+}
+
 pub spec fn Edit.acknowledges(self, id: Id) -> Bool {
   @last().covers(id) or any seen in @seen { seen.covers(id) }
 }

@@ -1,4 +1,4 @@
-// The edits that have arrived ahead of their predecessors.
+// Edits that are waiting for their predecessors.
 import sorted { SortedMap }
 import ./edits { Edit }
 import ./ids { Id, Name, Tick, Version }
@@ -43,6 +43,21 @@ pub fn Held.add(edit self, op: Edit) {
   _ = @queues.get_or_insert(op.id.browser, SortedMap.new()).put(op.prev, Waiting { op })
 }
 
+pub fn Held.remove(edit self, name: Name, prev: Tick) -> Edit? {
+  edit queue = try @queues.get(name)
+  (try queue.remove(prev)).op
+}
+
+// Returns the first browser that has an edit here.
+pub fn Held.first_browser(self) -> Name? {
+  @queues.keys().first_where(name => @count_from(name) > 0)
+}
+
+// Returns the browser's next edit after `applied`, if that's here.
+pub fn Held.next_from(self, name: Name, applied: Version) -> read Edit? {
+  (try @queues.get(name)).get(applied.tick_of(name))?.op
+}
+
 // Returns the edits that have some of the same place in their browser's chain, in order.
 pub fn Held.overlapping(self, op: Edit) -> List<read Edit> {
   var found = List<read Edit>()
@@ -71,50 +86,8 @@ pub fn Held.take_ready(edit self, applied: Version, is_ready: fn(Edit) -> Bool) 
       return ready
     }
 
-    next.awaited = highest_lacking(next.op, applied)
+    next.awaited = next.op.highest_lacking(applied)
   }
 
   none
-}
-
-fn highest_lacking(op: Edit, applied: Version) -> Id? {
-  op.predecessors().filter(id => not applied.has(id)).max()
-}
-
-// This is for edits that were applied and then joined, once `take_ready` finds none. An erase waits
-// for its `to`, so it may now wait for an edit that waits for its first keystroke. Removes and
-// returns as much of such an erase as can follow `applied`.
-pub fn Held.break_cycle(edit self, applied: Version) -> Edit? {
-  starts = @cycle(applied).filter_map(browser => @next_from(browser, applied)?.ready_start(applied))
-  start = copy (try starts.max_by(op => op.id))
-  edit queue = try @queues.get(start.id.browser)
-  whole = (try queue.remove(start.prev)).op
-
-  // What's left begins later, so it may be able to stand for more of what follows it.
-  var rest = try whole.part(start.last().tick, whole.last().tick)
-  while queue.remove(rest.last().tick) is some(next) {
-    left = rest.absorb(next.op) else continue
-    _ = queue.put(rest.prev, Waiting { op: rest })
-    rest = left
-    if rest == next.op { break }
-  }
-
-  @add(rest)
-  start
-}
-
-fn Held.next_from(self, browser: Name, applied: Version) -> read Edit? {
-  (try @queues.get(browser)).get(applied.tick_of(browser))?.op
-}
-
-// Returns some browsers whose next edits wait for each other.
-fn Held.cycle(self, applied: Version) -> List<Name> {
-  var browser = copy (@queues.keys().first_where(each => @count_from(each) > 0) else return [])
-  var path = List<Name>()
-  loop {
-    if path.find(browser) is some(at) { return path.split_off(at) }
-    path.push(browser)
-    next = @next_from(browser, applied) else return []
-    browser = highest_lacking(next, applied)?.browser else return []
-  }
 }

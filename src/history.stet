@@ -1,7 +1,7 @@
 // The applied edits that some browser may still lack, with keystrokes packed into runs.
 import json { Json }
+import ./causal { in_causal_order, is_causal }
 import ./edits { Edit }
-import ./held { Held }
 import ./ids { Id, Name, Tick, Version }
 import ./roster { Roster }
 
@@ -45,50 +45,6 @@ pub fn History.between(self, have: Version, applied: Version) -> List<Edit>? {
   }
 
   in_causal_order(have, lacking)
-}
-
-// The order of IDs is nearly causal, but a delete's range may end on a tick that isn't a
-// character's. The edit that covers that tick can have a higher ID, so the delete waits for it.
-fn in_causal_order(have: Version, take ops: List<Edit>) -> List<Edit> {
-  claim is_causal(have, result)
-
-  ops.sort_by(op => (op.id.tick, op.id.browser[..]))
-  ops.reverse()
-  var ordered = List<Edit>(), reached = copy have, waiting = Held()
-  while (ops.pop() else waiting.break_cycle(reached)) is some(op) {
-    if not op.can_follow(reached) {
-      waiting.add(op)
-      continue
-    }
-
-    var next: Edit? = op
-    while next.take() is some(ready) {
-      invariant is_causal(have, ordered)
-      invariant every name: Name { reached.tick_of(name) == tick_after(have, ordered, name) }
-      invariant if next is some(chosen) { chosen.can_follow(reached) }
-
-      reached.include(ready.last())
-      ordered.push(ready)
-      next = waiting.take_ready(reached, each => each.can_follow(reached))
-    }
-  }
-
-  if waiting.size() > 0 { panic("the engine applied these edits in some order") }
-  ordered
-}
-
-// Starting from `have`, each edit is its browser's next, and comes after its predecessors.
-pub spec fn is_causal(have: Version, ops: [Edit]) -> Bool {
-  op = ops.last() else return true
-  earlier = ops[..ops.size - 1]
-  is_causal(have, earlier)
-    and op.prev == tick_after(have, earlier, op.id.browser)
-    and every id in op.predecessors() { id.tick <= tick_after(have, earlier, id.browser) }
-}
-
-spec fn tick_after(have: Version, ops: [Edit], name: Name) -> Int {
-  op = ops.last() else return have.tick_of(name)
-  if op.id.browser == name { op.last().tick } else { tick_after(have, ops[..ops.size - 1], name) }
 }
 
 // Returns true if something different was applied in any of this edit's place, as far as that's
