@@ -1,31 +1,20 @@
 #!/usr/bin/env python3
 """Readers that never pause mustn't keep a write waiting, nor writers a read."""
 import contextlib
+import functools
 import json
-import os
-import subprocess
 import threading
 import time
+
+import program
 
 COUNT = 40_000
 
 # A command should take about a second at most. The rest is for a machine that's busy with more.
 LIMIT = 10
 
-
-def run(*arguments, edits=(), timeout=None):
-    lines = "".join(json.dumps(edit) + "\n" for edit in edits).encode()
-    command = [os.environ["PROGRAM"], "lesson", *arguments]
-    return subprocess.run(
-        command, input=lines, stdout=subprocess.PIPE, check=True, timeout=timeout
-    ).stdout.decode()
-
-
-def timed(*arguments, edits=()):
-    start = time.monotonic()
-    output = run(*arguments, edits=edits, timeout=LIMIT)
-    print(f"  {' '.join(arguments)}: {time.monotonic() - start:.2f} s")
-    return output
+run = functools.partial(program.run, "lesson")
+timed = functools.partial(program.timed, "lesson", timeout=LIMIT)
 
 
 def keystroke(name, prev):
@@ -59,8 +48,7 @@ def eight_loops(step):
     assert not failures, failures
 
 
-run("init")
-run("enroll", "ann", "bob", *(f"student{number}" for number in range(8)))
+program.create("lesson", "ann", "bob", *(f"student{number}" for number in range(8)))
 run("apply", edits=[keystroke("ann", prev) for prev in range(COUNT)])
 
 for name, flags in [("cy", []), ("dee", ["--ack"])]:

@@ -5,15 +5,9 @@ Browsers join late, go offline even in the middle of catching up, and are retire
 is compacted at random. In half of the lessons, they acknowledge each time that they catch up.
 """
 import json
-import os
 import random
-import subprocess
 
-
-def run(*arguments, edits=()):
-    lines = "".join(json.dumps(edit) + "\n" for edit in edits).encode()
-    command = [os.environ["PROGRAM"], *arguments]
-    return subprocess.run(command, input=lines, stdout=subprocess.PIPE, check=True).stdout.decode()
+from program import run
 
 
 def parse_id(text):

@@ -1,27 +1,25 @@
 #!/usr/bin/env python3
 """A large edit that's waiting mustn't slow down the edits that go past it."""
 import json
-import os
 import resource
-import subprocess
 import tempfile
+
+from program import create, run
 
 COUNT = 40_000
 
 
-def cpu_seconds(*arguments, edits=()):
-    lines = "".join(json.dumps(edit) + "\n" for edit in edits).encode()
-    start = resource.getrusage(resource.RUSAGE_CHILDREN).ru_utime
-    command = [os.environ["PROGRAM"], *arguments]
-    subprocess.run(command, input=lines, stdout=subprocess.DEVNULL, check=True)
-    return resource.getrusage(resource.RUSAGE_CHILDREN).ru_utime - start
+def cpu_seconds():
+    return resource.getrusage(resource.RUSAGE_CHILDREN).ru_utime
 
 
 def cost(edits):
     store = tempfile.mkdtemp(dir=".")
-    cpu_seconds(store, "init")
-    cpu_seconds(store, "enroll", "ann", "bob", "cy", "dee")
-    return cpu_seconds(store, "apply", edits=edits) + cpu_seconds(store, "missing", "dee")
+    create(store, "ann", "bob", "cy", "dee")
+    start = cpu_seconds()
+    run(store, "apply", edits=edits)
+    run(store, "missing", "dee")
+    return cpu_seconds() - start
 
 
 typed = [{"type": "insert", "id": f"ann:{at + 1}", "prev": at, "text": "x"} for at in range(COUNT)]
