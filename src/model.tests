@@ -1,10 +1,15 @@
-// A slow and obvious replica, to compare the engine with. It's a tree of single characters, which
-// packs nothing and never forgets one. It shares only the types of edits with the real code.
+// A slow and obvious model, to compare the engine with. It's written from the rules in README.md
+// and NOTES.md, and shares only the types of edits with the real code.
 import ./edits { Chars, Change, Delete, Edit, Erase, Insert }
-import ./ids { Id, Span }
+import ./ids { Id, Name, Span }
 
-pub data Letter { id: Id, after: Id?, char: Char, deleted_by: List<Id> = [] }
-pub data Replica { letters: List<Letter> = [] }
+fn last_tick(op: Edit) -> Int {
+  match op.body.value {
+    :insert(insert) => op.id.tick + insert.text.list.size - 1
+    :erase(erase) => op.id.tick + (erase.from.tick - erase.to.tick).abs()
+    :delete(_) | :ack => op.id.tick
+  }
+}
 
 // The edits of one tick each that an edit stands for. The first has its `seen`.
 pub fn keystrokes(op: Edit) -> List<Edit> {
@@ -67,6 +72,11 @@ pub fn packed(keys: [Edit]) -> List<Edit> {
   [op] + packed(keys[count..])
 }
 
+pub data Letter { id: Id, after: Id?, char: Char, deleted_by: List<Id> = [] }
+
+// A tree of single characters, which packs nothing and never forgets one.
+pub data Replica { letters: List<Letter> = [] }
+
 pub fn Replica.apply(edit self, op: Edit) {
   match op.body.value {
     :insert(insert) => {
@@ -104,3 +114,93 @@ pub fn Replica.visible(self) -> List<Letter> {
 }
 
 pub fn Replica.text(self) -> Text { @visible().map(letter => "{letter.char}").join("") }
+
+// A `missing --ack`, which came after its browser had made edits through the tick `made`.
+pub data Call { name: Name, have: List<Id>, made: Int }
+
+// What the engine should make of the edits that have arrived. It isn't told who is enrolled, or of
+// compaction, so its text can't depend on those.
+pub data Model {
+  applied: List<Edit> = [],
+  held: List<Edit> = [],
+  calls: List<Call> = [],
+  replica: Replica = Replica {},
+}
+
+pub fn Model.reached(self, name: Str) -> Int {
+  @applied.last_where(op => op.id.browser == name).map(last_tick) else 0
+}
+
+// A call counts only if it was made before any edit of the browser's that's later than `through`.
+fn Model.has_acked(self, name: Str, id: Id, through: Int) -> Bool {
+  has_called = @calls.any(call => {
+    call.name == name
+      and call.have.any(last => last.browser == id.browser and last.tick >= id.tick)
+      and call.made <= through
+  })
+
+  id.browser == name or has_called or @applied.any(op => {
+    op.id.browser == name
+      and op.seen.any(seen => seen.browser == id.browser and seen.tick >= id.tick)
+  })
+}
+
+pub fn Model.can_apply(self, op: Edit) -> Bool {
+  has_named = match op.body.value {
+    :insert(insert) => if insert.after is some(id) { id.tick <= @reached(id.browser) } else { true }
+    :delete(delete) => delete.chars.all(span => span.through <= @reached(span.first.browser))
+    :erase(erase) => [erase.from, erase.to].all(id => id.tick <= @reached(id.browser))
+    :ack => true
+  }
+
+  has_named
+    and op.prev == @reached(op.id.browser)
+    and op.seen.all(id => id.tick <= @reached(id.browser))
+}
+
+fn Model.is_void(self, op: Edit) -> Bool {
+  op.body.value is :insert(Insert { after: some(after), .. })
+    and not @replica.letters.any(letter => {
+      letter.id == after
+        and not letter.deleted_by.any(deletion => @has_acked(op.id.browser, deletion, op.prev))
+    })
+}
+
+pub fn Model.receive(edit self, op: Edit) {
+  if not @applied.has(op) { @held.push_unique(op) }
+  while @held.find_where(each => @can_apply(each)) is some(at) {
+    ready = @held.remove(at)
+    @applied.push(ready)
+    if not @is_void(ready) { @replica.apply(ready) }
+  }
+}
+
+// Returns each unbroken stretch of the edit's keystrokes that are neither applied nor held.
+pub fn Model.new_stretches(self, op: Edit) -> List<Edit> {
+  stored = @applied + @held
+  keystrokes(op)
+    .split_where(
+      key => stored.any(
+        each => each.id.browser == key.id.browser and each.id.tick <= key.id.tick <= last_tick(each)
+      )
+    )
+    .filter(keys => not keys.is_empty())
+    .flat_map(keys => packed(keys))
+}
+
+fn Model.is_settled(self, id: Id, enrolled: [Name]) -> Bool {
+  enrolled.all(name => @has_acked(name, id, @reached(name)))
+}
+
+// The characters that compaction should have dropped, and the deletions that let it.
+pub data Purged { chars: Set<Id> = Set(), deletions: Set<Id> = Set() }
+
+pub fn Purged.compact(edit self, model: Model, enrolled: [Name]) {
+  if not @deletions.all(id => model.is_settled(id, enrolled)) { return }
+  for letter in model.replica.letters.filter(letter => not @chars.has(letter.id)) {
+    deletion =
+      letter.deleted_by.sorted().first_where(id => model.is_settled(id, enrolled)) else continue
+    @chars.add(letter.id)
+    @deletions.add(deletion)
+  }
+}

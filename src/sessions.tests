@@ -1,82 +1,13 @@
 // Whole random sessions, in which browsers enroll late, edit offline and are retired, and the
-// network reorders and repeats their edits. The engine is compared with a model that's written from
-// the rules in NOTES.md.
+// network reorders and repeats their edits. The engine is compared with the model in model.tests.
 import json
 import random
 import ./edits { Change, Chars, Delete, Edit, Erase, Insert }
 import ./engine { Engine, Receipt, Refusal, Sealed }
 import ./ids { Id, Name, Span }
-import ./model { Replica, keystrokes, packed }
+import ./model { Call, Model, Purged, keystrokes, packed }
 
 const names: List<Name> = ["ann", "bob", "cy", "dee"]
-
-fn last_tick(op: Edit) -> Int {
-  match op.body.value {
-    :insert(insert) => op.id.tick + insert.text.list.size - 1
-    :erase(erase) => op.id.tick + (erase.from.tick - erase.to.tick).abs()
-    :delete(_) | :ack => op.id.tick
-  }
-}
-
-// A `missing --ack`, which came after its browser had made edits through the tick `made`.
-data Call { name: Name, have: List<Id>, made: Int }
-
-// What the engine should make of the edits that have arrived. It isn't told who is enrolled, or of
-// compaction, so its text can't depend on those.
-data Model {
-  applied: List<Edit> = [],
-  held: List<Edit> = [],
-  calls: List<Call> = [],
-  replica: Replica = Replica {},
-}
-
-fn Model.reached(self, name: Str) -> Int {
-  @applied.last_where(op => op.id.browser == name).map(last_tick) else 0
-}
-
-// A call counts only if it was made before any edit of the browser's that's later than `through`.
-fn Model.has_acked(self, name: Str, id: Id, through: Int) -> Bool {
-  has_called = @calls.any(call => {
-    call.name == name
-      and call.have.any(last => last.browser == id.browser and last.tick >= id.tick)
-      and call.made <= through
-  })
-
-  id.browser == name or has_called or @applied.any(op => {
-    op.id.browser == name
-      and op.seen.any(seen => seen.browser == id.browser and seen.tick >= id.tick)
-  })
-}
-
-fn Model.can_apply(self, op: Edit) -> Bool {
-  has_named = match op.body.value {
-    :insert(insert) => if insert.after is some(id) { id.tick <= @reached(id.browser) } else { true }
-    :delete(delete) => delete.chars.all(span => span.through <= @reached(span.first.browser))
-    :erase(erase) => [erase.from, erase.to].all(id => id.tick <= @reached(id.browser))
-    :ack => true
-  }
-
-  has_named
-    and op.prev == @reached(op.id.browser)
-    and op.seen.all(id => id.tick <= @reached(id.browser))
-}
-
-fn Model.is_void(self, op: Edit) -> Bool {
-  op.body.value is :insert(Insert { after: some(after), .. })
-    and not @replica.letters.any(letter => {
-      letter.id == after
-        and not letter.deleted_by.any(deletion => @has_acked(op.id.browser, deletion, op.prev))
-    })
-}
-
-fn Model.receive(edit self, op: Edit) {
-  if not @applied.has(op) { @held.push_unique(op) }
-  while @held.find_where(each => @can_apply(each)) is some(at) {
-    ready = @held.remove(at)
-    @applied.push(ready)
-    if not @is_void(ready) { @replica.apply(ready) }
-  }
-}
 
 data Browser { name: Name, view: Model = Model {} }
 
@@ -148,8 +79,7 @@ data Checked {
   enrolled: List<Name> = [],
   retired: List<Name> = [],
   late: List<Name> = [],
-  purged: Set<Id> = Set(),
-  purged_by: Set<Id> = Set(),
+  purged: Purged = Purged {},
   was_compacted: Bool = false,
 }
 
@@ -157,7 +87,7 @@ fn Checked.enroll(edit self, name: Name) {
   if @enrolled.has(name) or @retired.has(name) { return }
   @engine.enroll(name)
   @enrolled.push(name)
-  if not @purged.is_empty() { @late.push(name) }
+  if not @purged.chars.is_empty() { @late.push(name) }
 }
 
 fn Checked.retire(edit self, name: Name) {
@@ -179,7 +109,7 @@ fn Checked.deliver(edit self, op: Edit) -> Bool {
   @engine.receive(op, edit receipt) catch :gone(id, char) {
     expect id == op.id and not is_stored
     expect @late.has(op.id.browser) and op.body.value is :insert(insert) and insert.after == char
-    expect @purged.has(char) or not @expected.replica.letters.any(letter => letter.id == char)
+    expect @purged.chars.has(char) or not @expected.replica.letters.any(letter => letter.id == char)
     return false
   }
 
@@ -203,25 +133,16 @@ fn Checked.acknowledge(edit self, edit browser: Browser) {
   expect @engine.lacking(name, []) == @engine.lacking(name, have)
 }
 
-fn Checked.is_settled(self, id: Id) -> Bool {
-  @enrolled.all(name => @expected.has_acked(name, id, @expected.reached(name)))
-}
-
 fn Checked.compact(edit self) {
   @engine.compact()
   @was_compacted = true
-  if @purged_by.all(id => @is_settled(id)) {
-    for letter in @expected.replica.letters.filter(letter => not @purged.has(letter.id)) {
-      deletion = letter.deleted_by.sorted().first_where(id => @is_settled(id)) else continue
-      @purged.add(letter.id)
-      @purged_by.add(deletion)
-    }
-  }
+  @purged.compact(@expected, @enrolled)
 
   kept = @engine.document.to_runs()
     .flat_map(run => List.filled_by(run.text.list.size, at => run.id.plus(at)))
-  expect kept
-    == @expected.replica.following(none).map(letter => letter.id).filter(id => not @purged.has(id))
+  expect kept == @expected.replica.following(none)
+    .map(letter => letter.id)
+    .filter(id => not @purged.chars.has(id))
   expect @engine.document.text() == @expected.replica.text()
 
   // What's kept for a character is limited by the number of browsers, and not of edits.
@@ -314,7 +235,7 @@ test "order, repeats and compaction change nothing, and exactly the right charac
   // It has to wait for a late browser to acknowledge what the first had purged before that came.
   store.compact()
   other.compact()
-  if store.late.is_empty() or other.purged == store.purged {
+  if store.late.is_empty() or other.purged.chars == store.purged.chars {
     expect other.engine.document.to_runs() == store.engine.document.to_runs()
   }
 }
@@ -444,7 +365,10 @@ fn streaks(edit rng: random.Rng) -> List<Edit> {
     var (is_delete, target) = (rng.chance(0.5), copy recent)
     if rng.chance(0.75) and made.applied.last_where(op => op.id.browser == name) is some(last) {
       if last.body.value is :delete(delete) {
-        step = if rng.chance(0.85) == (prev / 16 % 2 == 0) { 1 } else { -1 }
+        // A fair coin would keep erases short. So a browser favors Delete for 16 ticks, and then
+        // Backspace for 16, which gives long ones in both directions.
+        favors_delete = prev / 16 % 2 == 0
+        step = if rng.chance(0.85) == favors_delete { 1 } else { -1 }
         (is_delete, target) = (true, delete.chars[0].first.plus(step))
       } else {
         (is_delete, target) = (false, last.id)
@@ -476,15 +400,7 @@ fn streaks(edit rng: random.Rng) -> List<Edit> {
 
 // The model is given each unbroken stretch of the edit's new keystrokes.
 fn Checked.deliver_overlapping(edit self, op: Edit) {
-  stored = @expected.applied + @expected.held
-  stretches = keystrokes(op)
-    .split_where(
-      key => stored.any(
-        each => each.id.browser == key.id.browser and each.id.tick <= key.id.tick <= last_tick(each)
-      )
-    )
-    .filter(keys => not keys.is_empty())
-    .flat_map(keys => packed(keys))
+  stretches = @expected.new_stretches(op)
   before = @expected.applied.size
   for stretch in stretches { @expected.receive(stretch) }
 
@@ -604,7 +520,7 @@ test "nothing else is taken at a stored character's ID, and every true resend is
   var store = session(edit rng, is_careless: seed % 4 == 0)
   store.compact()
   store.reload()
-  for letter in store.expected.replica.letters.filter(each => not store.purged.has(each.id)) {
+  for letter in store.expected.replica.letters.filter(each => not store.purged.chars.has(each.id)) {
     typed =
       store.expected.applied.last_where(op => letter.id.covers(op.id)) else panic("it was typed")
     for op in impostors(letter, typed) {
