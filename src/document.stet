@@ -174,31 +174,10 @@ pub fn Document.contradicts(self, op: Edit) -> Bool {
   proof contradicted_in_pieces(self, op)
   if @find(op.id) is some(slot) and @differs_from(@pieces[slot], op) { return true }
 
-  later = @slots.iter().greater_than(key_of(op.id)).at_most(key_of(op.last()))
-  prove every piece in @pieces {
-    piece.begins_inside(op) == any each in later.entries() { each.key == key_of(piece.id) }
-  } by {
-    prove any each in @slots.entries() { each.key == key_of(piece.id) }
-  }
-
-  for entry in later {
-    invariant every left in _rest.entries() {
-      @pieces.get(left.value) is some(piece)
-        and left.key == key_of(piece.id)
-        and piece.begins_inside(op)
-    }
-
-    invariant if @is_disjoint() {
-      every piece in @pieces {
-        not piece.is_contradicted_by(@chars, op)
-          or any left in _rest.entries() { left.key == key_of(piece.id) }
-      }
-    }
-
-    if @differs_from(@pieces[entry.value], op) { return true }
-  }
-
-  false
+  last = op.last().tick
+  if op.id.tick == last { return false }
+  later = @slots_in(Span { first: op.id.plus(1), through: last })
+  later.any(slot => @differs_from(@pieces[slot], op))
 }
 
 fn Document.differs_from(self, piece: Piece, op: Edit) -> Bool {
@@ -246,16 +225,18 @@ pub fn Document.delete(edit self, span: Span, deletion: Id, step: Step = 0) {
   proof pieces_are_disjoint(self)
   _ = @split_after(span.first.plus(-1))
   _ = @split_after(span.last())
-  @split_uneven(span, deletion, step)
+  named = @split_uneven(span, deletion, step)
   spec split = self
-  @delete_pieces(span, deletion, step)
+  @delete_pieces(named, span, deletion, step)
   proof if has_unique_ids(had) {
     deleting_pieces_deletes_letters(split, self, span, deletion, step)
   }
 }
 
 // Splits each piece in the span into single characters, if it can't take the deletion as a whole.
-fn Document.split_uneven(edit self, span: Span, deletion: Id, step: Step) {
+// Returns the pieces that then begin in the span.
+fn Document.split_uneven(edit self, span: Span, deletion: Id, step: Step) -> List<Slot> {
+  claim @are_slots_in(result, span)
   claim @letters() == (old self).letters()
   claim every char: Mark { @is_cut_after(char) or not (old self).is_cut_after(char) }
   claim if (old self).is_disjoint() and (old self).is_cut_after(mark(span.last())) {
@@ -264,49 +245,16 @@ fn Document.split_uneven(edit self, span: Span, deletion: Id, step: Step) {
     }
   }
 
-  if span.first.tick == span.through { return }
-  uneven = @uneven_slots(span, deletion, step)
+  named = @slots_in(span)
+  uneven = named.filter(slot => not @pieces[slot].can_take(span, deletion, step))
   for at, slot in uneven {
     invariant @letters() == (old self).letters() and @only_has_more_singles(old self)
     invariant every done in uneven[..at] { done < @pieces.size and @pieces[done].size == 1 }
 
     @split_into_singles(slot)
   }
-}
 
-fn Document.uneven_slots(self, span: Span, deletion: Id, step: Step) -> List<Slot> {
-  claim if @is_disjoint() {
-    every slot, piece in @pieces {
-      result.has(slot) or piece.takes_whole(span, deletion, step) or not mark(piece.id).is_in(span)
-    }
-  }
-
-  named = @slots.iter().at_least(key_of(span.first)).at_most(key_of(span.last()))
-  prove every piece in @pieces {
-    mark(piece.id).is_in(span) == any each in named.entries() { each.key == key_of(piece.id) }
-  } by {
-    prove any each in @slots.entries() { each.key == key_of(piece.id) }
-  }
-
-  var uneven = List<Slot>()
-  for entry in named {
-    invariant every left in _rest.entries() {
-      @pieces.get(left.value) is some(piece) and left.key == key_of(piece.id)
-    }
-
-    invariant if @is_disjoint() {
-      every slot, piece in @pieces {
-        uneven.has(slot)
-          or piece.takes_whole(span, deletion, step)
-          or not mark(piece.id).is_in(span)
-          or any left in _rest.entries() { left.key == key_of(piece.id) }
-      }
-    }
-
-    if not @pieces[entry.value].can_take(span, deletion, step) { uneven.push(entry.value) }
-  }
-
-  uneven
+  if uneven.is_empty() { named } else { @slots_in(span) }
 }
 
 fn Document.split_into_singles(edit self, slot: Slot) {
@@ -337,7 +285,8 @@ fn Piece.can_take(self, span: Span, deletion: Id, step: Step) -> Bool {
 }
 
 // Marks the pieces that begin in the span.
-fn Document.delete_pieces(edit self, span: Span, deletion: Id, step: Step) {
+fn Document.delete_pieces(edit self, named: [Slot], span: Span, deletion: Id, step: Step) {
+  proved require @are_slots_in(named, span)
   claim @order == old @order and @chars == old @chars
   claim @pieces.size == old @pieces.size
   claim if (old self).is_disjoint() {
@@ -346,37 +295,14 @@ fn Document.delete_pieces(edit self, span: Span, deletion: Id, step: Step) {
     }
   }
 
-  named = @slots.iter().at_least(key_of(span.first)).at_most(key_of(span.last()))
-  prove every piece in @pieces {
-    mark(piece.id).is_in(span) == any each in named.entries() { each.key == key_of(piece.id) }
-  } by {
-    prove any each in @slots.entries() { each.key == key_of(piece.id) }
-  }
-
-  proof named.is_ascending_when_valid()
-  for entry in named {
-    invariant every left in _rest.entries() {
-      (old @pieces).get(left.value) is some(was)
-        and left.key == key_of(was.id)
-        and mark(was.id).is_in(span)
-    }
-
-    invariant sorted.is_ascending(_rest.entries())
-
+  for at, slot in named {
     invariant if (old self).is_disjoint() {
-      every slot, was in old @pieces {
-        @pieces[slot].is_after_delete(
-          was,
-          mark(was.id).is_in(span)
-            and not any left in _rest.entries() { left.key == key_of(was.id) },
-          span,
-          deletion,
-          step,
-        )
+      every each, was in old @pieces {
+        @pieces[each].is_after_delete(was, named[..at].has(each), span, deletion, step)
       }
     }
 
-    edit piece = @pieces[entry.value]
+    edit piece = @pieces[slot]
     if piece.deleted_by.is_empty() { piece.step = step }
     add_deletion(edit piece.deleted_by, deletion.plus(step * (piece.id.tick - span.first.tick)))
   }
@@ -392,9 +318,7 @@ fn add_deletion(edit deleted_by: List<Id>, deletion: Id) {
 
 fn key_of(id: Id) -> (Name, Tick) { (id.browser, id.tick) }
 
-fn Piece.rank(self) -> read Id {
-  if @ranks_as is some(lower) and lower < @id { lower } else { @id }
-}
+fn Piece.rank(self) -> read Id { runs.rank_of(@id, @ranks_as) }
 
 // Returns true if this piece, which has just been typed, can become the end of `left`.
 fn Piece.extends(self, left: Piece) -> Bool {
@@ -431,6 +355,34 @@ fn Document.find(self, char: Id) -> Slot? {
   } else {
     none
   }
+}
+
+// Returns the pieces that begin in the span, in the order of their IDs.
+fn Document.slots_in(self, span: Span) -> List<Slot> {
+  claim @are_slots_in(result, span)
+
+  named = @slots.iter().at_least(key_of(span.first)).at_most(key_of(span.last()))
+  prove every piece in @pieces {
+    mark(piece.id).is_in(span) == any each in named.entries() { each.key == key_of(piece.id) }
+  } by {
+    prove any each in @slots.entries() { each.key == key_of(piece.id) }
+  }
+
+  proof named.is_ascending_when_valid()
+  spec entries = named.entries()
+  prove every j in 0..entries.size {
+    every i in 0..j { sorted.lt(entries[i].key, entries[j].key) }
+  }
+
+  found = named.map((_, slot) => slot)
+  prove found.size == entries.size
+  prove every at, slot in found {
+    @pieces.get(slot) is some(piece)
+      and entries[at].key == key_of(piece.id)
+      and mark(piece.id).is_in(span)
+  }
+
+  found
 }
 
 // A `left` of none is the start of the text, here and below.

@@ -25,9 +25,11 @@ pub Run is Json { omits_defaults = true }
 
 // An insert moves right from the character that it follows, and stops at the first lower rank. A
 // deleted character can be what stops it, so one that's purged leaves its rank to the next run.
-pub fn Run.rank(self) -> Id {
-  if @ranks_as is some(lower) and lower < @id { lower } else { @id }
+pub fn rank_of(id: Id, ranks_as: Id?) -> read Id {
+  if ranks_as is some(lower) and lower < id { lower } else { id }
 }
+
+pub fn Run.rank(self) -> Id { rank_of(@id, @ranks_as) }
 
 pub spec fn Run.letters(self) -> List<Letter> {
   spelled(@id, @text.list, @deleted_by, @step, @rank())

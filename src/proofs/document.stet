@@ -110,6 +110,16 @@ spec fn Document.is_disjoint(self) -> Bool {
   }
 }
 
+// These are the pieces that begin in the span, in the order of their IDs.
+spec fn Document.are_slots_in(self, found: [Slot], span: Span) -> Bool {
+  (every slot in found { slot < @pieces.size and mark(@pieces[slot].id).is_in(span) })
+    and (every j in 0..found.size {
+      every i in 0..j { @pieces[found[i]].id.tick < @pieces[found[j]].id.tick }
+    })
+    and (not @is_disjoint()
+      or every slot, piece in @pieces { found.has(slot) or not mark(piece.id).is_in(span) })
+}
+
 spec fn Document.is_cut_after(self, char: Mark) -> Bool {
   every piece in @pieces { not (piece.holds(char) and piece.holds(char.plus(1))) }
 }
