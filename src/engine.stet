@@ -160,10 +160,10 @@ pub fn Engine.receive(edit self, op: Edit, edit receipt: Receipt, is_logged: Boo
     succeeds and receipt.duplicates == old receipt.duplicates + 1
   }
 
-  overlapping = @held.overlapping(op)
-  if @is_conflict(op, overlapping, is_logged) { fail Refusal.conflict(op.id) }
+  (last_applied, overlapping) = (@roster.applied.tick_of(op.id.browser), @held.overlapping(op))
+  if @is_conflict(op, last_applied, overlapping, is_logged) { fail Refusal.conflict(op.id) }
 
-  stretches = new_stretches(op, @roster.applied.tick_of(op.id.browser), overlapping)
+  stretches = new_stretches(op, last_applied, overlapping)
   if stretches.is_empty() { receipt.duplicates += 1 }
   for stretch in stretches {
     @check_names(stretch)

@@ -1,5 +1,8 @@
 // An edit may have keystrokes that are stored already, however those were packed. It's a conflict
 // if any of them differs, and otherwise just its new ones are taken.
+//
+// Here the browser's edits are applied through the tick `reached`, and `overlapping` has its held
+// ones that are in the edit's place.
 part of engine
 
 // The store knows a browser's keystrokes in three ways, and the edit has to agree with each.
@@ -7,13 +10,16 @@ part of engine
 //   character, but it outlasts the history. An edit from the log skips this, since earlier builds
 //   took edits that differed.
 // - The history has all of each applied one, until it's settled and compaction forgets it.
-// - `overlapping` has the held edits in this one's place.
-fn Engine.is_conflict(self, op: Edit, overlapping: [read Edit], is_logged: Bool) -> Bool {
-  claim if op.prev >= @roster.applied.tick_of(op.id.browser) and overlapping.is_empty() {
-    not result
-  }
+// - The held edits have all of each one that isn't applied yet.
+fn Engine.is_conflict(
+  self,
+  op: Edit,
+  reached: Tick,
+  overlapping: [read Edit],
+  is_logged: Bool,
+) -> Bool {
+  claim if op.prev >= reached and overlapping.is_empty() { not result }
 
-  reached = @roster.applied.tick_of(op.id.browser)
   if op.prev < reached {
     if not is_logged and op.id.tick <= reached and @document.contradicts(op) { return true }
     if @history.contradicts(op) { return true }
@@ -26,8 +32,7 @@ fn Engine.is_conflict(self, op: Edit, overlapping: [read Edit], is_logged: Bool)
   not overlapping.all(waiting => waiting.agrees_with(op))
 }
 
-// Returns the unbroken parts of an edit that are neither applied nor held. Its browser's edits are
-// applied through the tick `reached`.
+// Returns the unbroken parts of an edit that are neither applied nor held.
 fn new_stretches(op: Edit, reached: Tick, overlapping: [read Edit]) -> List<Edit> {
   // It isn't a conflict.
   proved require if reached < op.last().tick {
