@@ -1,24 +1,38 @@
 # editlog
 
-A store for the edits that several browsers make to one text, online or off. It logs edits, holds back those whose predecessors are missing, packs keystrokes into runs, and purges a deleted character once no browser can still refer to it.
+editlog stores the edits that students and tutors make to one shared text, from browsers that sometimes go offline. A server passes it each browser's edits, in any order, and asks it for the current text or for the edits that a browser still lacks. Everyone ends up with the same text. To stay small, the store packs keystrokes into runs, and *purges* a deleted character once no browser can still refer to it.
 
-`stet build -o tmp/editlog` builds it. With that on your PATH:
+## A first lesson
+Build the program with `stet build -o tmp/editlog`, and put it on your PATH with `export PATH="$PWD/tmp:$PATH"`. Then run these commands in an empty folder. The first two make a store named `lesson`, and let two browsers edit it.
 
     $ editlog lesson init
     $ editlog lesson enroll ann bob
+
+Ann types `hello world` and a newline. Each character gets a permanent ID, made of her name and a counter that's called a *tick*, so these are `ann:1` to `ann:12`. Bob sees them and deletes ` world`, which is `ann:6-11`. Suppose that his edit reaches the store first. It names characters that aren't there yet, so it's *held* until Ann's edit arrives, and then both are applied.
+
     $ printf %s '{"type":"delete","id":"bob:12","prev":0,"chars":["ann:6-11"]}' | editlog lesson apply
     {"applied":0,"duplicates":0,"void":[],"held":1}
     $ printf %s '{"type":"insert","id":"ann:1","prev":0,"text":"hello world\n"}' | editlog lesson apply
     {"applied":2,"duplicates":0,"void":[],"held":0}
     $ editlog lesson text
     hello
+
+Bob's edit has the tick 12 because it has to be above those of the characters that it names. `prev` is the last tick of the same browser's previous edit, which lets the store notice a gap. It's 0 here, since each is its browser's first edit.
+
+Ann now asks what she has missed, and is sent the delete. She applies it, and *acknowledges* it by naming it in the `seen` of her next edit. That edit is an `ack`, which changes no text.
+
     $ editlog lesson missing ann
     {"type":"delete","id":"bob:12","prev":0,"chars":["ann:6-11"]}
     $ printf %s '{"type":"ack","id":"ann:13","prev":12,"seen":["bob:12"]}' | editlog lesson apply
     {"applied":1,"duplicates":0,"void":[],"held":0}
+
+Until now the store has kept the deleted characters, in case Ann had typed after one of them. Since both browsers know of the deletion, compacting the store purges them.
+
     $ editlog lesson compact
     $ editlog lesson snapshot
     {"type":"snapshot","applied":["ann:13","bob:12"],"runs":[{"id":"ann:1","text":"hello"},{"id":"ann:12","text":"\n","ranks_as":"ann:6"}]}
+
+The snapshot is what a newcomer would start from. It has two *runs*, each of characters with consecutive IDs. When several people type at one place, IDs decide whose text comes first. So `ranks_as` has the newline stand in for the purged `ann:6`, and later typing lands just where it would have without the purge.
 
 ## Commands
 | `editlog DIR …` | What it does |
@@ -64,6 +78,7 @@ Each keystroke is a deletion of its own, so a `seen` or `--have` inside an erase
 - **To send an erase,** join deletes that have consecutive ticks and go one way through consecutive IDs. Both ends have to be below the erase's own tick, and no later than `prev` if they're yours. Start a new edit where they wouldn't be, or to acknowledge something more. A keystroke that's alone is a delete.
 - **To apply an erase,** hide the characters that you have from `from` through `to`, as for a range. You then have its browser's edits through its last tick, which is its `id` plus the distance between those two.
 - **To send keystrokes again,** pack them as you like. Those that are stored, applied or held, stand. Each unbroken stretch of new ones is taken and counted as an edit, and if none is new, the edit is one duplicate. If any differs from the stored one, it's a conflict. `seen` is never compared. Compaction forgets keystrokes once everyone has acknowledged them, and then only the characters are compared: if the store still has one with a keystroke's ID, deleted or not, anything but typing that character is a conflict. Other differences from forgotten keystrokes go unnoticed, such as another `after`, or anything in the place of a delete, an `ack` or a purged character.
+- **To mend a refused insert,** type it again at the refused edit's own tick, after a character that's still there. That keeps any later keystrokes that are held. An `ack` won't do then, since one past those keystrokes is a conflict, and one in the insert's place makes the typing that follows it void.
 - **To start,** enroll, and then ask what's `missing`. After loading a snapshot, apply again any of your own edits or keystrokes that it doesn't include. Text from before you enrolled may have characters that were purged since, and an insert after one is refused.
 - **To start again** after losing your copy, as on a reload, load `snapshot`, and give its `applied` as your `--have`s from then on. `missing` alone won't do, since it leaves out your own edits and all that you once acknowledged. If you've ever sent an edit, first enroll under a new name, since the snapshot doesn't show the ticks of edits that are held or on their way, and reusing one may go unnoticed. Have the old name retired, or it stops all purging.
 
@@ -74,7 +89,7 @@ A browser that never acknowledges stops all purging. One that only watches shoul
 
 - **Give the last ID that you've applied from each browser.** That acknowledges it and all that its browser did before, as a `seen` does, for purging, `status` and later `missing` calls. What the call prints isn't acknowledged until you name it in a later one.
 - **Give your own last ID too, even if you haven't sent that edit,** and take all of the IDs at one moment. If yours isn't applied yet, or you have held edits, the call succeeds and counts for `missing`, but for purging and `status` it waits for those edits. If you leave it out, an unsent insert after a character that someone deleted may be void.
-- **Nothing is taken back.** The highest `--have` for a browser counts, and a call with nothing new writes nothing. That goes for your own ID too, so later calls wait for it. If you drop an edit that you've named, as after a refusal, send an `ack` with at least that tick.
+- **Nothing is taken back.** The highest `--have` for a browser counts, and a call with nothing new writes nothing. That goes for your own ID too, so later calls wait for it.
 - **It isn't an edit.** It uses no tick, and other browsers are never sent it.
 - **It's refused** if a `--have` names a browser that was never enrolled, or another browser's tick beyond its last applied one. Then no edit is printed and nothing is recorded, and the error gives that ID.
 

@@ -224,6 +224,24 @@ test "the refusal of an insert after a purged character gives that insert's ID" 
   })
 }
 
+test "typing a refused insert again keeps the held typing after it, and an ack doesn't"
+    with scenarios {
+  refused = `{"type":"insert","id":"cy:4","prev":0,"after":"ann:3","text":" "}`
+  later = `{"type":"insert","id":"cy:5","prev":4,"after":"cy:4","text":"work"}`
+  with_journal(enrolled_after_purge, () => {
+    _ = output_of("doc apply", later)
+    expect run_command("doc apply", input: refused).exit_code == 1
+    expect run_command("doc apply", input: `{"type":"ack","id":"cy:9","prev":0}`)
+      == failure(1, "cy:9 conflicts with another edit from that browser")
+
+    (instead, text) = each(
+      (refused.replace("ann:3", "ann:2"), "ab work"),
+      (`{"type":"ack","id":"cy:4","prev":0}`, "ab"),
+    )
+    expect output_of("doc apply", instead).contains(`"held":0`) and output_of("doc text") == text
+  })
+}
+
 test "retiring an absent browser lets a purge go ahead, and shuts that browser out" with scenarios {
   with_store(() => {
     _ = output_of("doc apply", "{trim}\n{ann_acks}")
