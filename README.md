@@ -49,10 +49,10 @@ The snapshot is what a newcomer would start from. It has two *runs*, each of cha
 
 It exits with 1 for a refused edit, acknowledgement or browser, 2 for a wrong command line, and 3 if the store is missing or damaged or the disk fails. After a disk failure or a crash, a batch or an `--ack` may or may not be stored, so send it again.
 
-Commands can run at the same time. Those that write take turns. Those that read, which includes an `--ack` with nothing new, hold nobody up, and only wait while a write is being put on the disk. If DIR is moved or replaced during a command, that command finishes in the folder that it opened. So restore a backup as a whole folder. If just `journal` is replaced, a command that has read the old one exits with 3, but one that has already begun to save a snapshot overwrites it.
+Commands can run at the same time. Those that write take turns. Those that read, which includes an `--ack` with nothing new, hold nobody up, and only wait while a write is being put on the disk. A reader takes the lock only for an instant, when it finds an interrupted write. If DIR is moved or replaced during a command, that command finishes in the folder that it opened. So restore a backup as a whole folder. If just `journal` is replaced, a command that has read the old one exits with 3, but one that has already begun to save a snapshot overwrites it.
 
 ## What a browser does
-An ID such as `ann:7` is a browser's name and a *tick*, from 1 to 2^53 − 1. IDs are compared by tick, and then by name. An insert uses one tick for each Unicode scalar value, starting at its `id`, and those are the characters' permanent IDs. An erase uses one for each ID from `from` through `to`. Any other edit uses one.
+An ID such as `ann:7` is a browser's name and a *tick*, from 1 to 2^53 − 1. IDs are compared by tick, and then by name. An insert uses one tick for each Unicode scalar value, starting at its `id`, and those are the characters' permanent IDs. An erase uses one for each ID from `from` through `to`. Any other edit uses one. The form of each edit is checked as it's read, but browsers are trusted to use their own names.
 
 | Member | Meaning |
 |-|-|
@@ -63,6 +63,8 @@ An ID such as `ann:7` is a browser's name and a *tick*, from 1 to 2^53 − 1. ID
 | `after`, `text` | For an insert: the character that it follows, left out for the start, and what was typed. |
 | `chars` | For a delete: IDs, or ranges such as `ann:6-11`. A range may cover ticks that aren't characters, and the delete waits for its last. |
 | `from`, `to` | For an erase: two different IDs of one browser. It names both and waits for both, and may cover ticks that aren't characters. |
+
+An insert is *void* if it follows a character whose deletion its browser has acknowledged, purged or not, or an ID that was never a character. It uses up its IDs and adds no text. `apply` lists it in its answer, and other browsers are sent an `ack` in its place.
 
 An erase stands for one-character deletes at consecutive ticks. The first deletes `from`, and each next deletes the ID one tick nearer `to`, which is lower for Backspace and higher for Delete. Here ann:12 deletes ann:11, and ann:15 deletes ann:8:
 
@@ -94,56 +96,62 @@ A browser that never acknowledges stops all purging. One that only watches shoul
 - **It's refused** if a `--have` names a browser that was never enrolled, or another browser's tick beyond its last applied one. Then no edit is printed and nothing is recorded, and the error gives that ID.
 
 ## The files
-`DIR/journal` has a snapshot and then a line for each batch or `--ack`, all with checksums. `DIR/writing` marks an unfinished write, which the next one puts right, so don't remove it. If anything else has that name, each command that can write exits with 3 and changes nothing, until it's moved away. Each command reads the whole journal. Applying 300,000 keystrokes from 30 browsers takes about a second, and a later command about a tenth of that. An insert walks past the concurrent runs at its own place, so two browsers that each put 30,000 separate runs at one place take 8 seconds. A delete or an erase visits each run in its ranges, even one that's already deleted. An edit that's sent again is compared with each held edit that it overlaps.
+`DIR/journal` has a snapshot and then a line for each batch or `--ack`, all with checksums. `DIR/writing` marks an unfinished write, which the next one puts right, so don't remove it. If anything else has that name, each command that can write exits with 3 and changes nothing, until it's moved away. But a file that's saved over the store's own `writing` in the instant before that's removed is lost. Each command reads the whole journal. Applying 300,000 keystrokes from 30 browsers takes about a second, and a later command about a tenth of that. An insert walks past the concurrent runs at its own place, so two browsers that each put 30,000 separate runs at one place take 8 seconds. A delete or an erase visits each run in its ranges, even one that's already deleted. An edit that's sent again is compared with each held edit that it overlaps.
 
 After `compact`, 10,000 backspaces through one run add under 1 KB. Erased characters that a second browser deletes too take a run each until they're purged. An older store gives the packed answers at once, and shrinks at its next compaction. Don't use an older build on a store that this one has written to, since it may not be able to read an `--ack` or an erase, and may ignore `step`.
 
-## What's proved, and what's tested
-The numbers here are those of the rules in NOTES.md. `stet prove --list-claims` lists the claims, and most are in terms of src/letters.stet, which describes the text as a plain list of characters. They're about calls that return.
+## What's proved, and what's only tested
+What's *proved* holds for every input, in each call that returns. What's *only tested* has been tried on chosen and random cases. `stet prove --thorough` checks the proofs, and `stet test --thorough --scripts` runs the tests. `stet prove --list-claims` lists the exact claims. Most are in terms of src/letters.stet, which describes the text as a plain list of characters.
 
-Apart from those under Crashes and Other commands, the proofs are about the store in memory. It's only tested that each command reads its input, takes the proved steps and prints their answers, and that a snapshot is written and read back with nothing lost.
+Apart from those on crashes and files, the proofs are about the store in memory. It's only tested that each command reads its input, takes the proved steps and prints their answers, and that a snapshot is written and read back with nothing lost.
 
-**1 and 7. The same text.**
-- Proved: applying an edit does just what "What a browser does" says, even inside a run. An insert that NOTES.md calls void changes no character. The text is the undeleted characters, in order.
-- Proved: purging before an edit leaves the same characters and ranks as purging after it, if the edit's browser was enrolled at the purge.
-- Those two need each character's ID to be unique and already applied. That's proved of a new store and through each change to it, but isn't checked when a snapshot is read.
-- Proved: enrolling and retiring change no character, apart from the compaction that follows. A newcomer is taken to know of no deletion.
-- Proved: cutting an edit, or joining it to its browser's next, changes no keystroke that types or deletes one character. That it leaves a delete of several characters alone is only tested.
-- Proved: when an edit is sent again, only parts of it that weren't yet applied are taken, and its `seen` goes only with its first keystroke. If all of its ticks were applied, it's a duplicate, unless it's found to differ from what's stored. Comparing it with the remembered edits is only tested.
-- Only tested: that any order of arrival gives the same text. An edit from a browser that enrolled after a purge gives that text too or is refused, and only that purge can keep it out for good. Random sessions, with late and retired browsers, are compared with a plain tree that never purges.
-- Only tested: that every new keystroke is taken and no held one is, that runs and erases are as long as they can be, and that packing changes neither the text, the snapshot nor what's `missing`. Random packings are compared with the same keystrokes sent one by one.
+The proofs of what an edit does need each character's ID to be unique and already applied. That's proved of a new store and through each change to it, but isn't checked when a snapshot is read.
 
-**2, 3, 8 and 10. Acknowledging and purging.**
-- Proved: compaction drops exactly the characters whose own deletion every enrolled browser has acknowledged, even inside an erase. The rest keep their IDs, deletions and order, and the text, acknowledgements and held edits don't change.
-- Proved: it drops none while a newcomer has yet to acknowledge a purge that's on record. That each purge is recorded is only tested.
-- Proved: recording an applied edit acknowledges exactly that edit and its `seen`, for its own browser alone, and takes nothing back. It's only tested that the rest of `apply` changes no acknowledgement, except by releasing an `--ack` that was waiting.
-- Proved: enrolling, retiring and compacting acknowledge nothing, and a browser stays enrolled until it's retired.
-- Proved: an `--ack` is refused just when its browser isn't enrolled, or a `--have` names a browser that never was, or another browser's tick that isn't applied. Nothing changes then. Otherwise it records exactly the `--have`s, for that browser alone, takes nothing back, and changes no character and no applied or held edit.
-- Proved: an `--ack` with nothing to wait for counts at once. One that names its browser's own unapplied edit is set to wait for it, and the step that releases it neither does so early nor loses it. This protects unsent typing only if the browser gives its own `--have`.
-- Only tested: that it's released right after that edit, and that it also waits for its browser's held edits and for an earlier call's own `--have`.
+### Everyone gets the same text
+These are proved:
+- Applying an edit does just what "What a browser does" says, even inside a run. A void insert changes no character. The text is the undeleted characters, in order.
+- Purging before an edit leaves the same characters and ranks as purging after it, if the edit's browser was enrolled at the purge.
+- Enrolling and retiring change no character, apart from the compaction that follows. A newcomer is taken to know of no deletion.
 
-**4. Waiting.**
-- Proved: an edit, and so its `seen`, is applied only after its browser's earlier edits, what it names and what it acknowledges.
-- Proved: an accepted edit is applied at once if those are there. If they aren't, it changes no character or acknowledgement yet. Where it overlaps stored edits, that goes for each stretch that's taken from it. A refused edit changes nothing.
-- Only tested: that a valid edit is accepted, finding the held edits that it overlaps, and that a held one is kept and then released as soon as it can be.
+It's only tested that any order of arrival gives the same text. So is the rule that an edit from a browser that enrolled after a purge gives that text too or is refused, and that only that purge can keep it out for good. The tests compare random sessions, which have late and retired browsers, with a plain tree that never purges.
 
-**5. Catching up.**
-- Proved: each edit that's chosen for `missing` is its browser's next, and comes after each ID that it names, starting from what the returning browser is taken to have.
-- Checked on every call: that putting them in that order leaves none waiting.
-- Only tested: working out what it has, that the edits are all that it lacks and do what the applied ones did, that compaction forgets none of them, and starting from a snapshot. test/classroom.py has a browser that follows the rules above.
+### Keystrokes can be packed and sent again
+These are proved:
+- Cutting an edit, or joining it to its browser's next, changes no keystroke that types or deletes one character.
+- When an edit is sent again, only parts of it that weren't yet applied are taken, and its `seen` goes only with its first keystroke. If all of its ticks were applied, it's a duplicate, unless it's found to differ from what's stored.
+- An edit is refused as a conflict if one of its keystrokes has a stored character's ID, deleted or not, and doesn't type that character. This check refuses no other edit.
 
-**6 and 9. Crashes.**
-- Proved: `apply` succeeds only after it has passed the whole batch to the journal or sealed a snapshot, unless it reports all of the batch as duplicates. An `--ack` that's saved is the one that was given, and is saved in the same way. Each of those writes succeeds only after a sync.
-- Only tested: that the right bytes are written in the right place, that a sealed snapshot includes the batch or the `--ack`, and that an `--ack` is saved just when it has something new.
-- Only tested: that either survives kills, power cuts and disk failures whole or not at all, that two commands at once act as if one ran after the other, and that damage is reported.
+It's only tested that `apply` makes that check, which replaying the log skips, that an edit is rightly compared with the remembered ones, and that a true resend passes every check. It's also only tested that every new keystroke is taken and no held one is, that a delete of several characters is left whole, that runs and erases are as long as they can be, and that packing changes neither the text, the snapshot nor what's `missing`. The tests compare random packings with the same keystrokes sent one by one.
 
-**11 and 12. Other commands and files.**
-- Proved: a command opens DIR at most once. Apart from making that folder, it reaches files only through the open one.
-- Only tested: that it then works wholly on one store, whenever the folder is replaced, and that a replaced `journal` or somebody's `writing` is noticed. A file that's saved over the store's own `writing` in the instant before that's removed is still lost.
-- Only tested: that readers and writers don't shut each other out, and that a reader sees no write that's still under way. A reader that finds an interrupted write takes the lock for an instant, and otherwise never does.
+### An edit waits for what it depends on
+These are proved:
+- An edit, and so its `seen`, is applied only after its browser's earlier edits, what it names and what it acknowledges.
+- An accepted edit is applied at once if those are there. If they aren't, it changes no character or acknowledgement yet. Where it overlaps stored edits, that goes for each stretch that's taken from it. A refused edit changes nothing.
 
-**13. Reused ticks.**
-- Proved: an edit is refused as a conflict if one of its keystrokes has a stored character's ID, deleted or not, and doesn't type that character. This check refuses no other edit. Both need unique IDs, as above.
-- Only tested: that `apply` makes that check, which replaying the log skips, and that a true resend passes it and the others.
+It's only tested that a valid edit is accepted, that the held edits which it overlaps are found, and that a held one is kept and then released as soon as it can be.
 
-The form of each edit is checked as it's read. Browsers are trusted to use their own names.
+### A purge waits for everyone
+These are proved:
+- Compaction drops exactly the characters whose own deletion every enrolled browser has acknowledged, even inside an erase. The rest keep their IDs, deletions and order, and the text, acknowledgements and held edits don't change.
+- It drops none while a newcomer has yet to acknowledge a purge that's on record.
+- Recording an applied edit acknowledges exactly that edit and its `seen`, for its own browser alone, and takes nothing back.
+- Enrolling, retiring and compacting acknowledge nothing, and a browser stays enrolled until it's retired.
+- An `--ack` is refused just when its browser isn't enrolled, or a `--have` names a browser that never was, or another browser's tick that isn't applied. Nothing changes then. Otherwise it records exactly the `--have`s, for that browser alone, takes nothing back, and changes no character and no applied or held edit.
+- An `--ack` with nothing to wait for counts at once. One that names its browser's own unapplied edit is set to wait for it, and the step that releases it neither does so early nor loses it. This protects unsent typing only if the browser gives its own `--have`.
+
+It's only tested that each purge is recorded, and that the rest of `apply` changes no acknowledgement, except by releasing an `--ack` that was waiting. It's also only tested that an `--ack` is released right after the edit that it waits for, and that it waits for its browser's held edits and for an earlier call's own `--have`.
+
+### A returning browser can catch up
+It's proved that each edit that's chosen for `missing` is its browser's next, and comes after each ID that it names, starting from what the returning browser is taken to have. It's checked on every call that putting them in that order leaves none waiting.
+
+It's only tested that the store works out what the browser has, that the edits are all that it lacks and do what the applied ones did, that compaction forgets none of them, and that a browser can start from a snapshot. test/classroom.py has a browser that follows this page.
+
+### Stored edits survive a crash
+It's proved that `apply` succeeds only after it has passed the whole batch to the journal or sealed a snapshot, unless it reports all of the batch as duplicates. An `--ack` that's saved is the one that was given, and is saved in the same way. Each of those writes succeeds only after a sync.
+
+It's only tested that the right bytes are written in the right place, that a sealed snapshot includes the batch or the `--ack`, and that an `--ack` is saved just when it has something new. It's also only tested that either survives kills, power cuts and disk failures whole or not at all, and that damage is reported.
+
+### Commands don't harm each other, or other files
+It's proved that a command opens DIR at most once. Apart from making that folder, it reaches files only through the open one.
+
+It's only tested that it then works wholly on one store, whenever the folder is replaced, and that a replaced `journal` or somebody's `writing` is noticed. It's also only tested that two commands at once act as if one ran after the other, that readers and writers don't shut each other out, and that a reader sees no write that's still under way.
