@@ -49,7 +49,7 @@ The snapshot is what a newcomer would start from. It has two *runs*, each of cha
 
 It exits with 1 for a refused edit, acknowledgement or browser, 2 for a wrong command line, and 3 if the store is missing or damaged or the disk fails. After a disk failure or a crash, a batch or an `--ack` may or may not be stored, so send it again.
 
-Commands can run at the same time. Those that write take turns. Those that read, which includes an `--ack` with nothing new, hold nobody up, and only wait while a write is being put on the disk. A reader takes the lock only for an instant, when it finds an interrupted write. If DIR is moved or replaced during a command, that command finishes in the folder that it opened. So restore a backup as a whole folder. If just `journal` is replaced, a command that has read the old one exits with 3, but one that has already begun to save a snapshot overwrites it.
+Commands can run at the same time. Those that write take turns. Those that read, which includes an `--ack` with nothing new, hold nobody up, and only wait while a write is being put on the disk. A reader takes the lock only for an instant, when it finds an interrupted write. If DIR is moved or replaced during a command, that command finishes in the folder that it opened. So restore a backup as a whole folder.
 
 ## What a browser does
 An ID such as `ann:7` is a browser's name and a *tick*, from 1 to 2^53 − 1. IDs are compared by tick, and then by name. An insert uses one tick for each Unicode scalar value, starting at its `id`, and those are the characters' permanent IDs. An erase uses one for each ID from `from` through `to`. Any other edit uses one. The form of each edit is checked as it's read, but browsers are trusted to use their own names.
@@ -79,7 +79,7 @@ Each keystroke is a deletion of its own, so a `seen` or `--have` inside an erase
 - **To apply a delete,** hide those of its characters that you have, and keep them in place. A run with `deleted_by` is hidden too.
 - **To send an erase,** join deletes that have consecutive ticks and go one way through consecutive IDs. Both ends have to be below the erase's own tick, and no later than `prev` if they're yours. Start a new edit where they wouldn't be, or to acknowledge something more. A keystroke that's alone is a delete.
 - **To apply an erase,** hide the characters that you have from `from` through `to`, as for a range. You then have its browser's edits through its last tick, which is its `id` plus the distance between those two.
-- **To send keystrokes again,** pack them as you like. Those that are stored, applied or held, stand. Each unbroken stretch of new ones is taken and counted as an edit, and if none is new, the edit is one duplicate. If any differs from the stored one, it's a conflict. `seen` is never compared. Compaction forgets keystrokes once everyone has acknowledged them, and then only the characters are compared: if the store still has one with a keystroke's ID, deleted or not, anything but typing that character is a conflict. Other differences from forgotten keystrokes go unnoticed, such as another `after`, or anything in the place of a delete, an `ack` or a purged character.
+- **To send keystrokes again,** pack them as you like. Those that are stored, applied or held, stand. Each unbroken stretch of new ones is taken and counted as an edit, and if none is new, the edit is one duplicate. If any differs from the stored one, it's a conflict. `seen` is never compared. Compaction forgets keystrokes once everyone has acknowledged them, and then only the characters are compared: if the store still has one with a keystroke's ID, deleted or not, anything but typing that character is a conflict.
 - **To mend a refused insert,** type it again at the refused edit's own tick, after a character that's still there. That keeps any later keystrokes that are held. An `ack` won't do then, since one past those keystrokes is a conflict, and one in the insert's place makes the typing that follows it void.
 - **To start,** enroll, and then ask what's `missing`. After loading a snapshot, apply again any of your own edits or keystrokes that it doesn't include. Text from before you enrolled may have characters that were purged since, and an insert after one is refused.
 - **To start again** after losing your copy, as on a reload, load `snapshot`, and give its `applied` as your `--have`s from then on. `missing` alone won't do, since it leaves out your own edits and all that you once acknowledged. If you've ever sent an edit, first enroll under a new name, since the snapshot doesn't show the ticks of edits that are held or on their way, and reusing one may go unnoticed. Have the old name retired, or it stops all purging.
@@ -96,9 +96,34 @@ A browser that never acknowledges stops all purging. One that only watches shoul
 - **It's refused** if a `--have` names a browser that was never enrolled, or another browser's tick beyond its last applied one. Then no edit is printed and nothing is recorded, and the error gives that ID.
 
 ## The files
-`DIR/journal` has a snapshot and then a line for each batch or `--ack`, all with checksums. `DIR/writing` marks an unfinished write, which the next one puts right, so don't remove it. If anything else has that name, each command that can write exits with 3 and changes nothing, until it's moved away. But a file that's saved over the store's own `writing` in the instant before that's removed is lost. Each command reads the whole journal. Applying 300,000 keystrokes from 30 browsers takes about a second, and a later command about a tenth of that. An insert walks past the concurrent runs at its own place, so two browsers that each put 30,000 separate runs at one place take 8 seconds. A delete or an erase visits each run in its ranges, even one that's already deleted. An edit that's sent again is compared with each held edit that it overlaps.
+`DIR/journal` has a snapshot and then a line for each batch or `--ack`, all with checksums. `DIR/writing` marks an unfinished write, which the next one puts right, so don't remove it. If anything else has that name, each command that can write exits with 3 and changes nothing, until it's moved away.
 
-After `compact`, 10,000 backspaces through one run add under 1 KB. Erased characters that a second browser deletes too take a run each until they're purged. An older store gives the packed answers at once, and shrinks at its next compaction. Don't use an older build on a store that this one has written to, since it may not be able to read an `--ack` or an erase, and may ignore `step`.
+Each command reads the whole journal. Applying 300,000 keystrokes from 30 browsers takes about a second, and a later command about a tenth of that. An insert walks past the concurrent runs at its own place, so two browsers that each put 30,000 separate runs at one place take 8 seconds. A delete or an erase visits each run in its ranges, even one that's already deleted. An edit that's sent again is compared with each held edit that it overlaps.
+
+After `compact`, 10,000 backspaces through one run add under 1 KB. Erased characters that a second browser deletes too take a run each until they're purged.
+
+## Limits
+These can cost a browser its typing:
+- **A reused tick isn't always noticed.** Once compaction has forgotten a keystroke, only its character is compared. So another `after` counts as a duplicate, and so does anything in the place of a delete, an `ack` or a purged character. The first one stands.
+- **A browser may never hear that its insert was void.** Only the batch that applies it is told, which may be another browser's if the insert was held. Its own browser's text then differs until it loads a snapshot.
+- **An `--ack` has no tick to show when it was made.** If a browser acknowledges a deletion that way and types after that character, the insert is void, unless it arrives before the call or the call has to wait for it. So their order can decide the text. A browser never meets this if it types only after visible characters, and gives its own `--have`.
+
+These can leave edits held, or stop purging:
+- **Nothing times out.** A browser that never comes back stops all purging until it's retired. An edit that waits for one of its lost edits is accepted even then, and stays held with all that follows it, so that edit's browser has to be retired too.
+- **A held edit's wrong `seen` can't be corrected.** Sent again without it, the edit is a duplicate. It stays held until the other browser reaches that tick, or its own is retired.
+- **An own `--have` that's never sent stops all purging.** The browser's later `--ack`s succeed but don't count for a purge, and `status` shows that it's behind but not why. Its edits have to reach that tick. If it dropped that edit and has made none since, an `ack` with at least that tick will do.
+- **A held erase waits as a whole.** Its first keystrokes are duplicates if they're sent again by themselves, and stay held until its `to` has come. If the edit with that `to` waits for one of them, as it may after a backup is restored, both stay held for good. So keystrokes that are sent in several packings are only sure to give the same text once they're all applied.
+- **Ticks can run out.** A tick may jump by any amount, so a browser can type a character at the last tick, where nobody can delete it or type after it.
+
+These are about the files:
+- **A browser can be sent an edit that a power cut then loses.** If the sync in `apply` fails, the batch can still be read, though it may not be on the disk until the next write. If the power fails first, the reader's `--ack` of that edit is refused and its typing after it is held, until the author sends it again.
+- **A journal that has lost whole lines from its end opens as an older store,** with no warning.
+- **Restoring just `journal` during a write isn't safe.** A command that has read the old one exits with 3, but one that has already begun to save a snapshot overwrites it.
+- **Somebody's file named `writing` can still be lost.** An empty one is taken for an earlier build's unfinished write, and is removed. So is one that's saved over the store's own in the instant before that's removed.
+
+A store from an earlier build still opens, gives the packed answers at once, and shrinks at its next compaction. It has two more limits:
+- **A browser that the earliest build enrolled can lose typing.** So that old journals keep their text, it's still taken to know of the deletions that were applied before it came. Its insert after one of those characters is void, even if it hasn't been sent that deletion.
+- **You can't go back.** An earlier build may not be able to read an `--ack` or an erase that this one has written, and may ignore `step`.
 
 ## What's proved, and what's only tested
 What's *proved* holds for every input, in each call that returns. What's *only tested* has been tried on chosen and random cases. `stet prove --thorough` checks the proofs, and `stet test --thorough --scripts` runs the tests. `stet prove --list-claims` lists the exact claims. Most are in terms of src/letters.stet, which describes the text as a plain list of characters.
