@@ -228,6 +228,9 @@ pub fn Document.delete(edit self, span: Span, deletion: Id, step: Step = 0) {
   named = @split_uneven(span, deletion, step)
   spec split = self
   @delete_pieces(named, span, deletion, step)
+
+  // Splitting has left no two pieces with the same ID.
+  prove if has_unique_ids(had) { split.is_disjoint() } by { pieces_are_disjoint(split) }
   proof if has_unique_ids(had) {
     deleting_pieces_deletes_letters(split, self, span, deletion, step)
   }

@@ -96,6 +96,9 @@ pub fn pack(take runs: List<Run>) -> List<Run> {
 
     taken = if edit packed.last() is some(last) { last.absorb(run) } else { 0 }
     size = run.text.list.size
+
+    // The rest of this run is all that's still to be added.
+    prove letters_of(packed) + run.letters()[taken..size] == letters_of((old runs)[..at + 1])
     if taken == 0 { packed.push(run) } else if taken < size { packed.push(run.part(taken, size)) }
   }
 
