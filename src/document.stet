@@ -230,7 +230,7 @@ pub fn Document.delete(edit self, span: Span, deletion: Id, step: Step = 0) {
   @delete_pieces(named, span, deletion, step)
 
   // Splitting has left no two pieces with the same ID.
-  prove if has_unique_ids(had) { split.is_disjoint() } by { pieces_are_disjoint(split) }
+  prove if has_unique_ids(had) { split.is_disjoint() }
   proof if has_unique_ids(had) {
     deleting_pieces_deletes_letters(split, self, span, deletion, step)
   }

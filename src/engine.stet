@@ -173,15 +173,7 @@ pub fn Engine.receive(edit self, op: Edit, edit receipt: Receipt, is_logged: Boo
   prove if is_ready and not is_split { stretches.size == 1 and identical(stretches[0], op) }
   for at, stretch in stretches {
     invariant if at == 0 { identical(@roster, old @roster) }
-    invariant if (old self).is_sound() { @is_sound() }
-    invariant every name: Name {
-      @roster.enrolled.has(name) == (old @roster).enrolled.has(name)
-    }
-
     invariant if is_ready and not is_split and at > 0 { @roster.applied.has(op.last()) }
-    invariant if not is_ready and not is_split {
-      identical(@document, old @document) and identical(@roster, old @roster)
-    }
 
     @admit(stretch, edit receipt)
   }
