@@ -4,9 +4,7 @@
 None.
 
 ## Rules that must always hold
-The limits in README.md give the known exceptions.
-
-1. The same keystrokes give exactly the same text, whatever order they arrive in, however they're packed, split or sent again, and whenever compaction happens. A late browser's insert may be refused instead, as below. Once they're all applied and the store is compacted, their packing makes no difference to the snapshot or to what's `missing` either.
+1. The same keystrokes give exactly the same text, whatever order they arrive in, however they're packed, split or sent again, and whenever compaction happens. A late browser's insert may be refused instead, as below, and README.md's limits on a held erase and on an `--ack`'s order apply. Once they're all applied and the store is compacted, their packing makes no difference to the snapshot or to what's `missing` either.
 2. A deleted character is purged only after every enrolled browser has acknowledged that very deletion, and all of that browser's earlier edits have arrived. Acknowledging a neighbouring keystroke isn't enough. Compaction removes or moves no other character.
 3. An edit waits until its predecessors have been applied, and no longer.
 4. A keystroke that differs from the character that the store has under its ID is always refused, and a true resend of stored keystrokes never is.
